@@ -1,0 +1,21 @@
+# Notes
+
+## Open questions about the spec
+- **What ribbon does a card with no color take?** "The least ribbon that will do" suggests no color
+  panels at all, but the spec names only full and short ones, and says that short ones are chosen
+  exactly when all colored pixels fit. So such a card takes short panels, and leaves them blank.
+- **Is the ribbon chosen for each card, or for the batch?** For each card. An office whose printer
+  holds one ribbon at a time would sort its cards by the report.
+- **How long is a short panel?** Half the card, unless the operator says otherwise. It can start at
+  any dot along the card's length, and spans the card's height.
+- **Does color go on under black lettering?** No. A black dot has no dye beneath it, so hidden color
+  never costs a full panel. A real printer whose passes drift might prefer to overprint.
+
+## Rules that must always hold
+1. Black lettering and codes go only on the solid black plane.
+2. Every plane, the clear coat too, is empty over a keep-clear area.
+3. Short color panels are chosen exactly when all colored dots fit within their length.
+4. Saving ribbon never spoils a card: outside the keep-clear areas, every dot is printed as drawn.
+5. A rider's name or code is never cut short or altered to fit. The card is refused instead.
+6. The ribbon that's reported is what the cards in the output folder take, and no file that was
+   already there is overwritten or mixed in with them.
