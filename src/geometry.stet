@@ -1,0 +1,22 @@
+// Positions on a card, in printer dots. x runs along the card's length, which is the way that the
+// ribbon travels, and y runs down from its top edge.
+
+// The longest side that the simulated printer takes, which is about 35 cm.
+pub const max_side = 4096
+
+pub type Offset = Int where 0 <= it <= max_side
+pub type Length = Int where 1 <= it <= max_side
+
+pub data Area { left: Offset, top: Offset, width: Length, height: Length }
+
+// The right and bottom edges are just outside the area.
+pub fn Area.right(self) -> Int { @left + @width }
+pub fn Area.bottom(self) -> Int { @top + @height }
+
+pub fn Area.has(self, x: Int, y: Int) -> Bool {
+  @left <= x < @left + @width and @top <= y < @top + @height
+}
+
+pub fn Area.fits_on(self, width: Int, height: Int) -> Bool {
+  @right() <= width and @bottom() <= height
+}
