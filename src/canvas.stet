@@ -1,5 +1,5 @@
 // A card as it's being drawn. Each mark covers those before it.
-import ./geometry { Area, Length }
+import ./geometry { Area, Length, Span, no_columns }
 import ./row { Dot, Dye, Row, bare, full, under_black }
 
 pub type Ink = black | dye(Dye)
@@ -63,4 +63,58 @@ spec fn takes_black(row: Row, before: Row, mark: Mark, y: Int) -> Bool {
     cover = if mark.area.has(x, y) { mark.cover_row(y)[x - mark.area.left] } else { 0 }
     row.dot(x) == under_black(before.dot(x), cover)
   }
+}
+
+pub fn Canvas.erase(edit self, area: Area) {
+  require area.fits_on(@width, @height())
+  claim @width == old @width and @height() == (old self).height()
+  claim every y in 0..@height() {
+    every x in 0..@width {
+      @dot(x, y) == if area.has(x, y) { bare } else { (old self).dot(x, y) }
+    }
+  }
+
+  for y in area.top..area.bottom() {
+    invariant @rows.size == (old @rows).size
+    invariant every later in y..@rows.size { @rows[later] == (old @rows)[later] }
+    invariant every done in 0..y {
+      every x in 0..@width {
+        @dot(x, done) == if area.has(x, done) { bare } else { (old self).dot(x, done) }
+      }
+    }
+
+    @rows[y].erase(area.left, area.right())
+  }
+}
+
+pub spec fn Canvas.has_color_in_column(self, x: Int) -> Bool {
+  any y in 0..@height() { @rows[y].is_colored(x) }
+}
+
+// Returns the narrowest span of columns that holds every dot with dye.
+pub fn Canvas.colored_span(self) -> Span {
+  claim every y in 0..@height() {
+    every x in 0..@width {
+      if @rows[y].is_colored(x) { result.start <= x < result.end }
+    }
+  }
+
+  claim result.start == no_columns.start or @has_color_in_column(result.start)
+  claim result.end == no_columns.end or @has_color_in_column(result.end - 1)
+
+  var span = no_columns
+  for y, row in @rows {
+    invariant every done in 0..y {
+      every x in 0..@width {
+        if @rows[done].is_colored(x) { span.start <= x < span.end }
+      }
+    }
+
+    invariant span.start == no_columns.start or @has_color_in_column(span.start)
+    invariant span.end == no_columns.end or @has_color_in_column(span.end - 1)
+
+    row.widen_to_color(edit span)
+  }
+
+  span
 }

@@ -20,3 +20,11 @@ pub fn Area.has(self, x: Int, y: Int) -> Bool {
 pub fn Area.fits_on(self, width: Int, height: Int) -> Bool {
   @right() <= width and @bottom() <= height
 }
+
+// A position along the card, in a type that's narrow enough for vector loops.
+type Edge = u16 where it <= max_side
+
+// The columns start..end. It's empty unless start is less than end.
+pub data Span { start: Edge, end: Edge }
+
+pub const no_columns = Span { start: max_side, end: 0 }

@@ -1,6 +1,6 @@
 // One row of a card's dots. Each ink has a list of its own, so that the loops here work on many
 // dots at once, and a plane's row can be written out without a copy.
-import ./geometry { Length }
+import ./geometry { Length, Span, max_side }
 
 // An amount of ink, or how much of a dot a shape covers, runs from 0 to `full`.
 pub const full: u8 = 255
@@ -103,3 +103,41 @@ inline fn blend(below: u8, above: u8, share: u8) -> u8 {
 
   u8((u16(below) * u16(full - share) + u16(above) * u16(share) + 127) / 255)
 }
+
+// Removes every ink, the clear coat too, from the dots in start..end.
+pub fn Row.erase(edit self, start: Int, end: Int) {
+  require 0 <= start <= end <= @width()
+  claim @width() == (old self).width()
+  claim every x in 0..@width() {
+    @dot(x) == if start <= x < end { bare } else { (old self).dot(x) }
+  }
+
+  @yellow[start..end].fill(0)
+  @magenta[start..end].fill(0)
+  @cyan[start..end].fill(0)
+  @black[start..end].fill(0)
+  @coat[start..end].fill(0)
+}
+
+// Widens the span just enough to take in every dot of this row that has dye.
+pub simd fn Row.widen_to_color(self, edit span: Span) {
+  require @width() <= max_side
+  claim span.start <= old span.start and span.end >= old span.end
+  claim every x in 0..@width() {
+    if @dot(x).dye != no_dye { span.start <= x < span.end }
+  }
+
+  claim span.start == old span.start or @is_colored(span.start)
+  claim span.end == old span.end or @is_colored(span.end - 1)
+
+  var start: u16 = span.start, end: u16 = span.end
+  for x in 0..@width() {
+    has_dye = (@yellow[x] | @magenta[x] | @cyan[x]) != 0
+    start = min(start, if has_dye { u16(x) } else { max_side })
+    end = max(end, if has_dye { u16(x + 1) } else { 0 })
+  }
+
+  span = Span { start, end }
+}
+
+pub spec fn Row.is_colored(self, x: Int) -> Bool { 0 <= x < @width() and @dot(x).dye != no_dye }

@@ -1,0 +1,115 @@
+// Separates a drawn card into the five passes that the printer makes.
+import ./canvas { Canvas }
+import ./geometry { Area, Length }
+import ./ribbon { Panels, choose_panels }
+import ./row { Dot, Dye, bare, no_dye }
+
+pub type Plane = yellow | magenta | cyan | black | coat
+
+// The canvas is private, so nothing can be drawn once the keep-clear areas have been erased.
+pub type Passes { pub readonly panels: Panels, canvas: Canvas }
+  claim @panels.end() <= @canvas.width
+
+pub fn Passes.width(self) -> Length { @canvas.width }
+pub fn Passes.height(self) -> Size { @canvas.height() }
+
+// Returns a row of a plane. A color plane is only as long as its panel, and starts where that does.
+pub fn Passes.line(self, plane: Plane, y: Int) -> [u8] {
+  require 0 <= y < @height()
+
+  row = @canvas.rows[y]
+  match plane {
+    :yellow => row.yellow[@panels.start..@panels.end()]
+    :magenta => row.magenta[@panels.start..@panels.end()]
+    :cyan => row.cyan[@panels.start..@panels.end()]
+    :black => row.black[..]
+    :coat => row.coat[..]
+  }
+}
+
+// Returns the length of ribbon that the card takes, in dots.
+pub fn Passes.ribbon_length(self) -> Int {
+  claim every y in 0..@height() {
+    result
+      == @line(:yellow, y).size
+        + @line(:magenta, y).size
+        + @line(:cyan, y).size
+        + @line(:black, y).size
+        + @line(:coat, y).size
+  }
+
+  3 * @panels.length + 2 * @width()
+}
+
+// Returns what the printer leaves on a dot of the card, given the planes and where the panels are.
+pub fn Passes.printed(self, x: Int, y: Int) -> Dot {
+  require 0 <= x < @width(), 0 <= y < @height()
+
+  // No dot is printed with both black and dye.
+  claim result.black == 0 or result.dye == no_dye
+
+  along = x - @panels.start
+  dye = if 0 <= along < @panels.length {
+    Dye {
+      yellow: @line(:yellow, y)[along],
+      magenta: @line(:magenta, y)[along],
+      cyan: @line(:cyan, y)[along],
+    }
+  } else {
+    no_dye
+  }
+
+  Dot { dye, black: @line(:black, y)[x], coat: @line(:coat, y)[x] }
+}
+
+// What a dot of the finished card should hold.
+spec fn wanted(drawn: Canvas, keep_clear: [Area], x: Int, y: Int) -> Dot {
+  if x < 0 or x >= drawn.width or y < 0 or y >= drawn.height() { return bare }
+  if any area in keep_clear { area.has(x, y) } { bare } else { drawn.dot(x, y) }
+}
+
+spec fn wants_color(drawn: Canvas, keep_clear: [Area], x: Int) -> Bool {
+  any y in 0..drawn.height() { wanted(drawn, keep_clear, x, y).dye != no_dye }
+}
+
+// Whether one panel of this length can reach any two colored dots.
+spec fn color_fits(drawn: Canvas, keep_clear: [Area], length: Int) -> Bool {
+  every first in 0..drawn.width {
+    every last in 0..drawn.width {
+      if wants_color(drawn, keep_clear, first) and wants_color(drawn, keep_clear, last) {
+        last - first < length
+      }
+    }
+  }
+}
+
+pub fn separate(take drawn: Canvas, keep_clear: [Area], short_length: Length) -> Passes {
+  require short_length <= drawn.width
+  require keep_clear.all(area => area.fits_on(drawn.width, drawn.height()))
+  claim result.width() == (old drawn).width and result.height() == (old drawn).height()
+
+  // Keep-clear areas get nothing, and every other dot is printed as it was drawn.
+  claim every y in 0..result.height() {
+    every x in 0..result.width() { result.printed(x, y) == wanted(old drawn, keep_clear, x, y) }
+  }
+
+  claim (result.panels.kind is :short) == color_fits(old drawn, keep_clear, short_length)
+  claim result.panels.length
+    == if result.panels.kind is :short { short_length } else { result.width() }
+
+  // Erasing comes first, so that color that won't be printed can't cost a full panel.
+  for done, area in keep_clear {
+    invariant drawn.width == (old drawn).width and drawn.height() == (old drawn).height()
+    invariant every y in 0..drawn.height() {
+      every x in 0..drawn.width {
+        drawn.dot(x, y) == wanted(old drawn, keep_clear[..done], x, y)
+      }
+    }
+
+    drawn.erase(area)
+  }
+
+  colored = drawn.colored_span()
+  panels = choose_panels(colored, drawn.width, short_length)
+  Passes { panels, canvas: drawn }
+}

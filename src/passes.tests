@@ -1,0 +1,69 @@
+import ./canvas { Ink, Mark }
+
+const faint = Dye { yellow: 0, magenta: 0, cyan: 1 }
+
+fn columns(left: Int, width: Int) -> Area { Area { left, top: 0, width, height: 2 } }
+
+fn drawing(marks: [(Area, Ink)]) -> Canvas {
+  var canvas = Canvas.new(10, 2)
+  for (area, ink) in marks {
+    canvas.draw(Mark { area, cover: List.filled(area.width * area.height, u8(255)), ink })
+  }
+
+  canvas
+}
+
+test "a card with no color takes short panels" {
+  expect separate(drawing([(columns(0, 10), :black)]), [], 5).panels.kind is :short
+}
+
+test "the faintest dye counts as color" {
+  canvas = drawing([(columns(0, 1), :dye(faint)), (columns(5, 1), :dye(faint))])
+  expect separate(canvas, [], 5).panels.kind is :full
+  expect separate(canvas, [], 6).panels == Panels { kind: :short, start: 0, length: 6 }
+}
+
+test "color that's kept clear or hidden by black costs no ribbon" {
+  canvas = drawing([(columns(0, 10), :dye(faint)), (columns(0, 3), :black)])
+  passes = separate(canvas, [columns(8, 2)], 5)
+  expect passes.panels == Panels { kind: :short, start: 3, length: 5 }
+  expect passes.ribbon_length() == 35
+  expect passes.line(:cyan, 0) == [1, 1, 1, 1, 1]
+  expect passes.line(:yellow, 0) == [0, 0, 0, 0, 0]
+  expect passes.line(:black, 0) == [255, 255, 255, 0, 0, 0, 0, 0, 0, 0]
+  expect passes.line(:coat, 0) == [255, 255, 255, 255, 255, 255, 255, 255, 0, 0]
+}
+
+type Column = Int where 0 <= it <= 7
+type Narrow = Int where 1 <= it <= 3
+type ShortLength = Int where 1 <= it <= 10
+data Patch { left: Column, width: Narrow, is_low: Bool }
+
+fn Patch.area(self) -> Area {
+  Area { left: @left, top: Int(@is_low), width: @width, height: 1 }
+}
+
+test "the choice agrees with trying a short panel in every position" (
+  marks: List<(Patch, Ink)>,
+  holes: List<Patch>,
+  short_length: ShortLength,
+) {
+  canvas = drawing(marks.map(((patch, ink)) => (patch.area(), ink)))
+  passes = separate(canvas, holes.map(hole => hole.area()), short_length)
+  var colored = List<Int>()
+  for y in 0..2 {
+    for x in 0..10 {
+      is_clear = holes.any(hole => Int(hole.is_low) == y and 0 <= x - hole.left < hole.width)
+      expected = if is_clear { bare } else { canvas.dot(x, y) }
+      expect passes.printed(x, y) == expected
+      if expected.dye != no_dye { colored.push(x) }
+    }
+  }
+
+  var fits = false
+  for start in 0..=10 - short_length {
+    if colored.all(x => start <= x < start + short_length) { fits = true }
+  }
+
+  expect (passes.panels.kind is :short) == fits
+}
