@@ -1,0 +1,107 @@
+// Reads a layout, which has one statement on each line. README.md describes them.
+import ./geometry { Area, Length, Offset, max_side }
+import ./problem { Problem }
+import ./template { Template }
+
+pub type Content = | box(color: Template, radius: Offset)
+
+pub data Element { line: Int, area: Area, content: Content }
+
+// The default size is a bank card's, at 300 dots to the inch.
+pub data Layout {
+  width: Length = 1012,
+  height: Length = 638,
+  keep_clear: List<Area> = [],
+  elements: List<Element> = [],
+}
+
+table Statement | name_in_layout: Str | operands: Str {
+  card          | "card"              | "WIDTH HEIGHT"
+  keep_clear    | "keep-clear"        | "X Y WIDTH HEIGHT"
+  box           | "box"               | "X Y WIDTH HEIGHT COLOR [RADIUS]"
+}
+
+// `columns` are the names that the layout's fields may use.
+pub fn parse(text: Str, columns: [Text]) -> Layout {
+  var layout = Layout {}, is_first = true
+  for index, line in text.trim_prefix("\u{feff}").lines() {
+    trimmed = line.trim()
+    if trimmed.is_empty() or trimmed.starts_with("#") { continue }
+    layout.add(trimmed, index + 1, is_first, columns) catch problem {
+      fail problem.on_line(index + 1)
+    }
+
+    is_first = false
+  }
+
+  layout
+}
+
+fn Layout.add(edit self, text: Str, line: Int, is_first: Bool, columns: [Text]) {
+  name = text.words_n(2)[0]
+  statement = Statement.all.first_where(each => each.name_in_layout == name)
+    else fail Problem { message: "there's no statement named '{name}'" }
+  var operands = Operands { statement, rest: text[name.size..].trim_start() }
+  match statement {
+    :card => {
+      if not is_first {
+        fail Problem { message: "card has to be the first statement" }
+      }
+
+      @width = operands.number(1)
+      @height = operands.number(1)
+    }
+    :keep_clear => @keep_clear.push(operands.area(@width, @height))
+    else => {
+      area = operands.area(@width, @height)
+      @elements.push(Element { line, area, content: operands.content(columns) })
+    }
+  }
+
+  if not operands.rest.is_empty() { fail operands.usage() }
+}
+
+// The part of a line that's still to be read.
+type Operands { statement: Statement, rest: Str }
+
+fn Operands.usage(self) -> Problem {
+  Problem { message: "expected {@statement.name_in_layout} {@statement.operands}" }
+}
+
+fn Operands.word(edit self) -> Text {
+  word: Text = @rest.words().first() else fail @usage()
+  @rest = @rest[word.size..].trim_start()
+  word
+}
+
+fn Operands.number(edit self, least: Int) -> Offset {
+  word = @word()
+  if word.parse_digits(10) is some(number) and least <= number <= max_side { return number }
+  fail Problem { message: "expected a number from {least} to {max_side}, but found '{word}'" }
+}
+
+fn Operands.area(edit self, card_width: Int, card_height: Int) -> Area {
+  area = Area { left: @number(0), top: @number(0), width: @number(1), height: @number(1) }
+  if not area.fits_on(card_width, card_height) {
+    fail Problem { message: "this runs off the card, which is {card_width} by {card_height} dots" }
+  }
+
+  area
+}
+
+fn Operands.content(edit self, columns: [Text]) -> Content {
+  match @statement {
+    :card | :keep_clear => panic("these statements draw nothing")
+    :box => {
+      color = template.parse(@word(), columns)
+      :box(color, if @rest.is_empty() { 0 } else { @number(0) })
+    }
+  }
+}
+
+// Whether it's the same on every rider's card.
+pub fn Content.is_fixed(self) -> Bool {
+  match self {
+    :box(color, _) => color.is_fixed()
+  }
+}

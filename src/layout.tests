@@ -1,0 +1,30 @@
+fn refusal(text: Str) -> Text {
+  _ = parse(text, ["name"]) catch problem { return problem.message }
+  "it was accepted"
+}
+
+test "a layout has a size, keep-clear areas and elements" {
+  layout = parse("# A pass\r\n\r\ncard 40 30\r\n keep-clear\t1 2  3 4\r\nbox 0 0 40 30 black 5", [])
+  expect (layout.width, layout.height) == (40, 30)
+  expect layout.keep_clear == [Area { left: 1, top: 2, width: 3, height: 4 }]
+  expect layout.elements is [Element { line: 5, content: :box(_, 5), .. }]
+}
+
+test "an empty layout is a blank bank card" {
+  layout = parse("", [])
+  expect (layout.width, layout.height) == (1012, 638) and layout.elements.is_empty()
+}
+
+test "a mistake is reported with its line" {
+  expect refusal("\noval 1 1 1 1") == "layout line 2: there's no statement named 'oval'"
+  expect refusal("card 10") == "layout line 1: expected card WIDTH HEIGHT"
+  expect refusal("card 10 10 10") == "layout line 1: expected card WIDTH HEIGHT"
+  expect refusal("card 0 10") == "layout line 1: expected a number from 1 to 4096, but found '0'"
+  expect refusal("keep-clear -1 0 1 1")
+    == "layout line 1: expected a number from 0 to 4096, but found '-1'"
+  expect refusal("keep-clear 0 0 1 1\ncard 9 9")
+    == "layout line 2: card has to be the first statement"
+  expect refusal("card 9 8\nkeep-clear 0 1 9 8")
+    == "layout line 2: this runs off the card, which is 9 by 8 dots"
+  expect refusal(`box 0 0 1 1 {tint}`) == "layout line 1: the riders have no column named 'tint'"
+}

@@ -1,0 +1,53 @@
+// Text in a layout, where {name} stands for the rider's cell in the column of that name. `{{` is a
+// plain opening brace.
+import ./problem { Problem }
+
+type Piece = literal(Text) | cell(column: Int)
+
+pub type Template { pieces: List<Piece> }
+
+pub fn parse(text: Str, columns: [Text]) -> Template {
+  var pieces = List<Piece>(), rest = text
+  loop {
+    (literal, after_brace) = rest.cut('{')
+    pieces.push(:literal(literal))
+    inside = after_brace else return Template { pieces }
+    if inside.strip_prefix("\{") is some(after) {
+      pieces.push(:literal("\{"))
+      rest = after
+      continue
+    }
+
+    (name, some(after)) = inside.cut('}') else fail Problem { message: "a \{ isn't closed" }
+    column = columns.find_where(each => each == name)
+      else fail Problem { message: "the riders have no column named '{name}'" }
+    pieces.push(:cell(column))
+    rest = after
+  }
+}
+
+// Whether it's the same for every rider.
+pub fn Template.is_fixed(self) -> Bool { @pieces.all(piece => piece is :literal(_)) }
+
+pub fn Template.fill(self, rider: [Text]) -> Text {
+  var text = ""
+  for piece in @pieces {
+    match piece {
+      :literal(literal) => text.add(literal)
+      :cell(column) => text.add(rider[column])
+    }
+  }
+
+  text
+}
+
+test "cells are filled in once, and braces can be escaped" {
+  template = parse(`{b}, {{{a}}`, ["a", "b"])
+  expect template.fill(["1", `{a}`]) == `{a}, {1}`
+  expect not template.is_fixed() and parse(`{{a}`, []).is_fixed()
+}
+
+test "a field has to be closed, and to name a column" {
+  expect parse(`{a`, ["a"]) fails Problem { message: `a { isn't closed` }
+  expect parse(`{b}`, ["a"]) fails Problem { message: "the riders have no column named 'b'" }
+}
