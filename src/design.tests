@@ -1,0 +1,34 @@
+// The riders have one column, named `cell`.
+fn card(layout_text: Str, cell: Str = "") -> Passes {
+  Design.new(layout.parse(layout_text, ["cell"]), none).passes_for([cell])
+}
+
+fn refusal(layout_text: Str, cell: Str = "") -> Text {
+  _ = card(layout_text, cell) catch problem { return problem.message }
+  "it was accepted"
+}
+
+test "each dye takes away its own part of the light" {
+  expect parse_ink("#10A0ff") == :dye(Dye { yellow: 0, magenta: 0x5f, cyan: 0xef })
+  expect parse_ink("white") == :dye(row.no_dye)
+  expect parse_ink("black") == :black and parse_ink("#000000") == :black
+  expect parse_ink(each("", "red", "#fff", "#-00001", "#00000g", "ff0000")) fails Problem { .. }
+}
+
+test "the ribbon depends on the rider" {
+  text = "card 9 1\nbox 0 0 2 1 #ff0000\nbox 7 0 2 1 \{cell}"
+  expect card(text, "#00ff00").panels.kind is :full
+  expect card(text, "black").panels.kind is :short
+  expect card(text, "white").panels.length == 5
+  expect refusal(text, "teal")
+    == "layout line 3: expected black, white or #rrggbb, but found 'teal'"
+}
+
+test "later elements cover earlier ones, but never a keep-clear area" {
+  made = card("card 4 1\nkeep-clear 3 0 1 1\nbox 0 0 4 1 \{cell}\nbox 1 0 1 1 white", "black")
+  expect made.line(:black, 0) == [255, 0, 255, 0]
+}
+
+test "a short panel can't be longer than the card" {
+  expect Design.new(layout.parse("card 4 1", []), 5) fails Problem { .. }
+}
