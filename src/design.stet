@@ -11,7 +11,7 @@ import ./shapes
 type Layer = fixed(List<Mark>) | personal(Element)
 
 pub type Design {
-  width: Length,
+  pub readonly width: Length,
   height: Length,
   short_length: Length,
   keep_clear: List<Area>,
