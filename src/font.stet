@@ -1,0 +1,143 @@
+// A font of pen strokes, which can be drawn at any size.
+//
+// Each line of font.txt has a character, and then its strokes with ` ; ` between them. A stroke is
+// a series of points `x,y`, where `~x,y` is a corner that the pen rounds on its way from the point
+// before to the point after. y runs up from the baseline, and capitals are 14 units tall. An accent
+// is written as U+ and its code. It's measured from the middle of its letter, and from the letter's
+// top unless it hangs below the baseline.
+import unicode
+import ./problem { Problem }
+
+pub data Point { x: F32, y: F32 }
+pub data Segment { from: Point, to: Point }
+
+// The bounds are those of the pen's path, and always take in the origin.
+pub data Strokes {
+  segments: List<Segment> = [],
+  left: F32 = 0.0,
+  right: F32 = 0.0,
+  bottom: F32 = 0.0,
+  top: F32 = 0.0,
+}
+
+const letter_gap: F32 = 3.6
+const space_width: F32 = 4.6
+const pieces_in_curve = 6
+
+const source: Str = embed "font.txt"
+const glyphs: Map<Char, Strokes> = Map.of(source.lines(), line => parse_glyph(line))
+
+fn Strokes.add(edit self, from: Point, to: Point) {
+  @segments.push(Segment { from, to })
+  @left = min(@left, min(from.x, to.x))
+  @right = max(@right, max(from.x, to.x))
+  @bottom = min(@bottom, min(from.y, to.y))
+  @top = max(@top, max(from.y, to.y))
+}
+
+fn Strokes.add_glyph(edit self, glyph: Strokes, x: F32, y: F32) {
+  for Segment { from, to } in glyph.segments {
+    @add(Point { x: from.x + x, y: from.y + y }, Point { x: to.x + x, y: to.y + y })
+  }
+}
+
+// Adds a conic arc, which is a quarter of an ellipse if the corner is square.
+fn Strokes.add_curve(edit self, from: Point, corner: Point, to: Point) {
+  var pen = from
+  for piece in 1..=pieces_in_curve {
+    t = F32(piece) / F32(pieces_in_curve)
+    (a, b, c) = ((1.0 - t) * (1.0 - t), F32(2.0).sqrt() * t * (1.0 - t), t * t)
+    next = Point {
+      x: (a * from.x + b * corner.x + c * to.x) / (a + b + c),
+      y: (a * from.y + b * corner.y + c * to.y) / (a + b + c),
+    }
+
+    @add(pen, next)
+    pen = next
+  }
+}
+
+fn parse_point(word: Str) -> Point? {
+  (x, y) = word.trim_prefix("~").cut(',')
+  Point { x: try x.to_f32(), y: try (try y).to_f32() }
+}
+
+fn parse_name(name: Str) -> Char? {
+  code = name.strip_prefix("U+") else return name.char_list().first()
+  Char.of(u32(try code.parse_digits(16)))
+}
+
+fn parse_glyph(line: Str) -> (Char, Strokes) {
+  (name, some(strokes)) = line.cut(' ') else panic("font.txt has a glyph with no strokes")
+  var glyph = Strokes {}
+  for stroke in strokes.split(';') {
+    words = stroke.words().list()
+    points = words.map(word => parse_point(word) else panic("font.txt has a bad point"))
+    for i in 1..points.size {
+      if words[i - 1].starts_with("~") {
+        glyph.add_curve(points[i - 2], points[i - 1], points[i])
+      } else if not words[i].starts_with("~") {
+        glyph.add(points[i - 1], points[i])
+      }
+    }
+  }
+
+  (parse_name(name) else panic("font.txt has a bad name"), glyph)
+}
+
+fn is_accent(c: Char) -> Bool { c is '\u{300}'..='\u{36f}' }
+fn is_accent_above(c: Char) -> Bool { is_accent(c) and (glyphs.get(c)?.top else 0.0) > 0.0 }
+
+// An i or a j gives up its dot to make room for an accent.
+table dotless(c: Char) -> Char {
+  'i'  => 'ı'
+  'j'  => 'ȷ'
+  else => c
+}
+
+// Sets a line of text. A character that the font lacks is refused, and never skipped or replaced.
+pub fn set_line(text: Str) -> Strokes {
+  chars = unicode.nfd(text).char_list()
+  var line = Strokes {}, pen = F32(0), letter_middle = F32(0), letter_top = F32(0)
+  for i, c in chars {
+    if c is ' ' | '\u{a0}' {
+      pen += space_width
+      continue
+    }
+
+    has_accent_above = chars.get(i + 1) is some(next) and is_accent_above(next)
+    glyph = glyphs.get(if has_accent_above { dotless(c) } else { c })
+      else fail Problem { message: "the font has no '{c}' (U+{Int(c).hex(4).upper_ascii()})" }
+    if is_accent_above(c) {
+      line.add_glyph(glyph, letter_middle, letter_top)
+      letter_top += glyph.top
+    } else if is_accent(c) {
+      line.add_glyph(glyph, letter_middle, 0.0)
+    } else {
+      line.add_glyph(glyph, pen, 0.0)
+      (letter_middle, letter_top) = (pen + glyph.right / 2.0, glyph.top)
+      pen += glyph.right + letter_gap
+    }
+  }
+
+  line
+}
+
+test "every printable ASCII character has strokes of its own" {
+  lines = List.filled_by(94, i => set_line("{Char(u8(33 + i))}"))
+  for line in lines {
+    expect line.segments.size > 0 and lines.count(each => each == line) == 1
+  }
+}
+
+test "an accent is drawn the same however it's encoded, and accents stack" {
+  expect set_line("é") == set_line("e\u{301}")
+  expect set_line("e").top < set_line("ê").top < set_line("ễ").top
+  expect set_line("ç").bottom < 0.0
+  expect set_line("í") == set_line("ı\u{301}")
+}
+
+test "a character that the font lacks is refused" {
+  expect set_line("Li 李") fails Problem { message: "the font has no '李' (U+674E)" }
+  expect set_line("a\nb") fails Problem { .. }
+}
