@@ -1,7 +1,8 @@
 // Turns a layout and a rider's record into that rider's passes.
 import ./canvas { Canvas, Ink, Mark }
 import ./geometry { Area, Length }
-import ./layout { Element, Layout }
+import ./layout { Content, Element, Layout }
+import ./lettering
 import ./passes { Passes }
 import ./problem { Problem }
 import ./row { Dye, full }
@@ -51,11 +52,20 @@ pub fn Design.passes_for(self, rider: [Text]) -> Passes {
 }
 
 fn marks(element: Element, rider: [Text]) -> List<Mark> {
-  area = element.area
-  match element.content {
+  content_marks(element.content, element.area, rider) catch problem {
+    fail problem.on_line(element.line)
+  }
+}
+
+fn content_marks(content: Content, area: Area, rider: [Text]) -> List<Mark> {
+  match content {
     :box(color, radius) => {
-      ink = parse_ink(color.fill(rider)) catch problem { fail problem.on_line(element.line) }
-      [Mark { area, cover: shapes.rounded_box(area.width, area.height, radius), ink }]
+      cover = shapes.rounded_box(area.width, area.height, radius)
+      [Mark { area, cover, ink: parse_ink(color.fill(rider)) }]
+    }
+    :text(color, align, words) => {
+      cover = lettering.cover(words.fill(rider), area.width, area.height, align)
+      [Mark { area, cover, ink: parse_ink(color.fill(rider)) }]
     }
   }
 }

@@ -1,3 +1,5 @@
+import ./ribbon
+
 // The riders have one column, named `cell`.
 fn card(layout_text: Str, cell: Str = "") -> Passes {
   Design.new(layout.parse(layout_text, ["cell"]), none).passes_for([cell])
@@ -31,4 +33,26 @@ test "later elements cover earlier ones, but never a keep-clear area" {
 
 test "a short panel can't be longer than the card" {
   expect Design.new(layout.parse("card 4 1", []), 5) fails Problem { .. }
+}
+
+fn ink_count(made: Passes, plane: passes.Plane) -> Int {
+  var count = 0
+  for y in 0..made.height() { count += made.line(plane, y).count(ink => ink > 0) }
+  count
+}
+
+test "black lettering goes only on the black plane, and other lettering never does" {
+  text = "card 40 20\ntext 0 0 40 20 \{cell} left Zoë"
+  black = card(text, each("black", "#000000"))
+  expect ink_count(black, :black) > 50
+  expect ink_count(black, :yellow) + ink_count(black, :magenta) + ink_count(black, :cyan) == 0
+
+  gray = card(text, "#010101")
+  expect ink_count(gray, :black) == 0 and ink_count(gray, :cyan) > 50
+}
+
+test "color is measured by its dots, and not by its box" {
+  text = "card 80 20\ntext 0 0 80 20 #ff0000 right \{cell}"
+  expect card(text, "Al").panels == ribbon.Panels { kind: :short, start: 40, length: 40 }
+  expect card(text, "Alexandra").panels.kind is :full
 }

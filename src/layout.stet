@@ -1,9 +1,12 @@
 // Reads a layout, which has one statement on each line. README.md describes them.
 import ./geometry { Area, Length, Offset, max_side }
+import ./lettering { Align }
 import ./problem { Problem }
 import ./template { Template }
 
-pub type Content = | box(color: Template, radius: Offset)
+pub type Content =
+  | box(color: Template, radius: Offset)
+  | text(color: Template, align: Align, words: Template)
 
 pub data Element { line: Int, area: Area, content: Content }
 
@@ -19,6 +22,7 @@ table Statement | name_in_layout: Str | operands: Str {
   card          | "card"              | "WIDTH HEIGHT"
   keep_clear    | "keep-clear"        | "X Y WIDTH HEIGHT"
   box           | "box"               | "X Y WIDTH HEIGHT COLOR [RADIUS]"
+  text          | "text"              | "X Y WIDTH HEIGHT COLOR left|center|right WORDS"
 }
 
 // `columns` are the names that the layout's fields may use.
@@ -74,6 +78,14 @@ fn Operands.word(edit self) -> Text {
   word
 }
 
+// Takes the rest of the line, which may have spaces in it.
+fn Operands.remainder(edit self) -> Text {
+  if @rest.is_empty() { fail @usage() }
+  remainder: Text = @rest
+  @rest = ""
+  remainder
+}
+
 fn Operands.number(edit self, least: Int) -> Offset {
   word = @word()
   if word.parse_digits(10) is some(number) and least <= number <= max_side { return number }
@@ -96,6 +108,11 @@ fn Operands.content(edit self, columns: [Text]) -> Content {
       color = template.parse(@word(), columns)
       :box(color, if @rest.is_empty() { 0 } else { @number(0) })
     }
+    :text => {
+      color = template.parse(@word(), columns)
+      align = Align.from_name(@word()) else fail @usage()
+      :text(color, align, template.parse(@remainder(), columns))
+    }
   }
 }
 
@@ -103,5 +120,6 @@ fn Operands.content(edit self, columns: [Text]) -> Content {
 pub fn Content.is_fixed(self) -> Bool {
   match self {
     :box(color, _) => color.is_fixed()
+    :text(color, _, words) => color.is_fixed() and words.is_fixed()
   }
 }

@@ -26,5 +26,7 @@ test "a mistake is reported with its line" {
     == "layout line 2: card has to be the first statement"
   expect refusal("card 9 8\nkeep-clear 0 1 9 8")
     == "layout line 2: this runs off the card, which is 9 by 8 dots"
+  expect refusal(each("text 0 0 1 1 black left", "text 0 0 1 1 black middle Hello"))
+    == "layout line 1: expected text X Y WIDTH HEIGHT COLOR left|center|right WORDS"
   expect refusal(`box 0 0 1 1 {tint}`) == "layout line 1: the riders have no column named 'tint'"
 }
