@@ -1,11 +1,12 @@
 // Turns a layout and a rider's record into that rider's passes.
+import ./barcode
 import ./canvas { Canvas, Ink, Mark }
 import ./geometry { Area, Length }
 import ./layout { Content, Element, Layout }
 import ./lettering
 import ./passes { Passes }
 import ./problem { Problem }
-import ./row { Dye, full }
+import ./row { Dye, full, no_dye }
 import ./shapes
 
 // An element that's the same for everyone is worked out once for the whole batch.
@@ -67,6 +68,12 @@ fn content_marks(content: Content, area: Area, rider: [Text]) -> List<Mark> {
       cover = lettering.cover(words.fill(rider), area.width, area.height, align)
       [Mark { area, cover, ink: parse_ink(color.fill(rider)) }]
     }
+
+    // A scanner needs white between the bars, so the code first wipes whatever is behind it.
+    :code(value) => [
+      Mark { area, cover: shapes.rounded_box(area.width, area.height, 0), ink: :dye(no_dye) },
+      Mark { area, cover: barcode.cover(value.fill(rider), area.width, area.height), ink: :black },
+    ]
   }
 }
 

@@ -56,3 +56,10 @@ test "color is measured by its dots, and not by its box" {
   expect card(text, "Al").panels == ribbon.Panels { kind: :short, start: 40, length: 40 }
   expect card(text, "Alexandra").panels.kind is :full
 }
+
+test "a code is black on bare card, whatever is behind it" {
+  made = card("card 132 1\nbox 0 0 132 1 \{cell}\ncode 0 0 132 1 A", each("black", "#123456"))
+  expect made.line(:black, 0) == barcode.cover("A", 132, 1)
+  expect ink_count(made, :yellow) + ink_count(made, :magenta) + ink_count(made, :cyan) == 0
+  expect made.panels.kind is :short
+}

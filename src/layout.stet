@@ -7,6 +7,7 @@ import ./template { Template }
 pub type Content =
   | box(color: Template, radius: Offset)
   | text(color: Template, align: Align, words: Template)
+  | code(value: Template)
 
 pub data Element { line: Int, area: Area, content: Content }
 
@@ -23,6 +24,7 @@ table Statement | name_in_layout: Str | operands: Str {
   keep_clear    | "keep-clear"        | "X Y WIDTH HEIGHT"
   box           | "box"               | "X Y WIDTH HEIGHT COLOR [RADIUS]"
   text          | "text"              | "X Y WIDTH HEIGHT COLOR left|center|right WORDS"
+  code          | "code"              | "X Y WIDTH HEIGHT VALUE"
 }
 
 // `columns` are the names that the layout's fields may use.
@@ -113,6 +115,7 @@ fn Operands.content(edit self, columns: [Text]) -> Content {
       align = Align.from_name(@word()) else fail @usage()
       :text(color, align, template.parse(@remainder(), columns))
     }
+    :code => :code(template.parse(@remainder(), columns))
   }
 }
 
@@ -121,5 +124,6 @@ pub fn Content.is_fixed(self) -> Bool {
   match self {
     :box(color, _) => color.is_fixed()
     :text(color, _, words) => color.is_fixed() and words.is_fixed()
+    :code(value) => value.is_fixed()
   }
 }
