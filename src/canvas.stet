@@ -2,10 +2,14 @@
 import ./geometry { Area, Length, Span, no_columns }
 import ./row { Dot, Dye, Row, bare, full, under_black }
 
-pub type Ink = black | dye(Dye)
+// A picture has a dye for each dot of its mark.
+pub type Ink = black | dye(Dye) | picture(List<Dye>)
+
+fn Ink.suits(self, dot_count: Int) -> Bool { self is not :picture(dyes) or dyes.size == dot_count }
 
 // Something to draw. `cover` says how much of each dot in the area it covers, a row at a time.
-pub data Mark { area: Area, cover: List<u8>, ink: Ink } where cover.size == area.width * area.height
+pub data Mark { area: Area, cover: List<u8>, ink: Ink }
+  where cover.size == area.width * area.height and ink.suits(cover.size)
 
 pub fn Mark.cover_row(self, y: Int) -> [u8] {
   require @area.top <= y < @area.bottom()
@@ -54,6 +58,10 @@ pub fn Canvas.draw(edit self, mark: Mark) {
     match mark.ink {
       :black => @rows[y].lay_black(mark.area.left, mark.cover_row(y))
       :dye(dye) => @rows[y].lay_dye(mark.area.left, mark.cover_row(y), _ => dye)
+      :picture(dyes) => {
+        row_dyes = dyes[(y - mark.area.top) * mark.area.width..]
+        @rows[y].lay_dye(mark.area.left, mark.cover_row(y), i => row_dyes[i])
+      }
     }
   }
 }

@@ -25,15 +25,30 @@ test "the soft edge of a colored mark doesn't mix with black" {
 }
 
 type Small = Int where 0 <= it <= 3
-data Stroke { left: Small, top: Small, ink: Ink, cover: [u8; 6] }
+type Paint = black | dye(Dye) | picture([Dye; 6])
+data Stroke { left: Small, top: Small, paint: Paint, cover: [u8; 6] }
+
+fn Paint.ink(self) -> Ink {
+  match self {
+    :black => :black
+    :dye(dye) => :dye(dye)
+    :picture(dyes) => :picture(copy dyes[..])
+  }
+}
 
 fn plain_blend(below: u8, above: u8, cover: u8) -> u8 {
   mixed = F64(below) + (F64(above) - F64(below)) * F64(cover) / 255.0
   u8(mixed.round().to_int() else panic("it's between two bytes"))
 }
 
-fn plain_draw(dot: Dot, ink: Ink, cover: u8) -> Dot {
-  :dye(dye) = ink else return if cover >= 128 { black_dot } else { dot }
+fn plain_draw(dot: Dot, stroke: Stroke, at: Int) -> Dot {
+  cover = stroke.cover[at]
+  dye = match stroke.paint {
+    :black => return if cover >= 128 { black_dot } else { dot }
+    :dye(flat) => flat
+    :picture(dyes) => dyes[at]
+  }
+
   if dot.black > 0 {
     return if cover >= 128 { Dot { dye, black: 0, coat: 255 } } else { dot }
   }
@@ -51,7 +66,7 @@ test "drawing matches a version that works one dot at a time" (strokes: List<Str
   var canvas = Canvas.new(6, 5)
   for stroke in strokes {
     area = Area { left: stroke.left, top: stroke.top, width: 3, height: 2 }
-    canvas.draw(Mark { area, cover: copy stroke.cover[..], ink: stroke.ink })
+    canvas.draw(Mark { area, cover: copy stroke.cover[..], ink: stroke.paint.ink() })
   }
 
   for y in 0..5 {
@@ -60,7 +75,7 @@ test "drawing matches a version that works one dot at a time" (strokes: List<Str
       for stroke in strokes {
         (across, down) = (x - stroke.left, y - stroke.top)
         if 0 <= across < 3 and 0 <= down < 2 {
-          expected = plain_draw(expected, stroke.ink, stroke.cover[down * 3 + across])
+          expected = plain_draw(expected, stroke, down * 3 + across)
         }
       }
 

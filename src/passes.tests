@@ -43,12 +43,16 @@ fn Patch.area(self) -> Area {
   Area { left: @left, top: Int(@is_low), width: @width, height: 1 }
 }
 
+fn dye_or_black(dye: Dye?) -> Ink {
+  if dye is some(color) { :dye(color) } else { :black }
+}
+
 test "the choice agrees with trying a short panel in every position" (
-  marks: List<(Patch, Ink)>,
+  marks: List<(Patch, Dye?)>,
   holes: List<Patch>,
   short_length: ShortLength,
 ) {
-  canvas = drawing(marks.map(((patch, ink)) => (patch.area(), ink)))
+  canvas = drawing(marks.map(((patch, dye)) => (patch.area(), dye_or_black(dye))))
   passes = separate(canvas, holes.map(hole => hole.area()), short_length)
   var colored = List<Int>()
   for y in 0..2 {
