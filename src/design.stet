@@ -5,6 +5,8 @@ import ./geometry { Area, Length }
 import ./layout { Content, Element, Layout }
 import ./lettering
 import ./passes { Passes }
+import ./picture
+import ./png/decode
 import ./problem { Problem }
 import ./row { Dye, full, no_dye }
 import ./shapes
@@ -20,15 +22,24 @@ pub type Design {
   layers: List<Layer>,
 }
 
-// A short panel is half as long as the card, unless `short_panel` gives its length.
-pub fn Design.new(layout: Layout, short_panel: Length?) -> Design {
+// A short panel is half as long as the card, unless `short_panel` gives its length. Here and
+// below, `load` returns the contents of the picture file with a given name.
+pub fn Design.new(
+  layout: Layout,
+  short_panel: Length?,
+  load: fn(Str) -> List<u8> fails Problem,
+) -> Design {
   short_length = short_panel else layout.width.ceil_div(2)
   if short_length > layout.width {
     fail Problem { message: "a short panel can't be longer than the card's {layout.width} dots" }
   }
 
   layers: List<Layer> = layout.elements.map(element => {
-    if element.content.is_fixed() { Layer.fixed(marks(element, [])) } else { :personal(element) }
+    if element.content.is_fixed() {
+      Layer.fixed(marks(element, [], load))
+    } else {
+      :personal(element)
+    }
   })
 
   Design {
@@ -40,25 +51,30 @@ pub fn Design.new(layout: Layout, short_panel: Length?) -> Design {
   }
 }
 
-pub fn Design.passes_for(self, rider: [Text]) -> Passes {
+pub fn Design.passes_for(self, rider: [Text], load: fn(Str) -> List<u8> fails Problem) -> Passes {
   var drawn = Canvas.new(@width, @height)
   for layer in @layers {
     match layer {
       :fixed(fixed) => for mark in fixed { drawn.draw(mark) }
-      :personal(element) => for mark in marks(element, rider) { drawn.draw(mark) }
+      :personal(element) => for mark in marks(element, rider, load) { drawn.draw(mark) }
     }
   }
 
   passes.separate(drawn, @keep_clear, @short_length)
 }
 
-fn marks(element: Element, rider: [Text]) -> List<Mark> {
-  content_marks(element.content, element.area, rider) catch problem {
+fn marks(element: Element, rider: [Text], load: fn(Str) -> List<u8> fails Problem) -> List<Mark> {
+  content_marks(element.content, element.area, rider, load) catch problem {
     fail problem.on_line(element.line)
   }
 }
 
-fn content_marks(content: Content, area: Area, rider: [Text]) -> List<Mark> {
+fn content_marks(
+  content: Content,
+  area: Area,
+  rider: [Text],
+  load: fn(Str) -> List<u8> fails Problem,
+) -> List<Mark> {
   match content {
     :box(color, radius) => {
       cover = shapes.rounded_box(area.width, area.height, radius)
@@ -74,6 +90,15 @@ fn content_marks(content: Content, area: Area, rider: [Text]) -> List<Mark> {
       Mark { area, cover: shapes.rounded_box(area.width, area.height, 0), ink: :dye(no_dye) },
       Mark { area, cover: barcode.cover(value.fill(rider), area.width, area.height), ink: :black },
     ]
+    :picture(file, is_black) => {
+      name = file.fill(rider)
+      contents = load(name)
+      image = decode.decode(contents) catch reason {
+        fail Problem { message: "the picture '{name}' {reason.message}" }
+      }
+
+      [if is_black { picture.in_black(image, area) } else { picture.in_color(image, area) }]
+    }
   }
 }
 

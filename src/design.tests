@@ -1,8 +1,15 @@
+import ./png/encode
 import ./ribbon
+
+// The one picture is a black pixel and then a white one.
+fn load(name: Str) -> List<u8> {
+  if name != "logo.png" { return copy "text".bytes }
+  encode.encode(2, 1, :rgb, (_, edit pixels) => pixels.copy_from([0, 0, 0, 255, 255, 255]))
+}
 
 // The riders have one column, named `cell`.
 fn card(layout_text: Str, cell: Str = "") -> Passes {
-  Design.new(layout.parse(layout_text, ["cell"]), none).passes_for([cell])
+  Design.new(layout.parse(layout_text, ["cell"]), none, load).passes_for([cell], load)
 }
 
 fn refusal(layout_text: Str, cell: Str = "") -> Text {
@@ -32,7 +39,7 @@ test "later elements cover earlier ones, but never a keep-clear area" {
 }
 
 test "a short panel can't be longer than the card" {
-  expect Design.new(layout.parse("card 4 1", []), 5) fails Problem { .. }
+  expect Design.new(layout.parse("card 4 1", []), 5, load) fails Problem { .. }
 }
 
 fn ink_count(made: Passes, plane: passes.Plane) -> Int {
@@ -62,4 +69,15 @@ test "a code is black on bare card, whatever is behind it" {
   expect made.line(:black, 0) == barcode.cover("A", 132, 1)
   expect ink_count(made, :yellow) + ink_count(made, :magenta) + ink_count(made, :cyan) == 0
   expect made.panels.kind is :short
+}
+
+test "a picture goes on the color planes, unless it's asked for in black" {
+  in_color = card("card 2 1\npicture 0 0 2 1 \{cell}.png", "logo")
+  expect in_color.line(:cyan, 0) == [255] and in_color.line(:black, 0) == [0, 0]
+
+  in_black = card("card 2 1\nblack-picture 0 0 2 1 logo.png")
+  expect in_black.line(:cyan, 0) == [0] and in_black.line(:black, 0) == [255, 0]
+
+  expect refusal("picture 0 0 2 1 my notes")
+    == "layout line 1: the picture 'my notes' isn't a PNG file"
 }

@@ -8,6 +8,7 @@ pub type Content =
   | box(color: Template, radius: Offset)
   | text(color: Template, align: Align, words: Template)
   | code(value: Template)
+  | picture(file: Template, is_black: Bool)
 
 pub data Element { line: Int, area: Area, content: Content }
 
@@ -25,6 +26,8 @@ table Statement | name_in_layout: Str | operands: Str {
   box           | "box"               | "X Y WIDTH HEIGHT COLOR [RADIUS]"
   text          | "text"              | "X Y WIDTH HEIGHT COLOR left|center|right WORDS"
   code          | "code"              | "X Y WIDTH HEIGHT VALUE"
+  picture       | "picture"           | "X Y WIDTH HEIGHT FILE"
+  black_picture | "black-picture"     | "X Y WIDTH HEIGHT FILE"
 }
 
 // `columns` are the names that the layout's fields may use.
@@ -116,6 +119,8 @@ fn Operands.content(edit self, columns: [Text]) -> Content {
       :text(color, align, template.parse(@remainder(), columns))
     }
     :code => :code(template.parse(@remainder(), columns))
+    :picture => :picture(template.parse(@remainder(), columns), false)
+    :black_picture => :picture(template.parse(@remainder(), columns), true)
   }
 }
 
@@ -125,5 +130,6 @@ pub fn Content.is_fixed(self) -> Bool {
     :box(color, _) => color.is_fixed()
     :text(color, _, words) => color.is_fixed() and words.is_fixed()
     :code(value) => value.is_fixed()
+    :picture(file, _) => file.is_fixed()
   }
 }

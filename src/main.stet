@@ -1,4 +1,4 @@
-// farecards LAYOUT RIDERS --out FOLDER
+// farecards LAYOUT RIDERS --out FOLDER [--pictures FOLDER]
 //
 // This is the only module that touches files.
 import cli
@@ -19,6 +19,7 @@ data Options {
   layout: cli.File,      // what to draw on each card
   riders: cli.File,      // a CSV file with a header, and a row for each card
   out: cli.File,         // a new or empty folder for the planes, previews and ribbon.csv
+  pictures: cli.File?,   // the folder that has the PNG files that the layout names
   short_panel: Length?,  // the length of a short color panel (default: half the card)
 }
 
@@ -26,6 +27,7 @@ Options is cli.Cli {
   layout as "LAYOUT",
   riders as "RIDERS",
   out as "-o --out FOLDER",
+  pictures as "-p --pictures FOLDER",
   short_panel as "--short-panel DOTS"
 }
 
@@ -34,7 +36,7 @@ const bad_input: u8 = 2
 const output_incomplete: u8 = 3
 
 data Rider { card: Int, line: Int, cells: List<Text> }
-data Batch { design: Design, riders: List<Rider> }
+data Batch { design: Design, riders: List<Rider>, pictures: Path? }
 type Outcome = made(Usage) | refused(Text)
 
 // Returns the names of the columns, and the riders.
@@ -47,13 +49,25 @@ fn parse_riders(text: Str) -> (List<Text>, List<Rider>) {
   (reader.names, riders)
 }
 
+// A name can come from a rider's record, so it mustn't lead out of the folder.
+fn load_picture(pictures: Path?, name: Str) -> List<u8> {
+  folder = pictures else fail Problem { message: "a picture needs --pictures FOLDER" }
+  if name.is_empty() { fail Problem { message: "the picture's name is empty" } }
+  path = folder.inside(name)
+    else fail Problem { message: "the picture '{name}' isn't inside the pictures folder" }
+  io.read(path) catch e { fail Problem { message: e.unquoted() } }
+}
+
 fn read_batch(options: Options) -> Batch {
   layout_text = io.read_text(options.layout.path())
   (columns, riders) = parse_riders(io.read_text(options.riders.path())) catch csv.ParseError(e) {
     fail Problem { message: "riders line {e.line}: {e.kind.message()}" }
   }
 
-  Batch { design: Design.new(layout.parse(layout_text, columns), options.short_panel), riders }
+  pictures = options.pictures?.path()
+  parsed = layout.parse(layout_text, columns)
+  plan = Design.new(parsed, options.short_panel, file => load_picture(pictures, file))
+  Batch { design: plan, riders, pictures }
 }
 
 // Insisting on an empty folder means that nothing is overwritten, and that no card from an earlier
@@ -75,9 +89,12 @@ fn save_card(card: Passes, folder: Path) {
   io.save("{folder}/preview.png", output.preview_png(card), durable: false)
 }
 
-fn make_card(plan: Design, rider: Rider, out: Path) -> Outcome {
+fn make_card(batch: Batch, rider: Rider, out: Path) -> Outcome {
   name = report.card_name(rider.card)
-  card = plan.passes_for(rider.cells) catch problem {
+  card = batch.design.passes_for(
+    rider.cells,
+    file => load_picture(batch.pictures, file),
+  ) catch problem {
     return :refused("card {name} (riders line {rider.line}) wasn't made: {problem.message}")
   }
 
@@ -88,7 +105,7 @@ fn make_card(plan: Design, rider: Rider, out: Path) -> Outcome {
 // Returns whether every rider got a card.
 fn make_cards(batch: Batch, out: Path) -> Bool {
   var usages = List<Usage>()
-  for outcome in cores.map(batch.riders, rider => make_card(batch.design, rider, out)) {
+  for outcome in cores.map(batch.riders, rider => make_card(batch, rider, out)) {
     match outcome {
       :made(usage) => usages.push(usage)
       :refused(reason) => complain(reason)

@@ -1,6 +1,7 @@
 // These tests run the real main on a simulated machine.
 import server/scenarios { CommandResult, check_concurrent, read_file, read_file_bytes, run_command }
 import server/scenarios { write_file }
+import ./png/encode
 
 const two_boxes = "card 30 2\nkeep-clear 10 0 2 2\nbox 0 0 4 2 #ff0000\nbox 26 0 4 2 \{tint}\n"
 const header = "card,panels,color_start,color_length,ribbon_dots,ribbon_mm\n"
@@ -90,5 +91,27 @@ test "whatever fails, a folder that has a report has its cards" with scenarios {
     if exit_code == 0 or ribbon is not none {
       expect ribbon == header + "0001,short,0,15,105,8.9\n" and has_card("0001")
     }
+  })
+}
+
+test "a rider's photo comes from the pictures folder, and nowhere else" with scenarios {
+  with_tool(() => {
+    photo = encode.encode(1, 1, :rgb, (_, edit pixels) => pixels.fill(99))
+    write_file("art/ann.png", photo)
+    write_file("secret.png", photo)
+    write_file("layout", "card 30 2\npicture 28 0 2 2 \{photo}")
+    write_file("riders", "photo\nann.png\n../secret.png\nbob.png\n\"\"\n")
+    result = run_command("layout riders -o out --pictures art")
+    expect result.exit_code == 1
+    expect result.stderr.lines().map(line => line.cut_text("layout line 2: ").1 else line) == [
+      "the picture '../secret.png' isn't inside the pictures folder",
+      "art/bob.png: no such file or folder",
+      "the picture's name is empty",
+    ]
+    expect read_file("out/ribbon.csv") == header + "0001,short,15,15,105,8.9\n"
+
+    write_file("layout", "picture 0 0 2 2 ann.png")
+    expect run_command("layout riders -o other")
+      == refused("layout line 1: a picture needs --pictures FOLDER")
   })
 }

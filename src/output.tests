@@ -3,7 +3,7 @@ import ./layout
 
 fn sample() -> Passes {
   text = "card 6 1\nkeep-clear 5 0 1 1\nbox 0 0 1 1 black\nbox 2 0 3 1 #102030"
-  Design.new(layout.parse(text, []), none).passes_for([])
+  Design.new(layout.parse(text, []), none, _ => []).passes_for([], _ => [])
 }
 
 test "the preview shows black, bare card, color and a keep-clear area" {
