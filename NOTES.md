@@ -16,6 +16,6 @@
 2. Every plane, the clear coat too, is empty over a keep-clear area.
 3. Short color panels are chosen exactly when all colored dots fit within their length.
 4. Saving ribbon never spoils a card: outside the keep-clear areas, every dot is printed as drawn.
-5. A rider's name or code is never cut short or altered to fit. The card is refused instead.
+5. A rider's name or code is never cut short or altered to fit its box. The card is refused instead.
 6. The ribbon that's reported is what the cards in the output folder take, and no file that was
    already there is overwritten or mixed in with them.

@@ -21,6 +21,11 @@ pub fn Area.fits_on(self, width: Int, height: Int) -> Bool {
   @right() <= width and @bottom() <= height
 }
 
+pub fn Area.overlaps(self, other: Area) -> Bool {
+  max(@left, other.left) < min(@right(), other.right())
+    and max(@top, other.top) < min(@bottom(), other.bottom())
+}
+
 // A position along the card, in a type that's narrow enough for vector loops.
 type Edge = u16 where it <= max_side
 

@@ -133,3 +133,23 @@ pub fn Content.is_fixed(self) -> Bool {
     :picture(file, _) => file.is_fixed()
   }
 }
+
+// Finds lettering and codes that may come out unreadable. They're still printed, since only part of
+// a box has ink in it.
+pub fn Layout.warnings(self) -> List<Text> {
+  var warnings = List<Text>()
+  for at, element in @elements {
+    if element.content is not :text(_, _, _) | :code(_) { continue }
+    if @keep_clear.any(area => area.overlaps(element.area)) {
+      warnings.push("layout line {element.line} runs into a keep-clear area, which stays empty")
+    }
+
+    if element.content is :code(_)
+        and @elements[at + 1..].first_where(later => later.area.overlaps(element.area))
+          is some(later) {
+      warnings.push("layout line {later.line} is drawn over the code on line {element.line}")
+    }
+  }
+
+  warnings
+}

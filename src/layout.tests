@@ -30,3 +30,19 @@ test "a mistake is reported with its line" {
     == "layout line 1: expected text X Y WIDTH HEIGHT COLOR left|center|right WORDS"
   expect refusal(`box 0 0 1 1 {tint}`) == "layout line 1: the riders have no column named 'tint'"
 }
+
+test "lettering or a code that may be spoiled gets a warning" {
+  text = """
+    keep-clear 10 10 10 10
+    box 0 0 99 99 black
+    text 0 0 10 99 white left beside it
+    text 0 0 11 11 white left over it
+    code 50 50 10 10 A
+    box 60 50 5 5 black
+    box 59 59 5 5 black
+    """
+  expect parse(text, []).warnings() == [
+    "layout line 4 runs into a keep-clear area, which stays empty",
+    "layout line 7 is drawn over the code on line 5",
+  ]
+}

@@ -66,6 +66,7 @@ fn read_batch(options: Options) -> Batch {
 
   pictures = options.pictures?.path()
   parsed = layout.parse(layout_text, columns)
+  for warning in parsed.warnings() { complain("warning: {warning}") }
   plan = Design.new(parsed, options.short_panel, file => load_picture(pictures, file))
   Batch { design: plan, riders, pictures }
 }

@@ -115,3 +115,13 @@ test "a rider's photo comes from the pictures folder, and nowhere else" with sce
       == refused("layout line 1: a picture needs --pictures FOLDER")
   })
 }
+
+test "a warning doesn't stop a card" with scenarios {
+  with_tool(() => {
+    write_file("layout", "card 20 20\nkeep-clear 0 0 5 5\ntext 0 0 20 20 black left A")
+    result = run_command("layout one -o out")
+    expect result.exit_code == 0 and has_card("0001")
+    expect result.stderr
+      == "farecards: warning: layout line 3 runs into a keep-clear area, which stays empty\n"
+  })
+}
