@@ -90,7 +90,8 @@ pub fn in_color(image: Image, area: Area) -> Mark {
 // The order in which the dots of a 4 by 4 cell turn black as a shade gets darker.
 const bayer: [u8; 16] = [0, 8, 2, 10, 12, 4, 14, 6, 3, 11, 1, 9, 15, 7, 13, 5]
 
-// Shades become patterns of solid black dots, so the picture takes no color panel.
+// Shades become patterns of solid black dots, so the picture takes no color panel. Opacity is kept
+// out of the pattern, which would fray a logo's edges.
 pub fn in_black(image: Image, area: Area) -> Mark {
   (opacities, dyes) = scale(image, area)
   var cover = List<u8>()
@@ -100,7 +101,7 @@ pub fn in_black(image: Image, area: Area) -> Mark {
       dye = dyes[at]
       darkness = (77 * Int(dye.cyan) + 150 * Int(dye.magenta) + 29 * Int(dye.yellow)) / 256
       threshold = 16 * Int(bayer[y % 4 * 4 + x % 4]) + 8
-      cover.push(if darkness * opacities[at] >= threshold * 255 { full } else { 0 })
+      cover.push(if darkness >= threshold { opacities[at] } else { 0 })
     }
   }
 

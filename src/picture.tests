@@ -51,3 +51,8 @@ test "in black, a darker shade has more dots" {
 
   expect counts == [0, 4, 8, 16]
 }
+
+test "in black, a soft edge isn't turned into a pattern" {
+  image = Image { width: 1, height: 1, pixels: [[0, 0, 0, 140]] }
+  expect in_black(image, area_of(4, 4)).cover.all(amount => amount == 140)
+}
