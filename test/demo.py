@@ -1,0 +1,95 @@
+#!/usr/bin/env python3
+"""Checks the spec's rules on the files that the built program writes, using another zlib than ours."""
+import csv
+import os
+import random
+import struct
+import subprocess
+import zlib
+from pathlib import Path
+
+DEMO = Path(__file__).resolve().parent.parent / "demo"
+DYES = ["yellow", "magenta", "cyan"]
+
+
+def run(*arguments):
+    done = subprocess.run([os.environ["PROGRAM"], *arguments], capture_output=True, text=True)
+    assert (done.returncode, done.stderr) == (0, ""), done
+    return done.stdout
+
+
+def read_rows(path):
+    """Returns the rows of one of the program's PNG files, all of which use the Up filter."""
+    file, at, chunks = Path(path).read_bytes(), 8, {}
+    while at < len(file):
+        end = at + 8 + struct.unpack_from(">I", file, at)[0]
+        assert struct.unpack_from(">I", file, end)[0] == zlib.crc32(file[at + 4:end])
+        chunks[file[at + 4:at + 8]] = file[at + 8:end]
+        at = end + 4
+    width, height, _, color_type = struct.unpack_from(">IIBB", chunks[b"IHDR"])
+    size = width * (3 if color_type == 2 else 1)
+    raw = zlib.decompress(chunks[b"IDAT"])
+    assert len(raw) == height * (size + 1)
+    rows = [bytes(size)]
+    for start in range(0, len(raw), size + 1):
+        assert raw[start] == 2
+        rows.append(bytes((a + b) & 255 for a, b in zip(rows[-1], raw[start + 1:start + 1 + size])))
+    return rows[1:]
+
+
+def check_demo_card(report):
+    folder, start, length = f"cards/{report['card']}", int(report["color_start"]), int(report["color_length"])
+    planes = {name: read_rows(f"{folder}/{name}.png") for name in DYES + ["black", "coat"]}
+    assert sum(len(rows[0]) for rows in planes.values()) == int(report["ribbon_dots"])
+    for name in DYES:
+        planes[name] = [bytes(start) + row + bytes(1012 - start - length) for row in planes[name]]
+
+    colored, preview = set(), read_rows(f"{folder}/preview.png")
+    for y in range(638):
+        for x, (yellow, magenta, cyan, black, coat) in enumerate(zip(*(rows[y] for rows in planes.values()))):
+            shown = tuple(preview[y][3 * x:3 * x + 3])
+            if 100 <= x < 252 and 212 <= y < 354:
+                assert (yellow, magenta, cyan, black, coat) == (0, 0, 0, 0, 0) and shown == (208, 208, 208)
+            elif black:
+                assert (yellow, magenta, cyan, black, coat) == (0, 0, 0, 255, 255) and shown == (0, 0, 0)
+            else:
+                assert coat == 255 and shown == (255 - cyan, 255 - magenta, 255 - yellow)
+            if yellow or magenta or cyan:
+                colored.add(x)
+
+    assert max(colored) == 1011 and (report["panels"] == "short") == (1012 - min(colored) <= 506)
+
+    # The name, the code and the number are on the black plane alone.
+    for top, bottom in [(384, 462), (478, 562), (568, 612)]:
+        assert any(any(row[:600]) for row in planes["black"][top:bottom])
+        assert not any(any(row[:600]) for name in DYES for row in planes[name][top:bottom])
+
+
+def check_demo():
+    printed = run(DEMO / "pass.layout", DEMO / "riders.csv", "--pictures", DEMO / "pictures", "--out", "cards")
+    assert printed.startswith("4 cards: 3 on short color panels, 1 on full ones\n"), printed
+    for report in csv.DictReader(Path("cards/ribbon.csv").read_text().splitlines()):
+        check_demo_card(report)
+
+
+def check_picture_survives():
+    """A picture that zlib compressed, with far matches and several blocks, comes out pixel for pixel."""
+    rng = random.Random(1)
+    pieces = [rng.randbytes(3 * rng.randrange(1, 100)) for _ in range(300)]
+    rows = [b"".join(rng.choices(pieces, k=40))[:900].ljust(900) for _ in range(400)]
+    file = b"\x89PNG\r\n\x1a\n"
+    for chunk in [
+        b"IHDR" + struct.pack(">IIBBBBB", 300, 400, 8, 2, 0, 0, 0),
+        b"IDAT" + zlib.compress(b"".join(b"\0" + row for row in rows), 9),
+        b"IEND",
+    ]:
+        file += struct.pack(">I", len(chunk) - 4) + chunk + struct.pack(">I", zlib.crc32(chunk))
+    Path("noise.png").write_bytes(file)
+    Path("layout").write_text("card 300 400\npicture 0 0 300 400 {photo}\n")
+    Path("riders").write_text("photo\nnoise.png\n")
+    run("layout", "riders", "--pictures", ".", "--out", "noise")
+    assert read_rows("noise/0001/preview.png")[:400] == rows
+
+
+check_demo()
+check_picture_survives()
