@@ -1,0 +1,27 @@
+#!/bin/sh
+# Runs the largest card, and a large batch, through the built program, $PROGRAM.
+set -eu
+demo=$(dirname "$0")/../demo
+
+cat > layout <<'END'
+card 4096 4096
+keep-clear 0 0 2048 4096
+box 0 0 4096 4096 #204080 4096
+picture 0 0 4096 4096 {photo}
+black-picture 2048 0 2048 4096 logo.png
+text 2048 0 2048 2048 black center {name}
+code 2048 3000 2048 1096 {number}
+END
+head -n 2 "$demo/riders.csv" > one
+"$PROGRAM" layout one --pictures "$demo/pictures" --out huge
+grep -qx '0001,short,2048,2048,14336,1213.8' huge/ribbon.csv
+
+head -n 1 "$demo/riders.csv" > many
+for _ in $(seq 100); do tail -n +2 "$demo/riders.csv" >> many; done
+"$PROGRAM" "$demo/pass.layout" many --pictures "$demo/pictures" --out batch > summary
+grep -qx '400 cards: 300 on short color panels, 100 on full ones' summary
+
+# The cards are made on several cores at once, and each still has to be its own rider's.
+for card in $(seq 5 400); do
+  diff -r "batch/$(printf %04d "$card")" "batch/000$(((card - 1) % 4 + 1))"
+done
