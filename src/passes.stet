@@ -83,6 +83,13 @@ spec fn color_fits(drawn: Canvas, keep_clear: [Area], length: Int) -> Bool {
   }
 }
 
+spec fn is_bare_in_every_plane(card: Passes, x: Int, y: Int) -> Bool {
+  0 <= y < card.height() and every plane: Plane {
+    start = if plane is :black | :coat { 0 } else { card.panels.start }
+    (card.line(plane, y).get(x - start) else 0) == 0
+  }
+}
+
 pub fn separate(take drawn: Canvas, keep_clear: [Area], short_length: Length) -> Passes {
   require short_length <= drawn.width
   require keep_clear.all(area => area.fits_on(drawn.width, drawn.height()))
@@ -91,6 +98,13 @@ pub fn separate(take drawn: Canvas, keep_clear: [Area], short_length: Length) ->
   // Keep-clear areas get nothing, and every other dot is printed as it was drawn.
   claim every y in 0..result.height() {
     every x in 0..result.width() { result.printed(x, y) == wanted(old drawn, keep_clear, x, y) }
+  }
+
+  // Said from the contacts' side: no plane that's handed to the printer has any ink over them.
+  claim every area in keep_clear {
+    every y in area.top..area.top + area.height {
+      every x in area.left..area.left + area.width { is_bare_in_every_plane(result, x, y) }
+    }
   }
 
   claim (result.panels.kind is :short) == color_fits(old drawn, keep_clear, short_length)
