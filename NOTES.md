@@ -19,3 +19,21 @@
 5. A rider's name or code is never cut short or altered to fit its box. The card is refused instead.
 6. The ribbon that's reported is what the cards in the output folder take, and no file that was
    already there is overwritten or mixed in with them.
+
+## Other rules
+- Any dye at all counts as color, even that of `#fffffe`. White is bare card, and takes no dye.
+- `#000000` is the same as `black`. Grays, and the blacks in a `picture`, are mixed from dyes.
+- Short panels are centered on the color, as far as the card's ends allow. With no color, they start
+  at its left edge. Half of an odd length is rounded up.
+- The black and clear-coat panels are as long as the card, and no gaps between panels are counted.
+- The clear coat covers every dot that isn't kept clear.
+- Every box, and every keep-clear area, has to lie wholly on the card.
+- A keep-clear area wins over lettering and codes too. If their box runs into one, or a later element
+  overlaps a code, there's a warning and the card is still made.
+- The font has ASCII, and Latin letters with their accents. Any other character is refused, and so is
+  a line whose capitals would be under about 11 dots tall. Empty text draws nothing.
+- A code is printable ASCII and isn't empty. Its box has to allow two dots for the thinnest bar, and
+  a quiet zone of ten such bars on each side.
+- A picture is at most 16,384 pixels on a side, and its name can't lead out of the pictures folder.
+- Cards are numbered by their rider's position, so a refused rider leaves a gap. If an element that
+  has no fields is refused, or the CSV is malformed, the run doesn't start.

@@ -3,7 +3,7 @@ import crc
 import ./encode { signature }
 import ./inflate
 
-// A file can unpack to thousands of times its size, so this keeps a picture within a gigabyte.
+// A file can unpack to thousands of times its size, so this keeps its pixels within a gigabyte.
 const max_side = 16_384
 pub type Side = Int where 1 <= it <= max_side
 
