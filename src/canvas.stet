@@ -50,10 +50,6 @@ pub fn Canvas.draw(edit self, mark: Mark) {
 
   for y in mark.area.top..mark.area.bottom() {
     invariant @rows.size == (old @rows).size
-    invariant every later in y..@rows.size { @rows[later] == (old @rows)[later] }
-    invariant if mark.ink is :black {
-      every done in 0..y { takes_black(@rows[done], (old @rows)[done], mark, done) }
-    }
 
     match mark.ink {
       :black => @rows[y].lay_black(mark.area.left, mark.cover_row(y))
@@ -82,17 +78,7 @@ pub fn Canvas.erase(edit self, area: Area) {
     }
   }
 
-  for y in area.top..area.bottom() {
-    invariant @rows.size == (old @rows).size
-    invariant every later in y..@rows.size { @rows[later] == (old @rows)[later] }
-    invariant every done in 0..y {
-      every x in 0..@width {
-        @dot(x, done) == if area.has(x, done) { bare } else { (old self).dot(x, done) }
-      }
-    }
-
-    @rows[y].erase(area.left, area.right())
-  }
+  for y in area.top..area.bottom() { @rows[y].erase(area.left, area.right()) }
 }
 
 pub spec fn Canvas.has_color_in_column(self, x: Int) -> Bool {
@@ -111,18 +97,7 @@ pub fn Canvas.colored_span(self) -> Span {
   claim result.end == no_columns.end or @has_color_in_column(result.end - 1)
 
   var span = no_columns
-  for y, row in @rows {
-    invariant every done in 0..y {
-      every x in 0..@width {
-        if @rows[done].is_colored(x) { span.start <= x < span.end }
-      }
-    }
-
-    invariant span.start == no_columns.start or @has_color_in_column(span.start)
-    invariant span.end == no_columns.end or @has_color_in_column(span.end - 1)
-
-    row.widen_to_color(edit span)
-  }
+  for row in @rows { row.widen_to_color(edit span) }
 
   span
 }

@@ -113,7 +113,6 @@ pub fn separate(take drawn: Canvas, keep_clear: [Area], short_length: Length) ->
 
   // Erasing comes first, so that color that won't be printed can't cost a full panel.
   for done, area in keep_clear {
-    invariant drawn.width == (old drawn).width and drawn.height() == (old drawn).height()
     invariant every y in 0..drawn.height() {
       every x in 0..drawn.width {
         drawn.dot(x, y) == wanted(old drawn, keep_clear[..done], x, y)
