@@ -30,7 +30,7 @@
 - Every box, and every keep-clear area, has to lie wholly on the card.
 - A keep-clear area wins over lettering and codes too. If their box runs into one, or a later element
   overlaps a code, there's a warning and the card is still made.
-- The font has ASCII, and Latin letters with their accents. Any other character is refused, and so is
+- The font has ASCII and most accented Latin letters. A character that it lacks is refused, and so is
   a line whose capitals would be under about 11 dots tall. Empty text draws nothing.
 - A code is printable ASCII and isn't empty. Its box has to allow two dots for the thinnest bar, and
   a quiet zone of ten such bars on each side.
