@@ -1,6 +1,6 @@
 // A card as it's being drawn. Each mark covers those before it.
 import ./geometry { Area, Length, Span, no_columns }
-import ./row { Dot, Dye, Row, bare, full, under_black }
+import ./row { Dot, Dye, Row, bare, full, under_black, under_dye }
 
 // A picture has a dye for each dot of its mark.
 pub type Ink = black | dye(Dye) | picture(List<Dye>)
@@ -17,6 +17,17 @@ pub fn Mark.cover_row(self, y: Int) -> [u8] {
 
   start = (y - @area.top) * @area.width
   @cover[start..start + @area.width]
+}
+
+// What a mark makes of the dot at x, y. It leaves the dots outside its area alone.
+pub spec fn Mark.over(self, dot: Dot, x: Int, y: Int) -> Dot {
+  if not @area.has(x, y) { return dot }
+  at = @area.position(x, y)
+  match @ink {
+    :black => under_black(dot, @cover[at])
+    :dye(dye) => under_dye(dot, dye, @cover[at])
+    :picture(dyes) => under_dye(dot, dyes[at], @cover[at])
+  }
 }
 
 pub type Canvas { pub readonly width: Length, pub readonly rows: List<Row> }
@@ -43,6 +54,8 @@ pub fn Canvas.draw(edit self, mark: Mark) {
   require mark.area.fits_on(@width, @height())
   claim @width == old @width and @height() == (old self).height()
 
+  claim every y in 0..@height() { takes_mark(@rows[y], (old @rows)[y], mark, y) }
+
   // A black mark puts its dots on the black plane, and adds no dye anywhere.
   claim if mark.ink is :black {
     every y in 0..@height() { takes_black(@rows[y], (old @rows)[y], mark, y) }
@@ -60,6 +73,11 @@ pub fn Canvas.draw(edit self, mark: Mark) {
       }
     }
   }
+}
+
+spec fn takes_mark(row: Row, before: Row, mark: Mark, y: Int) -> Bool {
+  row.width() == before.width()
+    and every x in 0..row.width() { row.dot(x) == mark.over(before.dot(x), x, y) }
 }
 
 spec fn takes_black(row: Row, before: Row, mark: Mark, y: Int) -> Bool {

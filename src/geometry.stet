@@ -17,6 +17,13 @@ pub fn Area.has(self, x: Int, y: Int) -> Bool {
   @left <= x < @left + @width and @top <= y < @top + @height
 }
 
+// Where a dot comes in a list of the area's dots, which runs a row at a time.
+pub spec fn Area.position(self, x: Int, y: Int) -> Int {
+  claim if @has(x, y) { 0 <= result < @width * @height }
+
+  (y - @top) * @width + (x - @left)
+}
+
 pub fn Area.fits_on(self, width: Int, height: Int) -> Bool {
   @right() <= width and @bottom() <= height
 }

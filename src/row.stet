@@ -78,10 +78,35 @@ inline fn set_where_covered(edit inks: [u8], cover: [u8], ink: u8) {
   }
 }
 
+// The whole amount that's nearest to `cover` 255ths of the way from one amount to the other.
+spec fn mixed(below: u8, above: u8, cover: u8) -> u8 {
+  u8(below + (2 * (Int(above) - below) * cover + 255).floor_div(510))
+}
+
+pub spec fn under_dye(dot: Dot, dye: Dye, cover: u8) -> Dot {
+  // A dot that's missed is left alone, one that's covered takes just the dye, and the coat stays.
+  claim if cover == 0 { result == dot }
+  claim if cover == 255 { result.dye == dye and result.black == 0 }
+  claim result.coat == dot.coat
+
+  if dot.black > 0 {
+    return if cover >= 128 { Dot { dye, black: 0, coat: dot.coat } } else { dot }
+  }
+
+  yellow = mixed(dot.dye.yellow, dye.yellow, cover)
+  magenta = mixed(dot.dye.magenta, dye.magenta, cover)
+  cyan = mixed(dot.dye.cyan, dye.cyan, cover)
+  Dot { ..dot, dye: Dye { yellow, magenta, cyan } }
+}
+
 // Blends dye into the row from `left` on. `dye_at` is given a position in `cover`.
 pub simd fn Row.lay_dye(edit self, left: Size, cover: [u8], dye_at: fn(Int) -> Dye) {
   require left + cover.size <= @width()
   claim @width() == (old self).width()
+  claim every x in 0..@width() {
+    (was, i) = ((old self).dot(x), x - left)
+    @dot(x) == if 0 <= i < cover.size { under_dye(was, dye_at(i), cover[i]) } else { was }
+  }
 
   for i in 0..cover.size {
     x = left + i
@@ -98,6 +123,7 @@ pub simd fn Row.lay_dye(edit self, left: Size, cover: [u8], dye_at: fn(Int) -> D
 }
 
 inline fn blend(below: u8, above: u8, share: u8) -> u8 {
+  claim result == mixed(below, above, share)
   claim if share == 0 { result == below }
   claim if share == full { result == above }
 
