@@ -12,13 +12,12 @@ import ./row { Dye, full, no_dye }
 import ./shapes
 
 // An element that's the same for everyone is worked out once for the whole batch.
-type Layer = fixed(List<Mark>) | personal(Element)
+type Layer = fixed(List<Mark>) | personal
 
+// There's a layer for each of the layout's elements.
 pub type Design {
-  pub readonly width: Length,
-  height: Length,
-  short_length: Length,
-  keep_clear: List<Area>,
+  pub readonly layout: Layout,
+  pub readonly short_length: Length,
   layers: List<Layer>,
 }
 
@@ -29,38 +28,41 @@ pub fn Design.new(
   short_panel: Length?,
   load: fn(Str) -> List<u8> fails Problem,
 ) -> Design {
+  claim if succeeds {
+    result.layout == layout and result.short_length == (short_panel else (layout.width + 1) / 2)
+  }
+
   short_length = short_panel else layout.width.ceil_div(2)
   if short_length > layout.width {
     fail Problem { message: "a short panel can't be longer than the card's {layout.width} dots" }
   }
 
   layers: List<Layer> = layout.elements.map(element => {
-    if element.content.is_fixed() {
-      Layer.fixed(marks(element, [], load))
-    } else {
-      :personal(element)
-    }
+    if element.content.is_fixed() { Layer.fixed(marks(element, [], load)) } else { :personal }
   })
 
-  Design {
-    width: layout.width,
-    height: layout.height,
-    short_length,
-    keep_clear: layout.keep_clear,
-    layers,
-  }
+  Design { layout, short_length, layers }
 }
 
 pub fn Design.passes_for(self, rider: [Text], load: fn(Str) -> List<u8> fails Problem) -> Passes {
-  var drawn = Canvas.new(@width, @height)
-  for layer in @layers {
-    match layer {
+  claim if succeeds { is_card_for(result, @layout, @short_length) }
+
+  var drawn = Canvas.new(@layout.width, @layout.height)
+  for at, element in @layout.elements {
+    match @layers[at] {
       :fixed(fixed) => for mark in fixed { drawn.draw(mark) }
-      :personal(element) => for mark in marks(element, rider, load) { drawn.draw(mark) }
+      :personal => for mark in marks(element, rider, load) { drawn.draw(mark) }
     }
   }
 
-  passes.separate(drawn, @keep_clear, @short_length)
+  passes.separate(drawn, @layout.keep_clear, @short_length)
+}
+
+pub spec fn is_card_for(card: Passes, layout: Layout, short_length: Int) -> Bool {
+  card.width() == layout.width
+    and card.height() == layout.height
+    and (every area in layout.keep_clear { card.is_bare_over(area) })
+    and card.has_least_panels(short_length)
 }
 
 fn marks(element: Element, rider: [Text], load: fn(Str) -> List<u8> fails Problem) -> List<Mark> {

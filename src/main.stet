@@ -39,6 +39,15 @@ data Rider { card: Int, line: Int, cells: List<Text> }
 data Batch { design: Design, riders: List<Rider>, pictures: Path? }
 type Outcome = made(Usage) | refused(Text)
 
+// Every card that's saved follows the layout that was read, and the operator's short panel.
+claim before save_card(card, _) {
+  any cli.read<Options>(_, _, _, _, _) returned options {
+    any layout.parse(_, _) returned parsed {
+      design.is_card_for(card, parsed, options.short_panel else (parsed.width + 1) / 2)
+    }
+  }
+}
+
 // Returns the names of the columns, and the riders.
 fn parse_riders(text: Str) -> (List<Text>, List<Rider>) {
   var reader = csv.named_reader(text, ','), riders = List<Rider>()
@@ -116,7 +125,7 @@ fn make_cards(batch: Batch, out: Path) -> Bool {
   // The report comes last, so a folder that has one is complete, even after a power cut.
   io.sync_tree(out)
   io.save("{out}/ribbon.csv", report.ribbon_csv(usages))
-  io.write_stdout(report.summary(usages, batch.design.width))
+  io.write_stdout(report.summary(usages, batch.design.layout.width))
   usages.size == batch.riders.size
 }
 

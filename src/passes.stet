@@ -83,11 +83,32 @@ spec fn color_fits(drawn: Canvas, keep_clear: [Area], length: Int) -> Bool {
   }
 }
 
+pub spec fn Passes.is_bare_over(self, area: Area) -> Bool {
+  every y in area.top..area.top + area.height {
+    every x in area.left..area.left + area.width { is_bare_in_every_plane(self, x, y) }
+  }
+}
+
 spec fn is_bare_in_every_plane(card: Passes, x: Int, y: Int) -> Bool {
   0 <= y < card.height() and every plane: Plane {
     start = if plane is :black | :coat { 0 } else { card.panels.start }
     (card.line(plane, y).get(x - start) else 0) == 0
   }
+}
+
+spec fn Passes.prints_color_in(self, x: Int) -> Bool {
+  0 <= x < @width() and any y in 0..@height() { @printed(x, y).dye != no_dye }
+}
+
+// Whether the panels are short just if one of that length reaches any two dots printed in color.
+pub spec fn Passes.has_least_panels(self, short_length: Int) -> Bool {
+  fits = every first in 0..@width() {
+    every last in 0..@width() {
+      if @prints_color_in(first) and @prints_color_in(last) { last - first < short_length }
+    }
+  }
+
+  (@panels.kind is :short) == fits and @panels.length == if fits { short_length } else { @width() }
 }
 
 pub fn separate(take drawn: Canvas, keep_clear: [Area], short_length: Length) -> Passes {
@@ -101,15 +122,12 @@ pub fn separate(take drawn: Canvas, keep_clear: [Area], short_length: Length) ->
   }
 
   // Said from the contacts' side: no plane that's handed to the printer has any ink over them.
-  claim every area in keep_clear {
-    every y in area.top..area.top + area.height {
-      every x in area.left..area.left + area.width { is_bare_in_every_plane(result, x, y) }
-    }
-  }
+  claim every area in keep_clear { result.is_bare_over(area) }
 
   claim (result.panels.kind is :short) == color_fits(old drawn, keep_clear, short_length)
   claim result.panels.length
     == if result.panels.kind is :short { short_length } else { result.width() }
+  claim result.has_least_panels(short_length)
 
   // Erasing comes first, so that color that won't be printed can't cost a full panel.
   for done, area in keep_clear {
