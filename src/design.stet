@@ -92,20 +92,23 @@ fn content_marks(
       Mark { area, cover: shapes.rounded_box(area.width, area.height, 0), ink: :dye(no_dye) },
       Mark { area, cover: barcode.cover(value.fill(rider), area.width, area.height), ink: :black },
     ]
-    :picture(file, is_black) => {
+    :picture(file, in_black) => {
       name = file.fill(rider)
       contents = load(name)
       image = decode.decode(contents) catch reason {
         fail Problem { message: "the picture '{name}' {reason.message}" }
       }
 
-      [if is_black { picture.in_black(image, area) } else { picture.in_color(image, area) }]
+      [if in_black { picture.in_black(image, area) } else { picture.in_color(image, area) }]
     }
   }
 }
 
 // Black goes to the black plane however it's spelled, and is never mixed from dyes.
 fn parse_ink(color: Str) -> Ink {
+  claim if succeeds { is_ink_named(result, color) }
+  claim if is_black(color) or color == "white" { succeeds }
+
   rgb = parse_rgb(color)
     else fail Problem { message: "expected black, white or #rrggbb, but found '{color}'" }
   if rgb == 0 { return :black }
@@ -114,6 +117,19 @@ fn parse_ink(color: Str) -> Ink {
     magenta: full - u8((rgb >> 8) & 255),
     cyan: full - u8(rgb >> 16),
   })
+}
+
+spec fn is_black(color: [u8]) -> Bool { color == "black".bytes or color == "#000000".bytes }
+
+spec fn is_ink_named(ink: Ink, color: [u8]) -> Bool {
+  if is_black(color) { return ink is :black }
+  if color == "white".bytes { return ink == :dye(no_dye) }
+  color.size == 7
+    and color[0] == '#'
+    and ink is :dye(dye)
+    and dye.cyan == 255 - value_of_digits(color[1..3], 16)
+    and dye.magenta == 255 - value_of_digits(color[3..5], 16)
+    and dye.yellow == 255 - value_of_digits(color[5..7], 16)
 }
 
 fn parse_rgb(color: Str) -> Int? {

@@ -9,6 +9,11 @@ pub inline fn cover_at(inside: F32) -> u8 {
 
 // A radius of more than half the shorter side rounds that side completely.
 pub fn rounded_box(width: Length, height: Length, radius: Offset) -> List<u8> {
+  claim result.size == width * height
+  claim if radius == 0 {
+    every amount in result { amount == 255 }
+  }
+
   var cover = List.filled(width * height, full)
   reach = min(F32(radius), F32(min(width, height)) / 2.0)
   corner = min(radius, min(width, height).ceil_div(2))

@@ -29,7 +29,22 @@ pub fn parse(text: Str, columns: [Text]) -> Template {
 // Whether it's the same for every rider.
 pub fn Template.is_fixed(self) -> Bool { @pieces.all(piece => piece is :literal(_)) }
 
+pub spec fn Template.filled(self, rider: [Text]) -> [u8] {
+  @pieces.flat_map(piece => match piece {
+    :literal(literal) => literal.bytes
+    :cell(column) => if rider.get(column) is some(cell) { cell.bytes } else { [] }
+  })
+}
+
+pub proof fn fixed_ignores_the_rider(template: Template, rider: [Text]) {
+  require template.is_fixed()
+  claim template.filled(rider) == template.filled([])
+}
+
 pub fn Template.fill(self, rider: [Text]) -> Text {
+  // Each cell goes in whole, and just as it is.
+  claim result.bytes == @filled(rider)
+
   var text = ""
   for piece in @pieces {
     match piece {
