@@ -30,8 +30,9 @@
 - Every box, and every keep-clear area, has to lie wholly on the card.
 - A keep-clear area wins over lettering and codes too. If their box runs into one, or a later element
   overlaps a code, there's a warning and the card is still made.
-- The font has ASCII and most accented Latin letters. A character that it lacks is refused, and so is
-  a line whose capitals would be under about 11 dots tall. Empty text draws nothing.
+- The font has ASCII and most accented Latin letters. A character that it lacks is refused. So is an
+  accent that starts a line or follows a space, and a line whose capitals would be under about 11
+  dots tall. Empty text draws nothing.
 - A code is printable ASCII and isn't empty. Its box has to allow two dots for the thinnest bar, and
   a quiet zone of ten such bars on each side.
 - A picture is at most 16,384 pixels on a side, and its name can't lead out of the pictures folder.

@@ -95,12 +95,14 @@ table dotless(c: Char) -> Char {
   else => c
 }
 
+fn is_space(c: Char) -> Bool { c is ' ' | '\u{a0}' }
+
 // Sets a line of text. A character that the font lacks is refused, and never skipped or replaced.
 pub fn set_line(text: Str) -> Strokes {
   chars = unicode.nfd(text).char_list()
   var line = Strokes {}, pen = F32(0), letter_middle = F32(0), letter_top = F32(0)
   for i, c in chars {
-    if c is ' ' | '\u{a0}' {
+    if is_space(c) {
       pen += space_width
       continue
     }
@@ -108,6 +110,12 @@ pub fn set_line(text: Str) -> Strokes {
     has_accent_above = chars.get(i + 1) is some(next) and is_accent_above(next)
     glyph = glyphs.get(if has_accent_above { dotless(c) } else { c })
       else fail Problem { message: "the font has no '{c}' (U+{Int(c).hex(4).upper_ascii()})" }
+
+    // It would land on the nearest letter, and so change the name.
+    if is_accent(c) and (i == 0 or is_space(chars[i - 1])) {
+      fail Problem { message: "'{text}' has an accent that isn't on a letter" }
+    }
+
     if is_accent_above(c) {
       line.add_glyph(glyph, letter_middle, letter_top)
       letter_top += glyph.top
@@ -140,4 +148,9 @@ test "an accent is drawn the same however it's encoded, and accents stack" {
 test "a character that the font lacks is refused" {
   expect set_line("Li 李") fails Problem { message: "the font has no '李' (U+674E)" }
   expect set_line("a\nb") fails Problem { .. }
+}
+
+test "an accent that isn't on a letter is refused, and never lent to a neighbor" {
+  text = each("Ana \u{303}Lee", "\u{303}Ana", "Ac\u{a0}\u{327}")
+  expect set_line(text) fails Problem { message: "'{text}' has an accent that isn't on a letter" }
 }

@@ -33,7 +33,7 @@ table Letter   | text: Str {
   stacked      | "Ễ"
   descending   | "ģ"
   space        | " "
-  stray_accent | "\u{303}"
+  extra_accent | "\u{303}"
 }
 
 test "no stroke falls outside the box" (
@@ -42,7 +42,13 @@ test "no stroke falls outside the box" (
   height: Length,
   align: Align,
 ) {
-  line = font.set_line(letters.map(letter => letter.text).join(""))
+  text = letters.map(letter => letter.text).join("")
+  if " {text}".contains(" \u{303}") {
+    expect font.set_line(text) fails Problem { .. }
+    return
+  }
+
+  line = font.set_line(text)
   placement = place(line, width, height, align)
   reach = pen_radius * placement.scale - 0.01
   for segment in line.segments {
