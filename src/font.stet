@@ -27,7 +27,20 @@ const pieces_in_curve = 6
 const source: Str = embed "font.txt"
 const glyphs: Map<Char, Strokes> = Map.of(source.lines(), line => parse_glyph(line))
 
+// A point that isn't a number leaves bounds that aren't either.
+pub spec fn Strokes.takes_in(self, point: Point) -> Bool {
+  (@left <= point.x <= @right or (@left.is_nan() and @right.is_nan()))
+    and (@bottom <= point.y <= @top or (@bottom.is_nan() and @top.is_nan()))
+}
+
+pub spec fn Strokes.is_within_bounds(self) -> Bool {
+  @takes_in(Point { x: 0.0, y: 0.0 })
+    and every segment in @segments { @takes_in(segment.from) and @takes_in(segment.to) }
+}
+
 fn Strokes.add(edit self, from: Point, to: Point) {
+  claim if (old self).is_within_bounds() { @is_within_bounds() }
+
   @segments.push(Segment { from, to })
   @left = min(@left, min(from.x, to.x))
   @right = max(@right, max(from.x, to.x))
@@ -36,7 +49,13 @@ fn Strokes.add(edit self, from: Point, to: Point) {
 }
 
 fn Strokes.add_glyph(edit self, glyph: Strokes, x: F32, y: F32) {
-  for Segment { from, to } in glyph.segments {
+  claim identical(@segments, old @segments + moved(glyph.segments, Point { x, y }))
+  claim if (old self).is_within_bounds() { @is_within_bounds() }
+
+  for done, Segment { from, to } in glyph.segments {
+    invariant identical(@segments, old @segments + moved(glyph.segments[..done], Point { x, y }))
+    invariant if (old self).is_within_bounds() { @is_within_bounds() }
+
     @add(Point { x: from.x + x, y: from.y + y }, Point { x: to.x + x, y: to.y + y })
   }
 }
@@ -97,12 +116,61 @@ table dotless(c: Char) -> Char {
 
 fn is_space(c: Char) -> Bool { c is ' ' | '\u{a0}' }
 
+spec fn moved(segments: [Segment], origin: Point) -> [Segment] {
+  segments.map(segment => Segment {
+    from: Point { x: segment.from.x + origin.x, y: segment.from.y + origin.y },
+    to: Point { x: segment.to.x + origin.x, y: segment.to.y + origin.y },
+  })
+}
+
+// The strokes of the character at `i`, or none if it can't be set.
+spec fn strokes_at(chars: [Char], i: Int) -> [Segment]? {
+  c = try chars.get(i)
+  if is_space(c) { return [] }
+  if is_accent(c) and (i == 0 or is_space(chars[i - 1])) { return none }
+  if chars.get(i + 1) is some(next) and is_accent_above(next) {
+    if c == 'i' { return glyphs.get('ı')?.segments }
+    if c == 'j' { return glyphs.get('ȷ')?.segments }
+  }
+
+  glyphs.get(c)?.segments
+}
+
+pub spec fn can_set(chars: [Char]) -> Bool {
+  every i in 0..chars.size { strokes_at(chars, i) is not none }
+}
+
+// The strokes of as many characters as have an origin, in order.
+spec fn strokes_from(chars: [Char], origins: [Point]) -> [Segment] {
+  origin = origins.last() else return []
+  last = origins.size - 1
+  strokes_from(chars, origins[..last]) + moved(strokes_at(chars, last) else [], origin)
+}
+
+// Whether the line has every stroke of every character, and no others. It leaves out the spacing.
+pub spec fn Strokes.spells(self, chars: [Char]) -> Bool {
+  can_set(chars) and any origins: List<Point> {
+    origins.size == chars.size and identical(@segments, strokes_from(chars, origins))
+  }
+}
+
 // Sets a line of text. A character that the font lacks is refused, and never skipped or replaced.
 pub fn set_line(text: Str) -> Strokes {
+  claim succeeds == can_set(unicode.nfd(text).char_list())
+  claim if succeeds {
+    result.spells(unicode.nfd(text).char_list()) and result.is_within_bounds()
+  }
+
   chars = unicode.nfd(text).char_list()
   var line = Strokes {}, pen = F32(0), letter_middle = F32(0), letter_top = F32(0)
+  spec var origins = List<Point>()
   for i, c in chars {
+    invariant origins.size == i and identical(line.segments, strokes_from(chars, origins))
+    invariant every done in 0..i { strokes_at(chars, done) is not none }
+    invariant line.is_within_bounds()
+
     if is_space(c) {
+      spec origins = origins + [Point { x: pen, y: 0.0 }]
       pen += space_width
       continue
     }
@@ -118,11 +186,14 @@ pub fn set_line(text: Str) -> Strokes {
 
     if is_accent_above(c) {
       line.add_glyph(glyph, letter_middle, letter_top)
+      spec origins = origins + [Point { x: letter_middle, y: letter_top }]
       letter_top += glyph.top
     } else if is_accent(c) {
       line.add_glyph(glyph, letter_middle, 0.0)
+      spec origins = origins + [Point { x: letter_middle, y: 0.0 }]
     } else {
       line.add_glyph(glyph, pen, 0.0)
+      spec origins = origins + [Point { x: pen, y: 0.0 }]
       (letter_middle, letter_top) = (pen + glyph.right / 2.0, glyph.top)
       pen += glyph.right + letter_gap
     }
