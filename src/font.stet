@@ -225,3 +225,21 @@ test "an accent that isn't on a letter is refused, and never lent to a neighbor"
   text = each("Ana \u{303}Lee", "\u{303}Ana", "Ac\u{a0}\u{327}")
   expect set_line(text) fails Problem { message: "'{text}' has an accent that isn't on a letter" }
 }
+
+test "letters run from left to right without touching, and a space parts them further" {
+  (first, second) = (each("W", "i", "l", "."), each("A", "j", "1", "’"))
+  count = set_line(first).segments.size
+  gaps = ["", " ", "\u{a0}"].map(between => {
+    after = set_line(first + between + second).segments[count..]
+    left = after.flat_map(segment => [segment.from.x, segment.to.x]).min() else panic("it's drawn")
+    left - set_line(first).right
+  })
+
+  expect gaps[0] > 3.0 and gaps[1] > 2.0 * gaps[0] and gaps[2] == gaps[1]
+}
+
+test "an accent stays with its own letter" {
+  letters = set_line("Ho")
+  accent = set_line("Ho{each("\u{308}", "\u{327}")}H").segments[letters.segments.size]
+  expect set_line("H").right + 3.0 < accent.from.x < letters.right
+}

@@ -58,3 +58,50 @@ test "no stroke falls outside the box" (
     }
   }
 }
+
+// The distance from a dot's center to a segment, as the nearest of its ends and its side.
+fn distance(from: Point, to: Point, x: Int, y: Int) -> F64 {
+  (ax, ay) = (F64(from.x) - F64(x) - 0.5, F64(from.y) - F64(y) - 0.5)
+  (bx, by) = (F64(to.x) - F64(x) - 0.5, F64(to.y) - F64(y) - 0.5)
+  (run, rise) = (bx - ax, by - ay)
+  if ax * run + ay * rise < 0.0 < bx * run + by * rise {
+    (ax * by - ay * bx).abs() / run.hypot(rise)
+  } else {
+    min(ax.hypot(ay), bx.hypot(by))
+  }
+}
+
+test "the dots that the pen passes over are covered, and all of them are in the box" {
+  text = each("Wÿ", "Ễg", "j_")
+  (width, height, align) = each((23, 30, Align.left), (50, 25, :right), (31, 60, :center))
+  dots = cover(text, width, height, align)
+  line = font.set_line(text)
+  placement = place(line, width, height, align)
+  for y in -2..height + 2 {
+    for x in -2..width + 2 {
+      distances = line.segments.map(segment => {
+        distance(placement.apply(segment.from), placement.apply(segment.to), x, y)
+      })
+
+      inside = F64(pen_radius * placement.scale) - (distances.min() else panic("it has strokes"))
+      amount = if 0 <= x < width and 0 <= y < height { dots[y * width + x] } else { 0 }
+      expect (F64(amount) - 255.0 * (inside + 0.5).clamp(0.0, 1.0)).abs() < 1.0
+    }
+  }
+}
+
+// 20 dots is the lowest box that's allowed, and a capital with two accents needs 24.
+test "at the smallest size, no character is lost on the black plane or looks like another" {
+  height = each(20, 24)
+  var seen = Map<List<Bool>, Text>(), alike = List<Text>()
+  for code in 32..0x2100 {
+    text = "H{Char.of(u32(code)) else panic("it's below the surrogates")}"
+    if unicode.nfc(text[1..]) != text[1..] or unicode.nfc(text).char_count() < 2 { continue }
+    dots = cover(text, 50, height, :left) catch _ { continue }
+    if seen.put(dots.map(amount => amount >= 128), text[1..]) is some(other) {
+      alike.push(other + text[1..])
+    }
+  }
+
+  expect seen.size > 400 and alike == [" \u{a0}", "ÐĐ"]
+}
