@@ -9,6 +9,7 @@ import ./picture
 import ./png/decode
 import ./problem { Problem }
 import ./row { Dye, full, no_dye }
+import ./rules
 import ./shapes
 
 // An element that's the same for everyone is worked out once for the whole batch.
@@ -45,7 +46,7 @@ pub fn Design.new(
 }
 
 pub fn Design.passes_for(self, rider: [Text], load: fn(Str) -> List<u8> fails Problem) -> Passes {
-  claim if succeeds { is_card_for(result, @layout, @short_length) }
+  claim if succeeds { rules.is_card_for(result, @layout, @short_length) }
 
   var drawn = Canvas.new(@layout.width, @layout.height)
   for at, element in @layout.elements {
@@ -58,14 +59,9 @@ pub fn Design.passes_for(self, rider: [Text], load: fn(Str) -> List<u8> fails Pr
   passes.separate(drawn, @layout.keep_clear, @short_length)
 }
 
-pub spec fn is_card_for(card: Passes, layout: Layout, short_length: Int) -> Bool {
-  card.width() == layout.width
-    and card.height() == layout.height
-    and (every area in layout.keep_clear { card.is_bare_over(area) })
-    and card.has_least_panels(short_length)
-}
-
 fn marks(element: Element, rider: [Text], load: fn(Str) -> List<u8> fails Problem) -> List<Mark> {
+  claim if succeeds { rules.are_marks_for(result, element, rider) }
+
   content_marks(element.content, element.area, rider, load) catch problem {
     fail problem.on_line(element.line)
   }
@@ -92,22 +88,22 @@ fn content_marks(
       Mark { area, cover: shapes.rounded_box(area.width, area.height, 0), ink: :dye(no_dye) },
       Mark { area, cover: barcode.cover(value.fill(rider), area.width, area.height), ink: :black },
     ]
-    :picture(file, in_black) => {
+    :picture(file, is_black) => {
       name = file.fill(rider)
       contents = load(name)
       image = decode.decode(contents) catch reason {
         fail Problem { message: "the picture '{name}' {reason.message}" }
       }
 
-      [if in_black { picture.in_black(image, area) } else { picture.in_color(image, area) }]
+      [if is_black { picture.in_black(image, area) } else { picture.in_color(image, area) }]
     }
   }
 }
 
 // Black goes to the black plane however it's spelled, and is never mixed from dyes.
 fn parse_ink(color: Str) -> Ink {
-  claim if succeeds { is_ink_named(result, color) }
-  claim if is_black(color) or color == "white" { succeeds }
+  claim if succeeds { rules.is_ink_named(result, color) }
+  claim if rules.is_black(color) or color == "white" { succeeds }
 
   rgb = parse_rgb(color)
     else fail Problem { message: "expected black, white or #rrggbb, but found '{color}'" }
@@ -117,19 +113,6 @@ fn parse_ink(color: Str) -> Ink {
     magenta: full - u8((rgb >> 8) & 255),
     cyan: full - u8(rgb >> 16),
   })
-}
-
-spec fn is_black(color: [u8]) -> Bool { color == "black".bytes or color == "#000000".bytes }
-
-spec fn is_ink_named(ink: Ink, color: [u8]) -> Bool {
-  if is_black(color) { return ink is :black }
-  if color == "white".bytes { return ink == :dye(no_dye) }
-  color.size == 7
-    and color[0] == '#'
-    and ink is :dye(dye)
-    and dye.cyan == 255 - value_of_digits(color[1..3], 16)
-    and dye.magenta == 255 - value_of_digits(color[3..5], 16)
-    and dye.yellow == 255 - value_of_digits(color[5..7], 16)
 }
 
 fn parse_rgb(color: Str) -> Int? {

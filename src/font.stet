@@ -148,7 +148,8 @@ spec fn strokes_from(chars: [Char], origins: [Point]) -> [Segment] {
 }
 
 // Whether the line has every stroke of every character, and no others. It leaves out the spacing.
-pub spec fn Strokes.spells(self, chars: [Char]) -> Bool {
+pub spec fn Strokes.spells(self, text: Str) -> Bool {
+  chars = unicode.nfd(text).char_list()
   can_set(chars) and any origins: List<Point> {
     origins.size == chars.size and identical(@segments, strokes_from(chars, origins))
   }
@@ -157,9 +158,7 @@ pub spec fn Strokes.spells(self, chars: [Char]) -> Bool {
 // Sets a line of text. A character that the font lacks is refused, and never skipped or replaced.
 pub fn set_line(text: Str) -> Strokes {
   claim succeeds == can_set(unicode.nfd(text).char_list())
-  claim if succeeds {
-    result.spells(unicode.nfd(text).char_list()) and result.is_within_bounds()
-  }
+  claim if succeeds { result.spells(text) and result.is_within_bounds() }
 
   chars = unicode.nfd(text).char_list()
   var line = Strokes {}, pen = F32(0), letter_middle = F32(0), letter_top = F32(0)

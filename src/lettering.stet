@@ -1,7 +1,6 @@
 // Fits a line of text into a box, and works out how much of each dot it covers.
 part proofs/lettering
 
-import unicode
 import ./font { Point, Segment, Strokes }
 import ./geometry { Length }
 import ./problem { Problem }
@@ -71,7 +70,7 @@ fn place(line: Strokes, width: Length, height: Length, align: Align) -> Placemen
 }
 
 pub fn cover(text: Str, width: Length, height: Length, align: Align) -> List<u8> {
-  claim if succeeds { shows(result, unicode.nfd(text).char_list(), width, height) }
+  claim if succeeds { shows(result, text, width, height) }
 
   var dots = List.filled(width * height, u8(0))
   line = font.set_line(text)
@@ -236,10 +235,10 @@ spec fn is_drawn(
 
 // Whether the dots are every stroke of every character, at a size that can be read, and with no
 // stroke over the edge of the box.
-pub spec fn shows(dots: [u8], chars: [Char], width: Length, height: Length) -> Bool {
+pub spec fn shows(dots: [u8], text: Str, width: Length, height: Length) -> Bool {
   opaque
   any line: Strokes {
-    line.spells(chars)
+    line.spells(text)
       and any placement: Placement { is_drawn(dots, line, placement, width, height) }
   }
 }

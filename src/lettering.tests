@@ -1,3 +1,5 @@
+import unicode
+
 fn sketch(text: Str, width: Length, align: Align) -> List<Text> {
   var rows = List<Text>()
   for row in cover(text, width, 20, align).chunks(width) {

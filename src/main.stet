@@ -13,6 +13,7 @@ import ./output
 import ./passes { Passes, Plane }
 import ./problem { Problem }
 import ./report { Usage }
+import ./rules
 
 // Splits fare cards into color, black and clear-coat passes, on the least ribbon that will do.
 data Options {
@@ -43,7 +44,7 @@ type Outcome = made(Usage) | refused(Text)
 claim before save_card(card, _) {
   any cli.read<Options>(_, _, _, _, _) returned options {
     any layout.parse(_, _) returned parsed {
-      design.is_card_for(card, parsed, options.short_panel else (parsed.width + 1) / 2)
+      rules.is_card_for(card, parsed, options.short_panel else (parsed.width + 1) / 2)
     }
   }
 }

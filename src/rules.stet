@@ -1,0 +1,58 @@
+// Says what a layout should put on a rider's card. Only claims use this module.
+import ./barcode
+import ./canvas { Ink, Mark }
+import ./geometry { Area }
+import ./layout { Element, Layout }
+import ./lettering
+import ./passes { Passes }
+import ./row { no_dye }
+
+pub spec fn is_card_for(card: Passes, layout: Layout, short_length: Int) -> Bool {
+  card.width() == layout.width
+    and card.height() == layout.height
+    and (every area in layout.keep_clear { card.is_bare_over(area) })
+    and card.has_least_panels(short_length)
+}
+
+pub spec fn is_black(color: [u8]) -> Bool { color == "black".bytes or color == "#000000".bytes }
+
+pub spec fn is_ink_named(ink: Ink, color: [u8]) -> Bool {
+  if is_black(color) { return ink is :black }
+  if color == "white".bytes { return ink == :dye(no_dye) }
+  color.size == 7
+    and color[0] == '#'
+    and ink is :dye(dye)
+    and dye.cyan == 255 - value_of_digits(color[1..3], 16)
+    and dye.magenta == 255 - value_of_digits(color[3..5], 16)
+    and dye.yellow == 255 - value_of_digits(color[5..7], 16)
+}
+
+// It leaves out the shape of a rounded corner, and a picture's dots.
+pub spec fn are_marks_for(marks: [Mark], element: Element, rider: [Text]) -> Bool {
+  area = element.area
+  (every mark in marks { mark.area == area }) and match element.content {
+    :box(color, radius) => marks is [mark]
+      and is_ink_named(mark.ink, color.filled(rider))
+      and (radius > 0 or is_solid(mark))
+    :text(color, _, words) => marks is [mark]
+      and is_ink_named(mark.ink, color.filled(rider))
+      and shows_words(mark.cover, words.filled(rider), area)
+    :code(value) => marks is [ground, bars]
+      and ground.ink == :dye(no_dye)
+      and is_solid(ground)
+      and bars.ink is :black
+      and barcode.shows(bars.cover, value.filled(rider), area.width, area.height)
+    :picture(_, in_black) => marks is [mark]
+      and if in_black { mark.ink is :black } else { mark.ink is :picture(_) }
+  }
+}
+
+spec fn is_solid(mark: Mark) -> Bool {
+  every amount in mark.cover { amount == 255 }
+}
+
+spec fn shows_words(cover: [u8], words: [u8], area: Area) -> Bool {
+  any text: Text {
+    text.bytes == words and lettering.shows(cover, text, area.width, area.height)
+  }
+}
