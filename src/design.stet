@@ -21,6 +21,16 @@ pub type Design {
   pub readonly short_length: Length,
   layers: List<Layer>,
 }
+  claim @layers.size == @layout.elements.size
+
+  // The marks that are kept for the whole batch are right for any rider.
+  claim every at, layer in @layers {
+    if layer is :fixed(marks) {
+      @layout.elements.get(at) is some(element)
+        and element.content.is_fixed()
+        and rules.are_marks_for(marks, element, [])
+    }
+  }
 
 // A short panel is half as long as the card, unless `short_panel` gives its length. Here and
 // below, `load` returns the contents of the picture file with a given name.
@@ -47,16 +57,55 @@ pub fn Design.new(
 
 pub fn Design.passes_for(self, rider: [Text], load: fn(Str) -> List<u8> fails Problem) -> Passes {
   claim if succeeds { rules.is_card_for(result, @layout, @short_length) }
+  claim if succeeds { rules.prints_as_drawn(result, @layout, rider) }
 
   var drawn = Canvas.new(@layout.width, @layout.height)
+  spec var done = List<List<Mark>>()
   for at, element in @layout.elements {
+    invariant drawn.width == @layout.width and drawn.height() == @layout.height
+    invariant done.size == at
+    invariant every i in 0..at { rules.are_marks_for(done[i], @layout.elements[i], rider) }
+    invariant every y in 0..drawn.height() {
+      every x in 0..drawn.width { drawn.dot(x, y) == rules.painted(done, x, y) }
+    }
+
     match @layers[at] {
-      :fixed(fixed) => for mark in fixed { drawn.draw(mark) }
-      :personal => for mark in marks(element, rider, load) { drawn.draw(mark) }
+      :fixed(fixed) => {
+        proof rules.fixed_marks_suit_anyone(fixed, element, rider)
+        draw_marks(edit drawn, fixed)
+        spec done = done + [fixed]
+      }
+      :personal => {
+        personal = marks(element, rider, load)
+        draw_marks(edit drawn, personal)
+        spec done = done + [personal]
+      }
     }
   }
 
-  passes.separate(drawn, @layout.keep_clear, @short_length)
+  card = passes.separate(drawn, @layout.keep_clear, @short_length)
+  prove rules.prints_layers(card, @layout, rider, done)
+  card
+}
+
+fn draw_marks(edit drawn: Canvas, layer: [Mark]) {
+  claim drawn.width == (old drawn).width and drawn.height() == (old drawn).height()
+  claim every y in 0..drawn.height() {
+    every x in 0..drawn.width {
+      drawn.dot(x, y) == rules.under_marks((old drawn).dot(x, y), layer, x, y)
+    }
+  }
+
+  for at, mark in layer {
+    invariant drawn.width == (old drawn).width and drawn.height() == (old drawn).height()
+    invariant every y in 0..drawn.height() {
+      every x in 0..drawn.width {
+        drawn.dot(x, y) == rules.under_marks((old drawn).dot(x, y), layer[..at], x, y)
+      }
+    }
+
+    drawn.draw(mark)
+  }
 }
 
 fn marks(element: Element, rider: [Text], load: fn(Str) -> List<u8> fails Problem) -> List<Mark> {

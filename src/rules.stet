@@ -5,7 +5,8 @@ import ./geometry { Area }
 import ./layout { Element, Layout }
 import ./lettering
 import ./passes { Passes }
-import ./row { no_dye }
+import ./row { Dot, bare, no_dye }
+import ./template
 
 pub spec fn is_card_for(card: Passes, layout: Layout, short_length: Int) -> Bool {
   card.width() == layout.width
@@ -54,5 +55,56 @@ spec fn is_solid(mark: Mark) -> Bool {
 spec fn shows_words(cover: [u8], words: [u8], area: Area) -> Bool {
   any text: Text {
     text.bytes == words and lettering.shows(cover, text, area.width, area.height)
+  }
+}
+
+// What a dot becomes when marks are drawn over it in turn.
+pub spec fn under_marks(dot: Dot, marks: [Mark], x: Int, y: Int) -> Dot {
+  mark = marks.last() else return dot
+  mark.over(under_marks(dot, marks[..marks.size - 1], x, y), x, y)
+}
+
+// A dot of a blank, coated card, once each layer of marks has been drawn.
+pub spec fn painted(layers: [List<Mark>], x: Int, y: Int) -> Dot {
+  marks = layers.last() else return Dot { dye: no_dye, black: 0, coat: 255 }
+  under_marks(painted(layers[..layers.size - 1], x, y), marks, x, y)
+}
+
+pub spec fn is_kept_clear(layout: Layout, x: Int, y: Int) -> Bool {
+  any area in layout.keep_clear { area.has(x, y) }
+}
+
+// Whether there's a layer of marks for each element, and the card prints just what they draw.
+pub spec fn prints_layers(
+  card: Passes,
+  layout: Layout,
+  rider: [Text],
+  layers: [List<Mark>],
+) -> Bool {
+  layers.size == layout.elements.size
+    and (every at, element in layout.elements { are_marks_for(layers[at], element, rider) })
+    and every y in 0..card.height() {
+      every x in 0..card.width() {
+        card.printed(x, y) == if is_kept_clear(layout, x, y) { bare } else { painted(layers, x, y) }
+      }
+    }
+}
+
+pub spec fn prints_as_drawn(card: Passes, layout: Layout, rider: [Text]) -> Bool {
+  any layers: List<List<Mark>> { prints_layers(card, layout, rider, layers) }
+}
+
+pub proof fn fixed_marks_suit_anyone(marks: [Mark], element: Element, rider: [Text]) {
+  require element.content.is_fixed(), are_marks_for(marks, element, [])
+  claim are_marks_for(marks, element, rider)
+
+  match element.content {
+    :box(color, _) => template.fixed_ignores_the_rider(color, rider)
+    :text(color, _, words) => {
+      template.fixed_ignores_the_rider(color, rider)
+      template.fixed_ignores_the_rider(words, rider)
+    }
+    :code(value) => template.fixed_ignores_the_rider(value, rider)
+    :picture(_, _) => {}
   }
 }
