@@ -1,4 +1,6 @@
 // Says what a layout should put on a rider's card. Only claims use this module.
+part proofs/rules
+
 import ./barcode
 import ./canvas { Ink, Mark }
 import ./geometry { Area }
@@ -107,4 +109,88 @@ pub proof fn fixed_marks_suit_anyone(marks: [Mark], element: Element, rider: [Te
     :code(value) => template.fixed_ignores_the_rider(value, rider)
     :picture(_, _) => {}
   }
+}
+
+// The rest says from the rider's side what can't happen to a card that prints its layers.
+
+spec fn may_take_dye(element: Element, rider: [Text]) -> Bool {
+  match element.content {
+    :box(color, _) | :text(color, _, _) =>
+      not is_black(color.filled(rider)) and color.filled(rider) != "white".bytes
+    :code(_) => false
+    :picture(_, in_black) => not in_black
+  }
+}
+
+// Black lettering and codes never put dye on a card, and so never cost a color panel.
+pub proof fn dye_is_only_in_colored_elements(
+  card: Passes,
+  layout: Layout,
+  rider: [Text],
+  layers: [List<Mark>],
+  x: Int,
+  y: Int,
+) {
+  require prints_layers(card, layout, rider, layers), 0 <= x < card.width(), 0 <= y < card.height()
+  require every element in layout.elements {
+    not (element.area.has(x, y) and may_take_dye(element, rider))
+  }
+
+  claim card.printed(x, y).dye == no_dye
+
+  prove every at in 0..layers.size { keeps_dye_off(layers[at], x, y) } by {
+    adds_no_dye(layers[at], layout.elements[at], rider, x, y)
+  }
+
+  stays_without_dye(layers, x, y)
+}
+
+// Whether neither a keep-clear area nor a later element lies over a dot of the element at `at`.
+spec fn is_on_top(card: Passes, layout: Layout, at: Int, x: Int, y: Int) -> Bool {
+  0 <= x < card.width()
+    and 0 <= y < card.height()
+    and 0 <= at < layout.elements.size
+    and layout.elements[at].area.has(x, y)
+    and not is_kept_clear(layout, x, y)
+    and every later in at + 1..layout.elements.size { not layout.elements[later].area.has(x, y) }
+}
+
+// Whatever is behind it, black lettering is solid black, with no dye, where it half covers a dot.
+pub proof fn black_lettering_is_solid(
+  card: Passes,
+  layout: Layout,
+  rider: [Text],
+  layers: [List<Mark>],
+  at: Int,
+  x: Int,
+  y: Int,
+) {
+  require prints_layers(card, layout, rider, layers), is_on_top(card, layout, at, x, y)
+  require layout.elements[at].content is :text(color, _, _) and is_black(color.filled(rider))
+  claim layers[at] is [letters]
+    and if letters.cover[letters.area.position(x, y)] >= 128 {
+      card.printed(x, y).black == 255 and card.printed(x, y).dye == no_dye
+    }
+
+  top_layer_decides(card, layout, rider, layers, at, x, y)
+}
+
+// Whatever is behind it, a code's box has no dye, and has black just where the bars are.
+pub proof fn a_code_is_black_on_white(
+  card: Passes,
+  layout: Layout,
+  rider: [Text],
+  layers: [List<Mark>],
+  at: Int,
+  x: Int,
+  y: Int,
+) {
+  require prints_layers(card, layout, rider, layers), is_on_top(card, layout, at, x, y)
+  require layout.elements[at].content is :code(_)
+  claim card.printed(x, y).dye == no_dye
+  claim layers[at] is [_, bars]
+    and card.printed(x, y).black
+      == if bars.cover[bars.area.position(x, y)] >= 128 { 255 } else { 0 }
+
+  top_layer_decides(card, layout, rider, layers, at, x, y)
 }
