@@ -5,6 +5,9 @@ import ./row { full }
 
 // A pixel's value is the amount of ink, and the palette only tints it for people who look at it.
 pub fn plane_png(card: Passes, plane: Plane) -> List<u8> {
+  // The file's header gives the plane's own size, and so the ribbon that it takes.
+  claim result.be32(16) == card.line(plane, 0).size and result.be32(20) == card.height()
+
   width = card.line(plane, 0).size
   encode.encode(width, card.height(), :indexed(palette(plane)), (y, edit pixels) => {
     pixels.copy_from(card.line(plane, y))

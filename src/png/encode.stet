@@ -13,6 +13,7 @@ const up_filter = 2
 // `fill_row` is given each y in turn, and has to set every byte of that row.
 pub fn encode(width: Int, height: Int, format: Format, fill_row: fn(Int, edit [u8])) -> List<u8> {
   require width > 0, height > 0
+  claim result.be32(16) == width and result.be32(20) == height
 
   (color_type, row_size) = match format {
     :rgb => (u8(2), 3 * width)
@@ -44,6 +45,9 @@ simd fn subtract(row: [u8], above: [u8], edit differences: [u8]) {
 }
 
 pub fn add_chunk(edit file: List<u8>, kind: Str, contents: [u8]) {
+  claim file.size == (old file).size + 8 + kind.size + contents.size
+  claim file.starts_with(old file) and appears_at(file, contents, (old file).size + 4 + kind.size)
+
   file.put_be32(u32(contents.size))
   start = file.size
   file.extend(kind)
