@@ -49,8 +49,23 @@ claim before save_card(card, _) {
   }
 }
 
+claim before make_cards(batch, _) {
+  any parse_riders(_) returned parsed { batch.riders == parsed.1 }
+}
+
+// Nothing is saved until the folder has been locked and found empty, and nothing else is written.
+claim before io.save(_, _, _) { reserve_folder returned _ }
+claim before make_cards(_, out) { reserve_folder(out) returned _ and not make_cards called }
+claim never uses files except [files.read, reserve_folder, save_card, save_report]
+claim never uses save_card except [make_cards]
+claim never uses save_report except [make_cards]
+
 // Returns the names of the columns, and the riders.
 fn parse_riders(text: Str) -> (List<Text>, List<Rider>) {
+  claim if succeeds {
+    every at, rider in result.1 { rider.card == at + 1 }
+  }
+
   var reader = csv.named_reader(text, ','), riders = List<Rider>()
   while reader.next() {
     riders.push(Rider { card: riders.size + 1, line: reader.line, cells: reader.row })
@@ -85,22 +100,61 @@ fn read_batch(options: Options) -> Batch {
 // batch can be taken for one of this batch's. The lock keeps out a run that starts at the same
 // time.
 fn reserve_folder(out: Path) -> io.Lock {
+  claim before io.list_names(_) { io.lock returned _ }
+  claim if succeeds {
+    any io.list_names(folder) returned names { folder == out and names.is_empty() }
+  }
+
+  claim never uses files except [files.read, io.make_folders, io.lock]
+
   io.make_folders(out)
   lock = io.lock("{out}/")
   if not io.list_names(out).is_empty() { fail io.error(out, :not_empty) }
   lock
 }
 
+fn card_folder(out: Path, card: Int) -> Path { "{out}/{report.card_name(card)}" }
+fn plane_file(folder: Path, plane: Plane) -> Path { "{folder}/{plane.name}.png" }
+fn report_file(out: Path) -> Path { "{out}/ribbon.csv" }
+
 fn save_card(card: Passes, folder: Path) {
+  claim if succeeds {
+    every plane: Plane {
+      any io.save(path, contents, _) returned _ {
+        path == plane_file(folder, plane) and contents == output.plane_png(card, plane)
+      }
+    }
+  }
+
+  claim io.save.calls.size <= 6
+  claim never uses files except [io.make_folders, io.save]
+
   io.make_folders(folder, durable: false)
   for plane in Plane.all {
-    io.save("{folder}/{plane.name}.png", output.plane_png(card, plane), durable: false)
+    io.save(plane_file(folder, plane), output.plane_png(card, plane), durable: false)
   }
 
   io.save("{folder}/preview.png", output.preview_png(card), durable: false)
 }
 
 fn make_card(batch: Batch, rider: Rider, out: Path) -> Outcome {
+  claim before save_card(card, folder) {
+    rules.prints_as_drawn(card, batch.design.layout, rider.cells)
+      and folder == card_folder(out, rider.card)
+  }
+
+  // A card that's saved is counted as it is, and a refused rider leaves nothing in the folder.
+  claim if succeeds {
+    match result {
+      :made(usage) => save_card.calls.size == 1 and any save_card(card, _) returned _ {
+        usage.card == rider.card
+          and usage.panels == card.panels
+          and usage.ribbon == card.ribbon_length()
+      }
+      :refused(_) => save_card never called
+    }
+  }
+
   name = report.card_name(rider.card)
   card = batch.design.passes_for(
     rider.cells,
@@ -109,23 +163,84 @@ fn make_card(batch: Batch, rider: Rider, out: Path) -> Outcome {
     return :refused("card {name} (riders line {rider.line}) wasn't made: {problem.message}")
   }
 
-  save_card(card, "{out}/{name}")
+  save_card(card, card_folder(out, rider.card))
   :made(Usage { card: rider.card, panels: card.panels, ribbon: card.ribbon_length() })
+}
+
+fn make_each_card(batch: Batch, out: Path) -> List<Outcome> {
+  claim never uses save_card except [make_card]
+  claim if succeeds {
+    result.size == batch.riders.size and make_card.calls.size == result.size
+  }
+
+  claim if succeeds {
+    every at, rider in batch.riders {
+      any make_card(from, asked, into) returned outcome {
+        identical(from, batch) and asked == rider and into == out and outcome == result[at]
+      }
+    }
+  }
+
+  cores.map(batch.riders, rider => make_card(batch, rider, out))
+}
+
+spec fn usage_of(outcome: Outcome) -> Usage? {
+  if outcome is :made(usage) { usage } else { none }
+}
+
+// The report comes last, so a folder that has one is complete, even after a power cut.
+fn save_report(usages: [Usage], out: Path) {
+  claim before io.save(path, contents, _) {
+    io.sync_tree(out) returned _
+      and path == report_file(out)
+      and contents == report.ribbon_csv(usages).bytes
+  }
+
+  claim if succeeds { io.save returned _ }
+  claim never uses files except [io.sync_tree, io.save]
+
+  io.sync_tree(out)
+  io.save(report_file(out), report.ribbon_csv(usages))
 }
 
 // Returns whether every rider got a card.
 fn make_cards(batch: Batch, out: Path) -> Bool {
+  claim before save_card(card, _) {
+    rules.is_card_for(card, batch.design.layout, batch.design.short_length)
+      and save_report never called
+  }
+
+  // The report has a row for each card that was made, in order, and the summary adds up the same.
+  claim before save_report(usages, folder) {
+    folder == out and any make_each_card(asked, into) returned made {
+      identical(asked, batch)
+        and into == out
+        and usages == made.filter_map(outcome => usage_of(outcome))
+    }
+  }
+
+  claim before io.write_stdout(text) {
+    any save_report(usages, _) returned _ {
+      text == report.summary(usages, batch.design.layout.width).bytes
+    }
+  }
+
+  claim if succeeds { save_report returned _ and io.write_stdout returned _ }
+  claim make_each_card.calls.size <= 1
+  claim never uses save_card except [make_each_card]
+
   var usages = List<Usage>()
-  for outcome in cores.map(batch.riders, rider => make_card(batch, rider, out)) {
+  outcomes = make_each_card(batch, out)
+  for at, outcome in outcomes {
+    invariant usages == outcomes[..at].filter_map(each => usage_of(each))
+
     match outcome {
       :made(usage) => usages.push(usage)
       :refused(reason) => complain(reason)
     }
   }
 
-  // The report comes last, so a folder that has one is complete, even after a power cut.
-  io.sync_tree(out)
-  io.save("{out}/ribbon.csv", report.ribbon_csv(usages))
+  save_report(usages, out)
   io.write_stdout(report.summary(usages, batch.design.layout.width))
   usages.size == batch.riders.size
 }
