@@ -32,8 +32,18 @@ table Statement | name_in_layout: Str | operands: Str {
 
 // `columns` are the names that the layout's fields may use.
 pub fn parse(text: Str, columns: [Text]) -> Layout {
+  // No keep-clear line is dropped or misread, and no other line makes a keep-clear area.
+  claim if succeeds {
+    result.keep_clear
+      == text.trim_prefix("\u{feff}").lines().filter_map(line => area_kept_clear_by(line.trim()))
+  }
+
   var layout = Layout {}, is_first = true
-  for index, line in text.trim_prefix("\u{feff}").lines() {
+  lines = text.trim_prefix("\u{feff}").lines()
+  for index, line in lines {
+    invariant layout.keep_clear
+      == lines[..index].filter_map(each => area_kept_clear_by(each.trim()))
+
     trimmed = line.trim()
     if trimmed.is_empty() or trimmed.starts_with("#") { continue }
     layout.add(trimmed, index + 1, is_first, columns) catch problem {
@@ -46,8 +56,34 @@ pub fn parse(text: Str, columns: [Text]) -> Layout {
   layout
 }
 
+spec fn area_kept_clear_by(line: [u8]) -> Area? {
+  words = line.word_list()
+  if words.first() == "keep-clear".bytes { area_in(words[1..]) } else { none }
+}
+
+spec fn area_in(words: [List<u8>]) -> Area? {
+  if words.size < 4 { return none }
+  left = try Offset.of(value_of_digits(words[0], 10))
+  top = try Offset.of(value_of_digits(words[1], 10))
+  width = try Length.of(value_of_digits(words[2], 10))
+  height = try Length.of(value_of_digits(words[3], 10))
+  Area { left, top, width, height }
+}
+
+spec fn starts_at_a_word(text: [u8]) -> Bool { text.size == 0 or not text[0].is_space() }
+
 fn Layout.add(edit self, text: Str, line: Int, is_first: Bool, columns: [Text]) {
-  name = text.words_n(2)[0]
+  proved require text.size > 0 and starts_at_a_word(text)
+  claim if succeeds {
+    @keep_clear
+      == if area_kept_clear_by(text) is some(area) {
+        old @keep_clear + [area]
+      } else {
+        old @keep_clear
+      }
+  }
+
+  name = text.words().first() else panic("blank lines are skipped")
   statement = Statement.all.first_where(each => each.name_in_layout == name)
     else fail Problem { message: "there's no statement named '{name}'" }
   var operands = Operands { statement, rest: text[name.size..].trim_start() }
@@ -78,6 +114,10 @@ fn Operands.usage(self) -> Problem {
 }
 
 fn Operands.word(edit self) -> Text {
+  claim if succeeds and starts_at_a_word(old @rest) {
+    (old @rest).word_list() == [result.bytes] + @rest.word_list() and starts_at_a_word(@rest)
+  }
+
   word: Text = @rest.words().first() else fail @usage()
   @rest = @rest[word.size..].trim_start()
   word
@@ -92,12 +132,22 @@ fn Operands.remainder(edit self) -> Text {
 }
 
 fn Operands.number(edit self, least: Int) -> Offset {
+  claim if succeeds and starts_at_a_word(old @rest) {
+    words = (old @rest).word_list()
+    words.size > 0
+      and result == value_of_digits(words[0], 10)
+      and @rest.word_list() == words[1..]
+      and starts_at_a_word(@rest)
+  }
+
   word = @word()
   if word.parse_digits(10) is some(number) and least <= number <= max_side { return number }
   fail Problem { message: "expected a number from {least} to {max_side}, but found '{word}'" }
 }
 
 fn Operands.area(edit self, card_width: Int, card_height: Int) -> Area {
+  claim if succeeds and starts_at_a_word(old @rest) { area_in((old @rest).word_list()) == result }
+
   area = Area { left: @number(0), top: @number(0), width: @number(1), height: @number(1) }
   if not area.fits_on(card_width, card_height) {
     fail Problem { message: "this runs off the card, which is {card_width} by {card_height} dots" }
