@@ -1,6 +1,7 @@
 // These tests run the real main on a simulated machine.
 import server/scenarios { CommandResult, check_concurrent, read_file, read_file_bytes, run_command }
-import server/scenarios { write_file }
+import server/scenarios { main_host, write_file }
+import ./png/decode
 import ./png/encode
 
 const two_boxes = "card 30 2\nkeep-clear 10 0 2 2\nbox 0 0 4 2 #ff0000\nbox 26 0 4 2 \{tint}\n"
@@ -94,6 +95,37 @@ test "whatever fails, a folder that has a report has its cards" with scenarios {
   })
 }
 
+// Returns each file below a folder, by its path from there.
+fn files_in(folder: Str) -> Map<Text, List<u8>> {
+  var files = Map<Text, List<u8>>()
+  main_host().edit_disk((edit disk) => {
+    for path, contents in disk.files {
+      if path.strip_prefix("{folder}/") is some(name) { files[name] = contents }
+    }
+  })
+
+  files
+}
+
+test "whatever fails, a folder that has a report is the same as after a quiet run" with scenarios {
+  with_tool(() => {
+    write_file("riders", "tint\nblack\nteal\n#00ff00\n")
+    expect run_command("layout riders -o quiet").exit_code == 1
+    simulate(() => { _ = run_command("layout riders -o out") })
+    scenarios.power_loss()
+    if read_file("out/ribbon.csv") is not none { expect files_in("out") == files_in("quiet") }
+  })
+}
+
+test "a file that's already in the folder is kept, and gets no cards beside it" with scenarios {
+  with_tool(() => {
+    name = each("ribbon.csv", "0001/black.png", "0007/cyan.png", ".hidden")
+    write_file("out/{name}", "mine")
+    expect run_command("layout one -o out") == refused("out: the folder isn't empty")
+    expect files_in("out").keys() == [name] and read_file("out/{name}") == "mine"
+  })
+}
+
 test "a rider's photo comes from the pictures folder, and nowhere else" with scenarios {
   with_tool(() => {
     photo = encode.encode(1, 1, :rgb, (_, edit pixels) => pixels.fill(99))
@@ -123,5 +155,120 @@ test "a warning doesn't stop a card" with scenarios {
     expect result.exit_code == 0 and has_card("0001")
     expect result.stderr
       == "farecards: warning: layout line 3 runs into a keep-clear area, which stays empty\n"
+  })
+}
+
+// The model's card is 12 dots by 3. Its inks are yellow, magenta, cyan, black and coat.
+type Inks = [u8; 5]
+type Column = Int where 0 <= it <= 8
+type Extent = Int where 1 <= it <= 4
+type PanelLength = Int where 1 <= it <= 12
+data Patch { left: Column, width: Extent, is_low: Bool }
+type Paint = keep_clear | fixed(Tint) | personal
+type Script = List<(Patch, Paint)> where it.size <= 6
+type Tints = List<Tint?> where it.size <= 3
+
+table Tint | spelling: Str | inks: Inks {
+  black    | "black"       | [0, 0, 0, 255, 255]
+  zeros    | "#000000"     | [0, 0, 0, 255, 255]
+  white    | "white"       | [0, 0, 0, 0, 255]
+  faint    | "#fffffe"     | [1, 0, 0, 0, 255]
+  navy     | "#102080"     | [127, 223, 239, 0, 255]
+}
+
+fn Patch.has(self, x: Int, y: Int) -> Bool { 0 <= x - @left < @width and 0 <= y - Int(@is_low) < 2 }
+
+fn layout_text(script: Script) -> Text {
+  var text = "card 12 3\n"
+  for (patch, paint) in script {
+    area = "{patch.left} {Int(patch.is_low)} {patch.width} 2"
+    text.add(match paint {
+      :keep_clear => "keep-clear {area}\n"
+      :fixed(tint) => "box {area} {tint.spelling}\n"
+      :personal => "box {area} \{tint}\n"
+    })
+  }
+
+  text
+}
+
+fn model_inks(script: Script, riders_tint: Tint, x: Int, y: Int) -> Inks {
+  var inks = Tint.white.inks
+  for (patch, paint) in script {
+    if not patch.has(x, y) { continue }
+    inks = match paint {
+      :keep_clear => return [0; 5]
+      :fixed(tint) => tint.inks
+      :personal => riders_tint.inks
+    }
+  }
+
+  inks
+}
+
+const plane_names: [Str; 5] = ["yellow", "magenta", "cyan", "black", "coat"]
+
+// Checks a card's files against the model and its row of the report. Returns the planes' length.
+fn check_card(script: Script, tint: Tint, short_length: Int, row: [Str]) -> Int {
+  [name, kind, start_text, length_text, _, _] = row else panic("a row has six cells")
+  start = start_text.to_int() else panic("it's a number")
+  var total = 0, colored = List<Int>()
+  for plane, plane_name in plane_names {
+    image = decode.decode(read_file_bytes("out/{name}/{plane_name}.png") else panic("it's saved"))
+    (left, width) = if plane < 3 { (start, length_text.to_int()) } else { (0, some(12)) }
+    expect image.width == width and image.height == 3 and left + image.width <= 12
+    total += image.width
+    for y in 0..3 {
+      for x in 0..12 {
+        is_on_panel = 0 <= x - left < image.width
+        [red, green, blue, _] = if is_on_panel {
+          image.pixels[y * image.width + x - left]
+        } else {
+          [255; 4]
+        }
+
+        coat = if red == 255 { u8(0) } else { 255 }
+        ink = [255 - blue, 255 - green, 255 - red, 255 - red, coat][plane]
+        expect ink == model_inks(script, tint, x, y)[plane]
+        if plane < 3 and ink > 0 { colored.push(x) }
+      }
+    }
+  }
+
+  fits = colored.all(first => colored.all(last => last - first < short_length))
+  expect (kind, length_text) == if fits { ("short", "{short_length}"[..]) } else { ("full", "12") }
+  total
+}
+
+// A rider whose tint is none has a color that doesn't exist.
+test "the saved planes and the report agree with a plain model" (
+  script: Script,
+  riders: Tints,
+  short_panel: PanelLength?,
+) with scenarios {
+  with_tool(() => {
+    write_file("layout", layout_text(script))
+    write_file("riders", "tint\n" + riders.map(tint => "{tint?.spelling else "teal"}\n").join(""))
+    option = if short_panel is some(length) { " --short-panel {length}" } else { "" }
+    result = run_command("layout riders -o out{option}")
+
+    report_text = read_file("out/ribbon.csv") else panic("it's saved")
+    rows = report_text.lines()[1..].map(line => line.split(',').list())
+    var made = 0, total = 0
+    for at, tint in riders {
+      if tint is none and script.any(((_, paint)) => paint is :personal) { continue }
+      ribbon = check_card(script, tint else :white, short_panel else 6, rows[made])
+      expect rows[made][0] == "000{at + 1}" and rows[made][4].to_int() == ribbon
+      made += 1
+      total += ribbon
+    }
+
+    short = rows.count(row => row[1] == "short")
+    millimeters = (F64(total) * 254.0 / 300.0).round() / 10.0
+    expect rows.size == made and files_in("out").size == 6 * made + 1
+    expect result.stdout.starts_with("{made} card")
+    expect result.stdout.contains(": {short} on short color panels, {made - short} on full ones\n")
+    expect result.stdout.contains("used: {millimeters.to_fixed(1)} mm")
+    expect result.exit_code == if made == riders.size { 0 } else { 1 }
   })
 }
