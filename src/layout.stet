@@ -125,6 +125,8 @@ fn Operands.word(edit self) -> Text {
 
 // Takes the rest of the line, which may have spaces in it.
 fn Operands.remainder(edit self) -> Text {
+  claim if succeeds { result == old @rest }
+
   if @rest.is_empty() { fail @usage() }
   remainder: Text = @rest
   @rest = ""

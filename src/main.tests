@@ -1,6 +1,8 @@
 // These tests run the real main on a simulated machine.
 import server/scenarios { CommandResult, check_concurrent, read_file, read_file_bytes, run_command }
 import server/scenarios { main_host, write_file }
+import ./barcode
+import ./lettering
 import ./png/decode
 import ./png/encode
 
@@ -145,6 +147,45 @@ test "a rider's photo comes from the pictures folder, and nowhere else" with sce
     write_file("layout", "picture 0 0 2 2 ann.png")
     expect run_command("layout riders -o other")
       == refused("layout line 1: a picture needs --pictures FOLDER")
+  })
+}
+
+fn black_dots(card: Str) -> List<Bool> {
+  file = read_file_bytes("out/{card}/black.png") else panic("the card was made")
+  decode.decode(file).pixels.map(pixel => pixel[0] == 0)
+}
+
+test "a name and a code get from the riders' file to the black plane unchanged" with scenarios {
+  with_tool(() => {
+    (name, number) = (`Zoë "Z"  Åström-{name}, Jr.`, ` 00123456789, {{a}  "b" `)
+    write_file(
+      "layout",
+      `card 900 22`
+        + "\n"
+        + `text 0 0 900 20 black right No  {name}`
+        + "\n"
+        + `code 0 20 900 2 A  {number}Z`,
+    )
+    cells = ["other", name, number].map(cell => `"` + cell.replace(`"`, `""`) + `"`)
+    write_file("riders", "name2,name,number\n{cells.join(",")}\n")
+    expect run_command("layout riders -o out").exit_code == 0
+
+    wanted = lettering.cover("No  {name}", 900, 20, :right) + barcode.cover("A  {number}Z", 900, 2)
+    expect black_dots("0001") == wanted.map(amount => amount >= 128)
+  })
+}
+
+test "a name or a code that won't fit costs the rider's card, and not its end" with scenarios {
+  with_tool(() => {
+    write_file("layout", "card 132 21\ntext 0 0 132 20 black left \{name}\ncode 0 20 132 1 \{id}")
+    write_file("riders", "name,id\nWolfeschlegelsteinhausen,A\nAl,AB\nAl,A\n")
+    result = run_command("layout riders -o out")
+    expect result.exit_code == 1
+    expect result.stderr.lines().map(line => line.cut_text("wasn't made: ").1 else line) == [
+      "layout line 2: 'Wolfeschlegelsteinhausen' would be too small to read in 132 by 20 dots",
+      "layout line 3: the code 'AB' needs a box 154 dots wide",
+    ]
+    expect has_card("0003") and files_in("out").size == 7
   })
 }
 

@@ -6,9 +6,24 @@ type Piece = literal(Text) | cell(column: Int)
 
 pub type Template { pieces: List<Piece> }
 
+// How a piece is written in a layout.
+spec fn Piece.spelling(self, columns: [Text]) -> [u8] {
+  match self {
+    :literal(literal) => if literal == `{` { `{{`.bytes } else { literal.bytes }
+    :cell(column) => if columns.get(column) is some(name) { ['{'] + name.bytes + ['}'] } else { [] }
+  }
+}
+
 pub fn parse(text: Str, columns: [Text]) -> Template {
+  // None of the text is lost, and each field is the column with just that name.
+  claim if succeeds {
+    result.pieces.flat_map(piece => piece.spelling(columns)) == text.bytes
+  }
+
   var pieces = List<Piece>(), rest = text
   loop {
+    invariant pieces.flat_map(piece => piece.spelling(columns)) + rest.bytes == text.bytes
+
     (literal, after_brace) = rest.cut('{')
     pieces.push(:literal(literal))
     inside = after_brace else return Template { pieces }
