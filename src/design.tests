@@ -81,3 +81,25 @@ test "a picture goes on the color planes, unless it's asked for in black" {
   expect refusal("picture 0 0 2 1 my notes")
     == "layout line 1: the picture 'my notes' isn't a PNG file"
 }
+
+fn black_plane(made: Passes) -> List<Bool> {
+  List.filled_by(made.height(), y => made.line(:black, y).map(ink => ink == 255)).join([])
+}
+
+test "lettering is aligned, and a box is rounded, as the layout says" (align: lettering.Align) {
+  expect black_plane(card("card 40 20\ntext 0 0 40 20 black {align.name} L"))
+    == lettering.cover("L", 40, 20, align).map(amount => amount >= 128)
+  expect black_plane(card("card 40 20\nbox 0 0 40 20 black 7"))
+    == shapes.rounded_box(40, 20, 7).map(amount => amount >= 128)
+}
+
+test "a picture is asked for by just the name that the rider has" {
+  expect refusal(`picture 0 0 2 1 {cell}`, " Logo.PNG")
+    == "layout line 1: the picture ' Logo.PNG' isn't a PNG file"
+}
+
+test "an element with no fields is refused before any rider's card is made" {
+  line =
+    each("box 0 0 9 9 teal", "text 0 0 9 9 black left A", "code 0 0 9 9 A", "picture 0 0 9 9 a")
+  expect Design.new(layout.parse(line, []), none, load) fails Problem { .. }
+}

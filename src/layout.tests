@@ -46,3 +46,27 @@ test "lettering or a code that may be spoiled gets a warning" {
     "layout line 7 is drawn over the code on line 5",
   ]
 }
+
+type Word = short | long | field | brace | two_spaces
+
+test "the rest of a line is kept whole" (words: List<Word>) {
+  var written = "A", wanted = "A"
+  for word in words {
+    (spelling, meaning) = match word {
+      :short => ("#", "#")
+      :long => ("Llanfairpwllgwyngyll–Holyhead", "Llanfairpwllgwyngyll–Holyhead")
+      :field => (`{name}`, "Zoë")
+      :brace => (`{{`, `{`)
+      :two_spaces => ("  .", "  .")
+    }
+
+    written.add(spelling)
+    wanted.add(meaning)
+  }
+
+  start = each("text 1 2 3 4 black left", "code 1 2 3 4", "picture 1 2 3 4")
+  [element] = parse("{start} {written} ", ["name2", "name"]).elements else panic("it has one line")
+  expect element.area == Area { left: 1, top: 2, width: 3, height: 4 }
+  expect element.content is :text(_, _, rest) | :code(rest) | :picture(rest, _)
+    and rest.fill(["other", "Zoë"]) == wanted
+}

@@ -73,6 +73,30 @@ test "a bad file is refused" {
   for size in signature.size..file.size { expect decode(file[..size]) fails :damaged }
 }
 
+test "a file with any one byte changed is refused" {
+  file = file_of(1, 1, [8, 3, 0], [0, 0], [("PLTE", [1, 2, 3])])
+  for at in signature.size..file.size {
+    var changed = copy file
+    changed[at] ^= 1
+    expect decode(changed) fails :damaged
+  }
+}
+
+test "a header that PNG doesn't allow is refused" {
+  header: [u8; 13] = [0, 0, 0, 1, 0, 0, 0, 1, 8, 0, 0, 0, 0]
+  expect read_header(header) succeeds
+  expect read_header(header[..12]) fails :damaged
+
+  // The depth, color type, compression, filtering and interlacing.
+  var changed = copy header
+  changed[each(8..13)] = 5
+  expect read_header(changed) fails :damaged
+}
+
+test "a file with too few or too many pixels is refused" {
+  expect decode(file_of(2, 1, [8, 0, 0], List.filled(each(2, 4), u8(0)))) fails :damaged
+}
+
 type Small = u8 where it <= 16
 type Few = u8 where it <= 4
 
