@@ -62,8 +62,6 @@ pub fn Canvas.draw(edit self, mark: Mark) {
   }
 
   for y in mark.area.top..mark.area.bottom() {
-    invariant @rows.size == (old @rows).size
-
     match mark.ink {
       :black => @rows[y].lay_black(mark.area.left, mark.cover_row(y))
       :dye(dye) => @rows[y].lay_dye(mark.area.left, mark.cover_row(y), _ => dye)

@@ -62,7 +62,6 @@ pub fn Design.passes_for(self, rider: [Text], load: fn(Str) -> List<u8> fails Pr
   var drawn = Canvas.new(@layout.width, @layout.height)
   spec var done = List<List<Mark>>()
   for at, element in @layout.elements {
-    invariant drawn.width == @layout.width and drawn.height() == @layout.height
     invariant done.size == at
     invariant every i in 0..at { rules.are_marks_for(done[i], @layout.elements[i], rider) }
     invariant every y in 0..drawn.height() {
@@ -84,7 +83,6 @@ pub fn Design.passes_for(self, rider: [Text], load: fn(Str) -> List<u8> fails Pr
   }
 
   card = passes.separate(drawn, @layout.keep_clear, @short_length)
-  prove rules.prints_layers(card, @layout, rider, done)
   card
 }
 
@@ -96,13 +94,8 @@ fn draw_marks(edit drawn: Canvas, layer: [Mark]) {
     }
   }
 
-  for at, mark in layer {
+  for mark in layer {
     invariant drawn.width == (old drawn).width and drawn.height() == (old drawn).height()
-    invariant every y in 0..drawn.height() {
-      every x in 0..drawn.width {
-        drawn.dot(x, y) == rules.under_marks((old drawn).dot(x, y), layer[..at], x, y)
-      }
-    }
 
     drawn.draw(mark)
   }

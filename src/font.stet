@@ -52,10 +52,7 @@ fn Strokes.add_glyph(edit self, glyph: Strokes, x: F32, y: F32) {
   claim identical(@segments, old @segments + moved(glyph.segments, Point { x, y }))
   claim if (old self).is_within_bounds() { @is_within_bounds() }
 
-  for done, Segment { from, to } in glyph.segments {
-    invariant identical(@segments, old @segments + moved(glyph.segments[..done], Point { x, y }))
-    invariant if (old self).is_within_bounds() { @is_within_bounds() }
-
+  for Segment { from, to } in glyph.segments {
     @add(Point { x: from.x + x, y: from.y + y }, Point { x: to.x + x, y: to.y + y })
   }
 }

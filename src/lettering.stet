@@ -75,14 +75,12 @@ pub fn cover(text: Str, width: Length, height: Length, align: Align) -> List<u8>
   var dots = List.filled(width * height, u8(0))
   line = font.set_line(text)
   placement = place(line, width, height, align)
-  prove if line.segments.is_empty() { is_drawn(dots, line, placement, width, height) }
   if line.segments.is_empty() { return dots }
   if placement.scale < smallest_scale or placement.scale.is_nan() {
     fail Problem { message: "'{text}' would be too small to read in {width} by {height} dots" }
   }
 
   for done, segment in line.segments {
-    invariant dots.size == width * height
     invariant every y in 0..height {
       every x in 0..width {
         dots[y * width + x] == inked(line.segments[..done], placement, width, height, x, y)

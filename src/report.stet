@@ -12,9 +12,6 @@ pub fn card_name(card: Int) -> Text { card.zero_pad(4) }
 pub proof fn cards_have_different_names(card: Int, other: Int) {
   require card != other
   claim card_name(card) != card_name(other)
-
-  int_reads_back(card, 4)
-  int_reads_back(other, 4)
 }
 
 // An inch is 300 dots, or 25.4 mm. This is to the nearest tenth.

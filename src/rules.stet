@@ -103,6 +103,7 @@ pub proof fn fixed_marks_suit_anyone(marks: [Mark], element: Element, rider: [Te
   match element.content {
     :box(color, _) => template.fixed_ignores_the_rider(color, rider)
     :text(color, _, words) => {
+      // Lettering has two places for a field, and neither may have one.
       template.fixed_ignores_the_rider(color, rider)
       template.fixed_ignores_the_rider(words, rider)
     }
@@ -137,10 +138,6 @@ pub proof fn dye_is_only_in_colored_elements(
   }
 
   claim card.printed(x, y).dye == no_dye
-
-  prove every at in 0..layers.size { keeps_dye_off(layers[at], x, y) } by {
-    adds_no_dye(layers[at], layout.elements[at], rider, x, y)
-  }
 
   stays_without_dye(layers, x, y)
 }

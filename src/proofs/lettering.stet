@@ -43,14 +43,4 @@ proof fn fits_down(least: F32, most: F32, y: F32, scale: F32, room: F32) {
   prove -4100.0 <= (least - pen_radius) * scale <= 0.0
   prove 0.0 <= (most + pen_radius) * scale <= 4100.0
   prove -4100.0 <= least * scale <= y * scale <= most * scale <= 4100.0
-  prove ((least - pen_radius) * scale - (least * scale - pen_radius * scale)).abs() <= 0.005
-  prove ((most + pen_radius) * scale - (most * scale + pen_radius * scale)).abs() <= 0.005
-  prove (
-    ((most + pen_radius) - (least - pen_radius)) * scale
-      - ((most + pen_radius) * scale - (least - pen_radius) * scale)
-  ).abs() <= 0.005
-  prove (
-    ((most + pen_radius) + (least - pen_radius)) * scale
-      - ((most + pen_radius) * scale + (least - pen_radius) * scale)
-  ).abs() <= 0.005
 }

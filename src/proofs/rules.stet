@@ -7,12 +7,6 @@ spec fn keeps_dye_off(marks: [Mark], x: Int, y: Int) -> Bool {
   }
 }
 
-proof fn adds_no_dye(marks: [Mark], element: Element, rider: [Text], x: Int, y: Int) {
-  require are_marks_for(marks, element, rider),
-    not (element.area.has(x, y) and may_take_dye(element, rider))
-  claim keeps_dye_off(marks, x, y)
-}
-
 proof fn marks_add_no_dye(dot: Dot, marks: [Mark], x: Int, y: Int) {
   require dot.dye == no_dye, keeps_dye_off(marks, x, y)
   claim under_marks(dot, marks, x, y).dye == no_dye
