@@ -49,11 +49,16 @@ claim before save_card(card, _) {
   }
 }
 
+// The batch has the riders that were read, and the layout that was read with their columns.
 claim before make_cards(batch, _) {
-  any parse_riders(_) returned parsed { batch.riders == parsed.1 }
+  any parse_riders(_) returned sheet {
+    batch.riders == sheet.1 and any layout.parse(_, columns) returned parsed {
+      columns == sheet.0 and batch.design.layout == parsed
+    }
+  }
 }
 
-// Nothing is saved until the folder has been locked and found empty, and nothing else is written.
+// Nothing is saved until the folder has been reserved, and nothing else is written.
 claim before io.save(_, _, _) { reserve_folder returned _ }
 claim before make_cards(_, out) { reserve_folder(out) returned _ and not make_cards called }
 claim never uses files except [files.read, reserve_folder, save_card, save_report]
