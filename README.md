@@ -47,21 +47,57 @@ the run couldn't start, and 3 if the output is incomplete.
 On four cores it makes about 300 of the demo's cards a second.
 
 ## What's proved
-For any drawn card:
-- Every plane, the clear coat too, is empty over a keep-clear area.
-- Short color panels are chosen exactly when all the colored dots that will be printed fit within
-  their length.
-- The panels stay on the card, and every dot outside the keep-clear areas is printed as it was drawn.
-- Drawing in black puts dots on the black plane and adds no dye, and no dot has both black and dye.
-- A card's ribbon length, in dots, is the total length of its five planes.
+These hold for every card that the command saves, whatever the layout and the riders. They're about
+the planes as they're handed to the PNG writer. src/rules.stet has the main definitions.
+
+**Black**
+- Lettering is drawn in solid black exactly when its color is `black` or `#000000`. No dot has both
+  black and dye.
+- A code's box has black just where its bars are, and no dye, whatever is behind it. That's
+  wherever no keep-clear area or later element lies over it.
+- Dye appears only inside the box of a color picture, or of a box or lettering that's neither black
+  nor white. So black lettering and codes never cost a color panel.
+
+**Keep-clear areas and panels**
+- The keep-clear areas are just those on the layout's `keep-clear` lines. Every plane, the clear coat
+  too, is empty over them.
+- Short panels are chosen exactly when all the colored dots fit within the operator's length, or half
+  the card's if none is given. The panels stay on the card.
+- Every other dot is printed as the elements draw it, in their order and in the colors that they
+  name. Drawing changes nothing outside an element's box, and leaves the clear coat alone.
+
+**Names and codes**
+- A rider's cells are read from the CSV, and put in the fields that name their columns, unchanged.
+- Lettering has every stroke of every character, at no less than the smallest size, or the card is
+  refused. No stroke passes the edge of its box by more than a twentieth of a dot.
+- A code has every bar of a Code 128 that reads as its whole text, with its check symbol and quiet
+  zones, or the card is refused. It's only refused if it's empty, isn't printable ASCII or doesn't fit.
+
+A keep-clear area or a later element can still hide part of a name or a code.
+
+**The report and the folder**
+- ribbon.csv has one row for each card that was saved, with that card's panels and the total length
+  of its five planes, in dots and in millimeters. Each plane's file gives that plane's size.
+- The ribbon used, as printed at the end, is the total of those rows.
+- No two cards have the same number, and a refused rider leaves nothing in the folder.
+- Nothing is saved until the output folder has been found empty. The report is only saved after all
+  of the cards have been saved and synced.
+
+The proofs are about calls that return. They don't rule out a panic, and they rely on the claims of
+Stet's own libraries, such as csv and unicode.
 
 ## What's only tested
-- Reading the layout and the riders, which includes finding the keep-clear areas, and giving black
-  ink to codes and to black lettering.
-- The shapes of boxes, letters and bars, that lettering stays in its box, and scaling and blending.
-  Codes are read back by a decoder in the tests, and haven't been tried on a real scanner.
-- Reading and writing PNG files, the preview, and the report's totals and millimeters.
-- That a folder in use is left alone, and that a folder with a ribbon.csv is complete, even after a
-  crash or a power cut.
+- Reading the rest of the layout: the card's size, and each element's kind, box and operands. So is
+  refusing a box that runs off the card.
+- The font's shapes, the spacing and alignment of letters, where accents go, and that lettering which
+  fits is accepted. The proof shares the pen's formula with the code, so a test checks its shape.
+- The table of Code 128 patterns. It's compared with a second copy, but both were written from
+  memory, and no code has been tried on a real scanner.
+- Rounded corners, and which dots a picture becomes.
+- Reading and writing PNG files, the names of files and folders, the preview, and the summary's
+  counts of cards. Generated layouts of boxes are run through the command, and its files compared
+  with a plain model.
+- That the folder's lock keeps two runs from mixing their cards, and that a folder with a ribbon.csv
+  is complete, even after a crash or a power cut.
 
 Indexes and arithmetic that aren't proved safe are checked at run time.
