@@ -103,3 +103,11 @@ test "an element with no fields is refused before any rider's card is made" {
     each("box 0 0 9 9 teal", "text 0 0 9 9 black left A", "code 0 0 9 9 A", "picture 0 0 9 9 a")
   expect Design.new(layout.parse(line, []), none, load) fails Problem { .. }
 }
+
+test "a picture in black shows on a black box, and color that it hides costs no ribbon" {
+  on_black = card("card 2 1\nbox 0 0 2 1 black\nblack-picture 0 0 2 1 logo.png")
+  expect on_black.line(:black, 0) == [255, 0]
+
+  on_red = card("card 4 1\nbox 0 0 4 1 #ff0000\nblack-picture 0 0 2 1 logo.png")
+  expect on_red.panels == ribbon.Panels { kind: :short, start: 2, length: 2 }
+}
