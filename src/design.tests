@@ -111,3 +111,44 @@ test "a picture in black shows on a black box, and color that it hides costs no 
   on_red = card("card 4 1\nbox 0 0 4 1 #ff0000\nblack-picture 0 0 2 1 logo.png")
   expect on_red.panels == ribbon.Panels { kind: :short, start: 2, length: 2 }
 }
+
+// A PNG file of one pixel.
+fn swatch(color: [u8; 3], opacity: u8) -> List<u8> {
+  var file = encode.encode(1, 1, :indexed(copy color[..]), (_, edit pixels) => pixels.fill(0))
+  ending = file.split_off(file.size - 12)
+  encode.add_chunk(edit file, "tRNS", [opacity])
+  file + ending
+}
+
+// Every dot of a card that's as small as a code allows, and whose pictures are all `file`.
+fn dots_of(elements: Str, file: [u8]) -> List<row.Dot> {
+  parsed = layout.parse("card 132 2\n{elements}", [])
+  made = Design.new(parsed, none, _ => copy file).passes_for([], _ => copy file)
+  List.filled_by(132 * 2, at => made.printed(at % 132, at / 132))
+}
+
+fn backdrop() -> Text { "box 0 0 132 2 {each("black", "#204080")}\n" }
+
+test "nothing shows through a box, a code or an opaque picture" (color: [u8; 3]) {
+  element = each(
+    "box 0 0 132 2 #{color.map(level => Int(level).hex(2)).join("")}",
+    "code 0 0 132 2 A",
+    "picture 0 0 132 2 a",
+    "black-picture 0 0 132 2 a",
+  )
+
+  file = swatch(color, 255)
+  expect dots_of(backdrop() + element, file) == dots_of(element, file)
+}
+
+test "a clear picture leaves what's behind it alone" (color: [u8; 3]) {
+  (behind, file) = (backdrop(), swatch(color, 0))
+  element = "{each("picture", "black-picture")} 0 0 132 2 a"
+  expect dots_of(behind + element, file) == dots_of(behind, file)
+}
+
+test "the soft edge of a logo in black leaves no pale rim" (opacity: u8) {
+  (behind, file) = (backdrop(), swatch([0, 0, 0], opacity))
+  dots = dots_of(behind + "black-picture 0 0 132 2 a", file)
+  expect dots == dots_of(if opacity >= 128 { "box 0 0 132 2 black" } else { behind }, file)
+}
