@@ -28,8 +28,9 @@ starts with `#` is a comment. Sizes are in dots, at 300 to the inch, from the to
 | `picture X Y WIDTH HEIGHT FILE` | Fills the box with a PNG from the `--pictures` folder, cropped evenly to the box's shape. |
 | `black-picture X Y WIDTH HEIGHT FILE` | Does the same in patterns of black dots, which take no color panel. |
 
-Each element covers those before it. A COLOR is `black`, `white` or `#rrggbb`. In a COLOR, WORDS,
-VALUE or FILE, `{name}` stands for the rider's cell in that column, and `{{` for a brace.
+Each element covers those before it, except where a picture is transparent. A COLOR is `black`,
+`white` or `#rrggbb`. In a COLOR, WORDS, VALUE or FILE, `{name}` stands for the rider's cell in that
+column, and `{{` for a brace.
 
 ## Output
 The `--out` folder has to be new or empty. Each rider gets a numbered folder in it, which holds:

@@ -137,7 +137,9 @@ fn content_marks(
         fail Problem { message: "the picture '{name}' {reason.message}" }
       }
 
-      [if is_black { picture.in_black(image, area) } else { picture.in_color(image, area) }]
+      if not is_black { return [picture.in_color(image, area)] }
+      (ground, dots) = picture.in_black(image, area)
+      [ground, dots]
     }
   }
 }

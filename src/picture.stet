@@ -6,7 +6,7 @@ import math
 import ./canvas { Mark }
 import ./geometry { Area }
 import ./png/decode { Image, Pixel }
-import ./row { Dye, full, no_dye }
+import ./row { Dye, full, half, no_dye }
 
 // The pixels from `first` on that make up one dot, along one axis. The weights add up to 1.
 data Taps { first: Size, weights: List<F32> }
@@ -91,8 +91,8 @@ pub fn in_color(image: Image, area: Area) -> Mark {
 const bayer: [u8; 16] = [0, 8, 2, 10, 12, 4, 14, 6, 3, 11, 1, 9, 15, 7, 13, 5]
 
 // Shades become patterns of solid black dots, so the picture takes no color panel. Opacity is kept
-// out of the pattern, which would fray a logo's edges.
-pub fn in_black(image: Image, area: Area) -> Mark {
+// out of the pattern, which would fray a logo's edges. Returns a white ground, and the dots on it.
+pub fn in_black(image: Image, area: Area) -> (Mark, Mark) {
   (opacities, dyes) = scale(image, area)
   var cover = List<u8>()
   for y in 0..area.height {
@@ -105,5 +105,7 @@ pub fn in_black(image: Image, area: Area) -> Mark {
     }
   }
 
-  Mark { area, cover, ink: :black }
+  // Like black, the ground takes a dot whole or not at all, so a soft edge leaves no pale rim.
+  ground = opacities.map(opacity => if opacity >= half { full } else { 0 })
+  (Mark { area, cover: ground, ink: :dye(no_dye) }, Mark { area, cover, ink: :black })
 }

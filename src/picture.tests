@@ -46,7 +46,7 @@ test "the color of a clear pixel doesn't bleed" {
 
 test "in black, a darker shade has more dots" {
   counts = [u8(255), 191, 127, 0].map(level => {
-    in_black(gray_row([level]), area_of(4, 4)).cover.count(amount => amount == 255)
+    in_black(gray_row([level]), area_of(4, 4)).1.cover.count(amount => amount == 255)
   })
 
   expect counts == [0, 4, 8, 16]
@@ -54,5 +54,5 @@ test "in black, a darker shade has more dots" {
 
 test "in black, a soft edge isn't turned into a pattern" {
   image = Image { width: 1, height: 1, pixels: [[0, 0, 0, 140]] }
-  expect in_black(image, area_of(4, 4)).cover.all(amount => amount == 140)
+  expect in_black(image, area_of(4, 4)).1.cover.all(amount => amount == 140)
 }

@@ -6,7 +6,7 @@ import ./geometry { Length, Span, max_side }
 pub const full: u8 = 255
 
 // Solid black has no shades, so it takes the dots that are at least half covered.
-const half: u8 = 128
+pub const half: u8 = 128
 
 pub data Dye { yellow: u8, magenta: u8, cyan: u8 }
 pub data Dot { dye: Dye, black: u8, coat: u8 }

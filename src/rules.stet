@@ -45,8 +45,9 @@ pub spec fn are_marks_for(marks: [Mark], element: Element, rider: [Text]) -> Boo
       and is_solid(ground)
       and bars.ink is :black
       and barcode.shows(bars.cover, value.filled(rider), area.width, area.height)
-    :picture(_, in_black) => marks is [mark]
-      and if in_black { mark.ink is :black } else { mark.ink is :picture(_) }
+    :picture(_, false) => marks is [mark] and mark.ink is :picture(_)
+    :picture(_, true) =>
+      marks is [ground, dots] and ground.ink == :dye(no_dye) and dots.ink is :black
   }
 }
 
