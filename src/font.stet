@@ -239,3 +239,10 @@ test "an accent stays with its own letter" {
   accent = set_line("Ho{each("\u{308}", "\u{327}")}H").segments[letters.segments.size]
   expect set_line("H").right + 3.0 < accent.from.x < letters.right
 }
+
+test "the accents of ģ and ỵ aren't lost in their letters' tails" {
+  expect set_line("ģ").top > set_line("g").top + 3.0
+
+  dot = set_line("ỵ").segments.last() else panic("it has a dot")
+  expect dot.from.x > 6.0 and dot.from.y < 0.0
+}
