@@ -61,10 +61,10 @@ test "no stroke falls outside the box" (
   }
 }
 
-// The distance from a dot's center to a segment, as the nearest of its ends and its side.
-fn distance(from: Point, to: Point, x: Int, y: Int) -> F64 {
-  (ax, ay) = (F64(from.x) - F64(x) - 0.5, F64(from.y) - F64(y) - 0.5)
-  (bx, by) = (F64(to.x) - F64(x) - 0.5, F64(to.y) - F64(y) - 0.5)
+// The distance from a point to a segment, as the nearest of its ends and its side.
+fn distance(from: Point, to: Point, point: Point) -> F64 {
+  (ax, ay) = (F64(from.x) - F64(point.x), F64(from.y) - F64(point.y))
+  (bx, by) = (F64(to.x) - F64(point.x), F64(to.y) - F64(point.y))
   (run, rise) = (bx - ax, by - ay)
   if ax * run + ay * rise < 0.0 < bx * run + by * rise {
     (ax * by - ay * bx).abs() / run.hypot(rise)
@@ -81,8 +81,9 @@ test "the dots that the pen passes over are covered, and all of them are in the 
   placement = place(line, width, height, align)
   for y in -2..height + 2 {
     for x in -2..width + 2 {
+      center = Point { x: F32(x) + 0.5, y: F32(y) + 0.5 }
       distances = line.segments.map(segment => {
-        distance(placement.apply(segment.from), placement.apply(segment.to), x, y)
+        distance(placement.apply(segment.from), placement.apply(segment.to), center)
       })
 
       inside = F64(pen_radius * placement.scale) - (distances.min() else panic("it has strokes"))
@@ -106,4 +107,38 @@ test "at the smallest size, no character is lost on the black plane or looks lik
   }
 
   expect seen.size > 400 and alike == [" \u{a0}", "ÐĐ"]
+}
+
+// Every character that the font can draw by itself. It has none from U+2100 on.
+fn characters() -> List<Text> {
+  var found = List<Text>()
+  for code in 33..0x2100 {
+    text = "{Char.of(u32(code)) else panic("it's below the surrogates")}"
+    line = font.set_line(text) catch _ { continue }
+    if not line.segments.is_empty() { found.push(text) }
+  }
+
+  found
+}
+
+// Whether a pen at this point would touch one of the strokes.
+fn touches(point: Point, segments: [Segment]) -> Bool {
+  segments.any(segment => distance(segment.from, segment.to, point) < 2.0 * F64(pen_radius))
+}
+
+// An accent may start on its letter, as a cedilla does.
+test "every accent ends clear of the rest of its letter" {
+  accent_below = each("", "\u{323}", "\u{326}", "\u{327}", "\u{328}")
+  var lost = List<Text>()
+  for character in characters() {
+    chars = unicode.nfd(character + accent_below).char_list()
+    if chars.size < 2 { continue }
+
+    // These give up their dots, which the last accent doesn't have to clear.
+    bare = chars[..chars.size - 1].map(c => "{c}").join("").replace("i", "ı").replace("j", "ȷ")
+    last = font.set_line(character + accent_below).segments.last() else panic("it has strokes")
+    if touches(last.to, font.set_line(bare).segments) { lost.push(character + accent_below) }
+  }
+
+  expect lost == []
 }
