@@ -4,7 +4,7 @@
 // a series of points `x,y`, where `~x,y` is a corner that the pen rounds on its way from the point
 // before to the point after. y runs up from the baseline, and capitals are 14 units tall. An accent
 // is written as U+ and its code. It's measured from the middle of its letter, and from the letter's
-// top unless it hangs below the baseline.
+// top, or its bottom if it hangs below.
 import unicode
 import ./problem { Problem }
 
@@ -104,11 +104,22 @@ fn parse_glyph(line: Str) -> (Char, Strokes) {
 fn is_accent(c: Char) -> Bool { c is '\u{300}'..='\u{36f}' }
 fn is_accent_above(c: Char) -> Bool { is_accent(c) and (glyphs.get(c)?.top else 0.0) > 0.0 }
 
-// An i or a j gives up its dot to make room for an accent.
-table dotless(c: Char) -> Char {
-  'i'  => 'ı'
-  'j'  => 'ȷ'
-  else => c
+// An i or a j gives up its dot to make room for an accent, and a g's cedilla is written as a turned
+// comma above it.
+fn form_at(chars: [Char], i: Int) -> Char {
+  has_accent_above = chars.get(i + 1) is some(next) and is_accent_above(next)
+  match chars[i] {
+    'i' if has_accent_above => 'ı'
+    'j' if has_accent_above => 'ȷ'
+    '\u{327}' if chars.get(i - 1) == 'g' => '\u{312}'
+    else => chars[i]
+  }
+}
+
+// Where an accent hangs from. It has to miss any tail, and a y has room beside its own.
+fn hook_of(letter: Char, glyph: Strokes) -> Point {
+  if letter == 'y' { return Point { x: glyph.right - 0.6, y: 0.0 } }
+  Point { x: glyph.right / 2.0, y: glyph.bottom }
 }
 
 fn is_space(c: Char) -> Bool { c is ' ' | '\u{a0}' }
@@ -130,6 +141,7 @@ spec fn strokes_at(chars: [Char], i: Int) -> [Segment]? {
     if c == 'j' { return glyphs.get('ȷ')?.segments }
   }
 
+  if c == '\u{327}' and chars.get(i - 1) == 'g' { return glyphs.get('\u{312}')?.segments }
   glyphs.get(c)?.segments
 }
 
@@ -158,7 +170,8 @@ pub fn set_line(text: Str) -> Strokes {
   claim if succeeds { result.spells(text) and result.is_within_bounds() }
 
   chars = unicode.nfd(text).char_list()
-  var line = Strokes {}, pen = F32(0), letter_middle = F32(0), letter_top = F32(0)
+  var line = Strokes {}, pen = F32(0)
+  var above = Point { x: 0.0, y: 0.0 }, below = Point { x: 0.0, y: 0.0 }  // The next accent's place
   spec var origins = List<Point>()
   for i, c in chars {
     invariant origins.size == i and identical(line.segments, strokes_from(chars, origins))
@@ -171,8 +184,8 @@ pub fn set_line(text: Str) -> Strokes {
       continue
     }
 
-    has_accent_above = chars.get(i + 1) is some(next) and is_accent_above(next)
-    glyph = glyphs.get(if has_accent_above { dotless(c) } else { c })
+    form = form_at(chars, i)
+    glyph = glyphs.get(form)
       else fail Problem { message: "the font has no '{c}' (U+{Int(c).hex(4).upper_ascii()})" }
 
     // It would land on the nearest letter, and so change the name.
@@ -180,17 +193,20 @@ pub fn set_line(text: Str) -> Strokes {
       fail Problem { message: "'{text}' has an accent that isn't on a letter" }
     }
 
-    if is_accent_above(c) {
-      line.add_glyph(glyph, letter_middle, letter_top)
-      spec origins = origins + [Point { x: letter_middle, y: letter_top }]
-      letter_top += glyph.top
+    if is_accent_above(form) {
+      line.add_glyph(glyph, above.x, above.y)
+      spec origins = origins + [above]
+      above.y += glyph.top
     } else if is_accent(c) {
-      line.add_glyph(glyph, letter_middle, 0.0)
-      spec origins = origins + [Point { x: letter_middle, y: 0.0 }]
+      line.add_glyph(glyph, below.x, below.y)
+      spec origins = origins + [below]
+      below.y += glyph.bottom
     } else {
       line.add_glyph(glyph, pen, 0.0)
       spec origins = origins + [Point { x: pen, y: 0.0 }]
-      (letter_middle, letter_top) = (pen + glyph.right / 2.0, glyph.top)
+      hook = hook_of(c, glyph)
+      above = Point { x: pen + glyph.right / 2.0, y: glyph.top }
+      below = Point { x: pen + hook.x, y: hook.y }
       pen += glyph.right + letter_gap
     }
   }

@@ -127,6 +127,7 @@ U+0309 -1,5 ~1.6,5.6 1.6,4.2 0,2.8
 U+030A 0,5 ~1.6,5 1.6,3.4 ~1.6,1.8 0,1.8 ~-1.6,1.8 -1.6,3.4 ~-1.6,5 0,5
 U+030B -2.4,3 -0.8,4.8 ; 1.2,3 2.8,4.8
 U+030C -2.4,4.8 0,3 2.4,4.8
+U+0312 1,5.8 ~-0.6,5 -0.6,3 0.2,3
 U+031B 3.4,-1.4 ~6,-1.4 6,1.2
 U+0323 0,-3.2 0,-3.6
 U+0326 0.4,-2.6 -0.4,-4
