@@ -262,3 +262,9 @@ test "the accents of ģ and ỵ aren't lost in their letters' tails" {
   dot = set_line("ỵ").segments.last() else panic("it has a dot")
   expect dot.from.x > 6.0 and dot.from.y < 0.0
 }
+
+test "the dots of ï don't run into the l of Maïlys" {
+  before = set_line("Maï")
+  stem = set_line("Maïl").segments[before.segments.size]
+  expect stem.from.x - before.right > 2.0
+}
