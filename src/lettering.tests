@@ -142,3 +142,24 @@ test "every accent ends clear of the rest of its letter" {
 
   expect lost == []
 }
+
+// The leftmost and rightmost points of the pen's path.
+fn extent(segments: [Segment]) -> (F32, F32) {
+  xs = segments.flat_map(segment => [segment.from.x, segment.to.x])
+  (xs.min() else panic("it has strokes"), xs.max() else panic("it has strokes"))
+}
+
+test "no character touches its neighbor" {
+  neighbor = each("l", "ĩ", "ơ", "į")
+  var touching = List<Text>()
+  for character in characters() {
+    for (first, second) in [(character[..], neighbor), (neighbor, character[..])] {
+      count = font.set_line(first).segments.size
+      both = font.set_line(first + second).segments
+      gap = extent(both[count..]).0 - extent(both[..count]).1
+      if gap < 2.5 * pen_radius { touching.push(first + second) }
+    }
+  }
+
+  expect touching == []
+}
