@@ -24,6 +24,9 @@ const letter_gap: F32 = 3.6
 const space_width: F32 = 4.6
 const pieces_in_curve = 6
 
+// An accent that's wider than its letter may come this close to a neighbor.
+const least_gap: F32 = 2.6
+
 const source: Str = embed "font.txt"
 const glyphs: Map<Char, Strokes> = Map.of(source.lines(), line => parse_glyph(line))
 
@@ -122,6 +125,19 @@ fn hook_of(letter: Char, glyph: Strokes) -> Point {
   Point { x: glyph.right / 2.0, y: glyph.bottom }
 }
 
+// How far the accents of the letter at `i` can stick out to its left.
+fn overhang(chars: [Char], i: Int, letter: Strokes) -> F32 {
+  var reach = F32(0)
+  for at in i + 1..chars.size {
+    if not is_accent(chars[at]) { break }
+    if glyphs.get(form_at(chars, at)) is some(accent) {
+      reach = max(reach, -accent.left - letter.right / 2.0)
+    }
+  }
+
+  reach
+}
+
 fn is_space(c: Char) -> Bool { c is ' ' | '\u{a0}' }
 
 spec fn moved(segments: [Segment], origin: Point) -> [Segment] {
@@ -202,6 +218,10 @@ pub fn set_line(text: Str) -> Strokes {
       spec origins = origins + [below]
       below.y += glyph.bottom
     } else {
+      if i > 0 {
+        pen = max(pen, line.right + least_gap + overhang(chars, i, glyph))
+      }
+
       line.add_glyph(glyph, pen, 0.0)
       spec origins = origins + [Point { x: pen, y: 0.0 }]
       hook = hook_of(c, glyph)
