@@ -70,3 +70,8 @@ test "the rest of a line is kept whole" (words: List<Word>) {
   expect element.content is :text(_, _, rest) | :code(rest) | :picture(rest, _)
     and rest.fill(["other", "Zoë"]) == wanted
 }
+
+test "a box over the end of a name gets a warning" {
+  text = "text 0 0 500 60 black left \{name}\nbox 190 0 400 60 white"
+  expect parse(text, ["name"]).warnings() == ["layout line 2 is drawn over the lettering on line 1"]
+}
