@@ -186,9 +186,26 @@ pub fn Content.is_fixed(self) -> Bool {
   }
 }
 
+// Whether something other than more lettering over lettering lies over a dot of an element.
+spec fn Layout.may_hide(self, at: Int, x: Int, y: Int) -> Bool {
+  @elements.get(at) is some(element)
+    and element.area.has(x, y)
+    and ((any area in @keep_clear { area.has(x, y) }) or any later in @elements[at + 1..] {
+      later.area.has(x, y)
+        and not (element.content is :text(_, _, _) and later.content is :text(_, _, _))
+    })
+}
+
 // Finds lettering and codes that may come out unreadable. They're still printed, since only part of
 // a box has ink in it.
 pub fn Layout.warnings(self) -> List<Text> {
+  // No part of a name or a code is hidden without a warning.
+  claim every at, element in @elements {
+    every x: Int, y: Int {
+      if element.content is :text(_, _, _) | :code(_) and @may_hide(at, x, y) { result.size > 0 }
+    }
+  }
+
   var warnings = List<Text>()
   for at, element in @elements {
     if element.content is not :text(_, _, _) | :code(_) { continue }
