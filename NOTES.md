@@ -30,7 +30,7 @@
 - The clear coat covers every dot that isn't kept clear.
 - Every box, and every keep-clear area, has to lie wholly on the card.
 - A keep-clear area wins over lettering and codes too. If their box runs into one, or a later element
-  overlaps a code, there's a warning and the card is still made.
+  overlaps it, there's a warning and the card is still made. Lettering over lettering gets none.
 - The font has ASCII and most accented Latin letters. A character that it lacks is refused. So is an
   accent that starts a line or follows a space, and a line whose capitals would be under about 11
   dots tall. Empty text draws nothing.

@@ -213,10 +213,15 @@ pub fn Layout.warnings(self) -> List<Text> {
       warnings.push("layout line {element.line} runs into a keep-clear area, which stays empty")
     }
 
-    if element.content is :code(_)
-        and @elements[at + 1..].first_where(later => later.area.overlaps(element.area))
-          is some(later) {
-      warnings.push("layout line {later.line} is drawn over the code on line {element.line}")
+    // The boxes of two lines often share their margins, so lettering may overlap lettering.
+    is_code = element.content is :code(_)
+    covering = @elements[at + 1..].first_where(later => {
+      later.area.overlaps(element.area) and (is_code or later.content is not :text(_, _, _))
+    })
+
+    if covering is some(later) {
+      hidden = if is_code { "code" } else { "lettering" }
+      warnings.push("layout line {later.line} is drawn over the {hidden} on line {element.line}")
     }
   }
 
