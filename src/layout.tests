@@ -75,3 +75,8 @@ test "a box over the end of a name gets a warning" {
   text = "text 0 0 500 60 black left \{name}\nbox 190 0 400 60 white"
   expect parse(text, ["name"]).warnings() == ["layout line 2 is drawn over the lettering on line 1"]
 }
+
+test "a comment that ends in a lone CR doesn't swallow the lines after it" {
+  expect refusal("card 40 30\n# The chip\rkeep-clear 1 2 3 4\r")
+    == "layout line 2: a CR isn't followed by an LF"
+}
