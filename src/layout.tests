@@ -80,3 +80,27 @@ test "a comment that ends in a lone CR doesn't swallow the lines after it" {
   expect refusal("card 40 30\n# The chip\rkeep-clear 1 2 3 4\r")
     == "layout line 2: a CR isn't followed by an LF"
 }
+
+table Ending | text: Str {
+  lf         | "\n"
+  cr_lf      | "\r\n"
+  cr         | "\r"
+}
+
+table Line | text: Str {
+  blank    | ""
+  comment  | "# The chip"
+  area     | "keep-clear 1 2 3 4"
+}
+
+test "however its lines end, a layout keeps every area clear or is refused" (
+  lines: List<(Line, Ending)>,
+) {
+  text = lines.map(((line, ending)) => line.text + ending.text).join("")
+  layout = parse(text, []) catch _ {
+    expect lines.any(((_, ending)) => ending is :cr)
+    return
+  }
+
+  expect layout.keep_clear.size == lines.count(((line, _)) => line is :area)
+}
