@@ -28,6 +28,7 @@
   at its left edge. Half of an odd length is rounded up.
 - The black and clear-coat panels are as long as the card, and no gaps between panels are counted.
 - The clear coat covers every dot that isn't kept clear.
+- A layout's lines end in LF or CR LF. It's refused if there's a lone CR in the middle of one.
 - Every box, and every keep-clear area, has to lie wholly on the card.
 - A keep-clear area wins over lettering and codes too. If their box runs into one, or a later element
   overlaps it, there's a warning and the card is still made. Lettering over lettering gets none.

@@ -45,6 +45,12 @@ pub fn parse(text: Str, columns: [Text]) -> Layout {
       == lines[..index].filter_map(each => area_kept_clear_by(each.trim()))
 
     trimmed = line.trim()
+
+    // It looks like the end of a line, but a comment would run on past it.
+    if trimmed.has('\r') {
+      fail Problem { message: "a CR isn't followed by an LF" }.on_line(index + 1)
+    }
+
     if trimmed.is_empty() or trimmed.starts_with("#") { continue }
     layout.add(trimmed, index + 1, is_first, columns) catch problem {
       fail problem.on_line(index + 1)
