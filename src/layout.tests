@@ -104,3 +104,9 @@ test "however its lines end, a layout keeps every area clear or is refused" (
 
   expect layout.keep_clear.size == lines.count(((line, _)) => line is :area)
 }
+
+test "a color can come from a column whose name has a space" {
+  layout = parse(`box 0 0 9 9 {Badge color} 4`, ["Badge color"])
+  expect layout.elements is [Element { content: :box(color, 4), .. }]
+    and color.fill(["black"]) == "black"
+}
