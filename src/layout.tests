@@ -110,3 +110,31 @@ test "a color can come from a column whose name has a space" {
   expect layout.elements is [Element { content: :box(color, 4), .. }]
     and color.fill(["black"]) == "black"
 }
+
+table Bit | text: Str {
+  letter  | "é"
+  space   | " "
+  tab     | "\t"
+  hash    | "#"
+  digit   | "4"
+}
+
+test "a field can name any column, in any operand that takes one" (bits: List<Bit>) {
+  name = bits.map(bit => bit.text).join("")
+  field = `#{{{` + name + `}{` + name + `}`
+  text = """
+    box 0 0 9 9 {field}
+    box 0 0 9 9 {field} 4
+    text 0 0 9 9 {field} left {field}
+    code 0 0 9 9 {field}
+    picture 0 0 9 9 {field}
+    """
+  for element in parse(text, ["other", name]).elements {
+    templates: List<Template> = match element.content {
+      :box(only, _) | :code(only) | :picture(only, _) => [only]
+      :text(color, _, words) => [color, words]
+    }
+
+    expect templates.all(operand => operand.fill(["no", "yes"]) == `#{yesyes`)
+  }
+}
