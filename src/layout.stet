@@ -129,6 +129,13 @@ fn Operands.word(edit self) -> Text {
   word
 }
 
+fn Operands.color(edit self, columns: [Text]) -> Template {
+  word: Text = template.first_word(@rest)
+  if word.is_empty() { fail @usage() }
+  @rest = @rest[word.size..].trim_start()
+  template.parse(word, columns)
+}
+
 // Takes the rest of the line, which may have spaces in it.
 fn Operands.remainder(edit self) -> Text {
   claim if succeeds { result == old @rest }
@@ -168,11 +175,11 @@ fn Operands.content(edit self, columns: [Text]) -> Content {
   match @statement {
     :card | :keep_clear => panic("these statements draw nothing")
     :box => {
-      color = template.parse(@word(), columns)
+      color = @color(columns)
       :box(color, if @rest.is_empty() { 0 } else { @number(0) })
     }
     :text => {
-      color = template.parse(@word(), columns)
+      color = @color(columns)
       align = Align.from_name(@word()) else fail @usage()
       :text(color, align, template.parse(@remainder(), columns))
     }

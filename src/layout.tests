@@ -28,6 +28,8 @@ test "a mistake is reported with its line" {
     == "layout line 2: this runs off the card, which is 9 by 8 dots"
   expect refusal(each("text 0 0 1 1 black left", "text 0 0 1 1 black middle Hello"))
     == "layout line 1: expected text X Y WIDTH HEIGHT COLOR left|center|right WORDS"
+  expect refusal("box 0 0 1 1") == "layout line 1: expected box X Y WIDTH HEIGHT COLOR [RADIUS]"
+  expect refusal(`box 0 0 1 1 {name 4`) == `layout line 1: a { isn't closed`
   expect refusal(`box 0 0 1 1 {tint}`) == "layout line 1: the riders have no column named 'tint'"
 }
 

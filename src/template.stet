@@ -41,6 +41,20 @@ pub fn parse(text: Str, columns: [Text]) -> Template {
   }
 }
 
+// Returns the text up to its first space that isn't in a column's name.
+pub fn first_word(text: Str) -> Str {
+  var end = 0
+  while end < text.size and not text[end].is_space() {
+    end += match text.bytes[end..] {
+      ['{', '{', ..] => 2
+      ['{', ..] => text.bytes[end..].find_or_end('}')
+      else => 1
+    }
+  }
+
+  text[..end]
+}
+
 // Whether it's the same for every rider.
 pub fn Template.is_fixed(self) -> Bool { @pieces.all(piece => piece is :literal(_)) }
 
