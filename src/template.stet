@@ -20,6 +20,13 @@ pub fn parse(text: Str, columns: [Text]) -> Template {
     result.pieces.flat_map(piece => piece.spelling(columns)) == text.bytes
   }
 
+  // No field is left to be printed as it's written.
+  claim if succeeds {
+    every piece in result.pieces {
+      if piece is :literal(literal) { literal == `{` or not literal.has('{') }
+    }
+  }
+
   var pieces = List<Piece>(), rest = text
   loop {
     invariant pieces.flat_map(piece => piece.spelling(columns)) + rest.bytes == text.bytes
