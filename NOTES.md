@@ -10,6 +10,12 @@
   any dot along the card's length, and spans the card's height.
 - **Does color go on under black lettering?** No. A black dot has no dye beneath it, so hidden color
   never costs a full panel. A real printer whose passes drift might prefer to overprint.
+- **Should a card be refused if part of its name or code is hidden?** It's made, with one warning
+  about the layout and exit code 0, even if a keep-clear area cuts a code so that it can't scan.
+  Refusing just the cards that lose ink would save their ribbon, but rule out deliberate overlaps.
+- **Should a rider with an empty name get a card?** Yes, since any cell may be optional, as the demo's
+  badge is. A row of empty cells gets one too, unless the layout needs a code, a color or a picture
+  from it. A layout has no way to say that a cell is required.
 
 ## Rules that must always hold
 1. Black lettering and codes go only on the solid black plane.
@@ -36,7 +42,9 @@
   accent that starts a line or follows a space, and a line whose capitals would be under about 11
   dots tall. Empty text draws nothing.
 - A code is printable ASCII and isn't empty. Its box has to allow two dots for the thinnest bar, and
-  a quiet zone of ten such bars on each side.
+  a quiet zone of ten such bars on each side. The bars aren't always the shortest that Code 128
+  allows, so `12345A` needs 242 dots where 220 could do.
 - A picture is at most 16,384 pixels on a side, and its name can't lead out of the pictures folder.
+  Its color profile and any EXIF rotation are ignored.
 - Cards are numbered by their rider's position, so a refused rider leaves a gap. If an element that
   has no fields is refused, or the CSV is malformed, the run doesn't start.

@@ -72,9 +72,9 @@ the planes as they're handed to the PNG writer. src/rules.stet has the main defi
 - Lettering has every stroke of every character, at no less than the smallest size, or the card is
   refused. No stroke passes the edge of its box by more than a twentieth of a dot.
 - A code has every bar of a Code 128 that reads as its whole text, with its check symbol and quiet
-  zones, or the card is refused. It's only refused if it's empty, isn't printable ASCII or doesn't fit.
-
-A keep-clear area or a later element can still hide part of a name or a code.
+  zones, or the card is refused.
+- A keep-clear area or a later element can still hide part of a name or a code, but the layout then
+  gets a warning. The exception is lettering that's drawn over other lettering.
 
 **The report and the folder**
 - ribbon.csv has one row for each card that was saved, with that card's panels and the total length
@@ -90,11 +90,13 @@ Stet's own libraries, such as csv and unicode.
 ## What's only tested
 - Reading the rest of the layout: the card's size, and each element's kind, box and operands. So is
   refusing a box that runs off the card.
-- The font's shapes, the spacing and alignment of letters, where accents go, and that lettering which
-  fits is accepted. The proof shares the pen's formula with the code, so a test checks its shape.
+- That the input files' text is what gets parsed, that warnings are printed, and the exit code.
+- That a rider with nothing wrong gets a card. The proofs would allow anyone to be refused.
+- The font's shapes, the spacing and alignment of letters, and where accents go. The proof shares the
+  pen's formula with the code, so a test checks its shape.
 - The table of Code 128 patterns. It's compared with a second copy, but both were written from
   memory, and no code has been tried on a real scanner.
-- Rounded corners, and which dots a picture becomes.
+- Rounded corners, which dots a picture becomes, and that an opaque picture hides what's behind it.
 - Reading and writing PNG files, the names of files and folders, the preview, and the summary's
   counts of cards. Generated layouts of boxes are run through the command, and its files compared
   with a plain model.
