@@ -199,6 +199,77 @@ test "a warning doesn't stop a card" with scenarios {
   })
 }
 
+// Runs a layout on some riders. Returns the names of the cards that were made, and the messages
+// about those that weren't, once it has checked that the exit code and the folder agree with them.
+fn made_and_refused(layout_text: Str, riders: Str) -> (List<Text>, List<Text>) {
+  write_file("layout", layout_text)
+  write_file("riders", riders)
+  result = run_command("layout riders -o out")
+  report_text = read_file("out/ribbon.csv") else panic("it's saved")
+  made: List<Text> = report_text.lines()[1..].map(line => "{line.cut(',').0}")
+  messages: List<Text> = result.stderr.lines().map(line => "{line.trim_prefix("farecards: ")}")
+  refusals = messages.filter(message => not message.starts_with("warning: "))
+  expect result.exit_code == if refusals.is_empty() { 0 } else { 1 }
+  expect made.all(name => has_card(name)) and files_in("out").size == 6 * made.size + 1
+  (made, refusals)
+}
+
+test "a code that a keep-clear area cuts is refused, even if that's every card" with scenarios {
+  with_tool(() => {
+    text = "code 0 100 600 60 {each(`{number}`, "402718550193")}\nkeep-clear 300 100 20 60\n"
+    (made, refusals) = made_and_refused(text, "name,number\nAl,402718550193\n")
+    expect made.is_empty()
+    expect refusals
+      == ["card 0001 (riders line 2) wasn't made: layout line 2 hides part of layout line 1"]
+  })
+}
+
+test "only the rider whose name runs under a box is refused" with scenarios {
+  with_tool(() => {
+    text = "text 0 0 600 60 black left \{name}\nbox 300 0 100 60 #ff0000\n"
+    (made, refusals) = made_and_refused(text, "name\nAl\nMaximiliana Featherstonehaugh\nBo\n")
+    expect made == ["0001", "0003"]
+    expect refusals
+      == ["card 0002 (riders line 3) wasn't made: layout line 2 hides part of layout line 1"]
+  })
+}
+
+test "a name in color that runs into a keep-clear area is refused" with scenarios {
+  with_tool(() => {
+    text = "keep-clear 300 0 100 60\ntext 0 0 600 60 #0b5d8c left \{name}\n"
+    (made, refusals) = made_and_refused(text, "name\nMaximiliana Featherstonehaugh\nAl\n")
+    expect made == ["0002"]
+    expect refusals
+      == ["card 0001 (riders line 2) wasn't made: layout line 1 hides part of layout line 2"]
+  })
+}
+
+test "a name is refused only if later lettering really runs over it" with scenarios {
+  with_tool(() => {
+    text = "text 0 0 600 60 black left \{name}\ntext 300 0 300 60 black left \{fare}\n"
+    long = "Maximiliana Featherstonehaugh"
+    (made, refusals) = made_and_refused(text, "name,fare\nAl,ADULT\n{long},\n{long},ADULT\n")
+    expect made == ["0001", "0002"]
+    expect refusals
+      == ["card 0003 (riders line 4) wasn't made: layout line 2 hides part of layout line 1"]
+  })
+}
+
+test "hidden fixed lettering, a shadow and boxes that only overlap refuse nobody" with scenarios {
+  with_tool(() => {
+    text = """
+      text 0 0 400 60 black left Riverline
+      box 50 0 100 60 #ff0000
+      text 2 202 400 60 #888888 left \{name}
+      text 0 200 400 60 black left \{name}
+      code 0 100 600 60 \{number}
+      text 0 156 600 44 black center \{number}
+      """
+    (made, refusals) = made_and_refused(text, "name,number\nAl,402718550193\n")
+    expect made == ["0001"] and refusals.is_empty()
+  })
+}
+
 // The model's card is 12 dots by 3. Its inks are yellow, magenta, cyan, black and coat.
 type Inks = [u8; 5]
 type Column = Int where 0 <= it <= 8
