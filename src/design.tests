@@ -152,3 +152,126 @@ test "the soft edge of a logo in black leaves no pale rim" (opacity: u8) {
   dots = dots_of(behind + "black-picture 0 0 132 2 a", file)
   expect dots == dots_of(if opacity >= 128 { "box 0 0 132 2 black" } else { behind }, file)
 }
+
+// The rest is a plain model of which cards hide a detail. Its card is 180 dots by 56, its rider's
+// cell is "Al", and each picture is white, with the opacity that's its name.
+table Kind    | statement: Str  | width: Length | operands: Str {
+  keep_clear  | "keep-clear"    | 9             | ""
+  white_box   | "box"           | 9             | "white"
+  disk        | "box"           | 20            | "#ff0000 10"
+  name        | "text"          | 40            | `black left {cell}`
+  gray_name   | "text"          | 40            | `#888888 right {cell}`
+  longer_name | "text"          | 40            | `white left {cell}.`
+  fixed_words | "text"          | 40            | "black left Al"
+  fixed_code  | "code"          | 132           | "A"
+  faint       | "picture"       | 20            | "127"
+  half_opaque | "picture"       | 20            | "128"
+  faint_logo  | "black-picture" | 20            | "127"
+  logo        | "black-picture" | 20            | "128"
+}
+
+type Left = Int where 0 <= it <= 8
+type Top = Int where 0 <= it <= 2
+data Placed { kind: Kind, left: Left, top: Top }
+type Sketch = List<Placed> where it.size <= 5
+
+fn Placed.area(self) -> Area {
+  Area { left: 6 * @left, top: 18 * @top, width: @kind.width, height: 20 }
+}
+
+fn Placed.statement(self) -> Text {
+  area = @area()
+  "{@kind.statement} {area.left} {area.top} {area.width} {area.height} {@kind.operands}\n"
+}
+
+fn Placed.dots(self) -> Set<(Int, Int)> {
+  area = @area()
+  amounts: List<u8> = match @kind {
+    :keep_clear | :white_box | :fixed_code | :half_opaque | :logo =>
+      List.filled(area.width * 20, u8(255))
+    :faint | :faint_logo => []
+    :disk => shapes.rounded_box(20, 20, 10)
+    :name | :fixed_words => lettering.cover("Al", 40, 20, :left)
+    :gray_name => lettering.cover("Al", 40, 20, :right)
+    :longer_name => lettering.cover("Al.", 40, 20, :left)
+  }
+
+  var dots = Set<(Int, Int)>()
+  for at, amount in amounts {
+    if amount >= 128 {
+      dots.add((area.left + at % area.width, area.top + at / area.width))
+    }
+  }
+
+  dots
+}
+
+// Returns each message that would be a true reason to refuse the card.
+fn model_refusals(sketch: [Placed]) -> List<Text> {
+  var messages = List<Text>()
+  for at, hidden in sketch {
+    if hidden.kind is not :name | :gray_name | :longer_name | :fixed_code { continue }
+    for other, hider in sketch {
+      is_on_top = other > at or hider.kind is :keep_clear
+      is_shadow = (hidden.kind is :name | :gray_name and hider.kind is :name | :gray_name)
+        or (hidden.kind is :longer_name and hider.kind is :longer_name)
+      if is_on_top and not is_shadow and hidden.dots().has_any(hider.dots()) {
+        messages.push("layout line {other + 2} hides part of layout line {at + 2}")
+      }
+    }
+  }
+
+  messages
+}
+
+fn load_white(opacity: Str) -> List<u8> {
+  swatch([255, 255, 255], u8(opacity.to_int() else panic("the name is a number")))
+}
+
+fn check_against_model(sketch: [Placed]) {
+  text = "card 180 56\n" + sketch.map(placed => placed.statement()).join("")
+  plan = Design.new(layout.parse(text, ["cell"]), none, load_white)
+  reasons = model_refusals(sketch)
+  _ = plan.passes_for(["Al"], load_white) catch problem {
+    expect reasons.has(problem.message)
+    return
+  }
+
+  expect reasons.is_empty()
+}
+
+test "a card is refused just when a detail is hidden, and with a true reason" (sketch: Sketch) {
+  check_against_model(sketch)
+}
+
+test "any kind of statement, over any other, is judged as the model says" {
+  below = Placed { kind: each(Kind.all), left: 3, top: 0 }
+  for kind in Kind.all {
+    for left in [0, 3, 7] { check_against_model([below, Placed { kind, left, top: 0 }]) }
+  }
+}
+
+test "lettering in any color is protected on just the dots that it would print in black" {
+  (color, hider) = (each("black", "white"), each(("box", "white"), ("keep-clear", "")))
+  for at, is_black in black_plane(card("card 14 20\ntext 0 0 14 20 black left \{cell}", "é")) {
+    text = "card 14 20\ntext 0 0 14 20 {color} left \{cell}\n"
+      + "{hider.0} {at % 14} {at / 14} 1 1 {hider.1}"
+    expect refusal(text, "é")
+      == if is_black { "layout line 3 hides part of layout line 2" } else { "it was accepted" }
+  }
+}
+
+test "a code is protected to the corners of its box, and no further" {
+  (x, y) = (each(0, 1, 132, 133), each(0..4))
+  text = "card 134 4\ncode 1 1 132 2 \{cell}\nbox {x} {y} 1 1 white"
+  expect (refusal(text, "A") != "it was accepted") == (1 <= x <= 132 and 1 <= y <= 2)
+}
+
+test "only a field in its words protects lettering, and only the same words make a shadow" {
+  tinted = "text 0 0 60 20 \{cell} left \{\{cell}\nbox 0 0 60 20 white"
+  expect refusal(tinted, "black") == "it was accepted"
+
+  // The two lines read the same on this card, but aren't written the same.
+  twins = layout.parse("text 0 0 60 20 black left \{a}\ntext 0 0 60 20 black left \{b}", ["a", "b"])
+  expect Design.new(twins, none, load).passes_for(["Al", "Al"], load) fails Problem { .. }
+}

@@ -93,8 +93,43 @@ pub spec fn prints_layers(
     }
 }
 
+// Whether any of the marks covers at least half of a dot.
+pub spec fn covers(marks: [Mark], x: Int, y: Int) -> Bool {
+  any mark in marks { mark.area.has(x, y) and mark.cover[mark.area.position(x, y)] >= 128 }
+}
+
+// Whether a dot is in a code's box, or is part of lettering whose words have a field.
+pub spec fn is_protected(element: Element, marks: [Mark], x: Int, y: Int) -> Bool {
+  match element.content {
+    :code(_) => element.area.has(x, y)
+    :text(_, _, words) => not words.is_fixed() and covers(marks, x, y)
+    :box(_, _) | :picture(_, _) => false
+  }
+}
+
+pub spec fn is_shadow_of(earlier: Element, later: Element) -> Bool {
+  earlier.content is :text(_, _, below) and later.content is :text(_, _, above) and below == above
+}
+
+// Whether no protected dot is kept clear, or covered by a later element, shadows aside.
+pub spec fn hides_no_detail(layout: Layout, layers: [List<Mark>]) -> Bool {
+  layers.size <= layout.elements.size and every at, marks in layers {
+    every x: Int, y: Int {
+      if is_protected(layout.elements[at], marks, x, y) {
+        not is_kept_clear(layout, x, y) and every later in at + 1..layers.size {
+          is_shadow_of(layout.elements[at], layout.elements[later])
+            or not covers(layers[later], x, y)
+        }
+      }
+    }
+  }
+}
+
+// Whether the card prints what the layout draws, with each code and the rider's details whole.
 pub spec fn prints_as_drawn(card: Passes, layout: Layout, rider: [Text]) -> Bool {
-  any layers: List<List<Mark>> { prints_layers(card, layout, rider, layers) }
+  any layers: List<List<Mark>> {
+    prints_layers(card, layout, rider, layers) and hides_no_detail(layout, layers)
+  }
 }
 
 pub proof fn fixed_marks_suit_anyone(marks: [Mark], element: Element, rider: [Text]) {
