@@ -82,7 +82,7 @@ pub fn Design.passes_for(self, rider: [Text], load: fn(Str) -> List<u8> fails Pr
     }
   }
 
-  card = passes.separate(drawn, @layout.keep_clear, @short_length)
+  card = passes.separate(drawn, @layout.clear_areas(), @short_length)
   card
 }
 

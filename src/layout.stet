@@ -11,14 +11,17 @@ pub type Content =
   | picture(file: Template, is_black: Bool)
 
 pub data Element { line: Int, area: Area, content: Content }
+pub data KeepClear { line: Int, area: Area }
 
 // The default size is a bank card's, at 300 dots to the inch.
 pub data Layout {
   width: Length = 1012,
   height: Length = 638,
-  keep_clear: List<Area> = [],
+  keep_clear: List<KeepClear> = [],
   elements: List<Element> = [],
 }
+
+pub fn Layout.clear_areas(self) -> List<Area> { @keep_clear.map(clear => clear.area) }
 
 table Statement | name_in_layout: Str | operands: Str {
   card          | "card"              | "WIDTH HEIGHT"
@@ -34,14 +37,14 @@ table Statement | name_in_layout: Str | operands: Str {
 pub fn parse(text: Str, columns: [Text]) -> Layout {
   // No keep-clear line is dropped or misread, and no other line makes a keep-clear area.
   claim if succeeds {
-    result.keep_clear
+    result.clear_areas()
       == text.trim_prefix("\u{feff}").lines().filter_map(line => area_kept_clear_by(line.trim()))
   }
 
   var layout = Layout {}, is_first = true
   lines = text.trim_prefix("\u{feff}").lines()
   for index, line in lines {
-    invariant layout.keep_clear
+    invariant layout.clear_areas()
       == lines[..index].filter_map(each => area_kept_clear_by(each.trim()))
 
     trimmed = line.trim()
@@ -81,11 +84,11 @@ spec fn starts_at_a_word(text: [u8]) -> Bool { text.size == 0 or not text[0].is_
 fn Layout.add(edit self, text: Str, line: Int, is_first: Bool, columns: [Text]) {
   proved require text.size > 0 and starts_at_a_word(text)
   claim if succeeds {
-    @keep_clear
+    @clear_areas()
       == if area_kept_clear_by(text) is some(area) {
-        old @keep_clear + [area]
+        (old self).clear_areas() + [area]
       } else {
-        old @keep_clear
+        (old self).clear_areas()
       }
   }
 
@@ -102,7 +105,7 @@ fn Layout.add(edit self, text: Str, line: Int, is_first: Bool, columns: [Text]) 
       @width = operands.number(1)
       @height = operands.number(1)
     }
-    :keep_clear => @keep_clear.push(operands.area(@width, @height))
+    :keep_clear => @keep_clear.push(KeepClear { line, area: operands.area(@width, @height) })
     else => {
       area = operands.area(@width, @height)
       @elements.push(Element { line, area, content: operands.content(columns) })
@@ -203,7 +206,7 @@ pub fn Content.is_fixed(self) -> Bool {
 spec fn Layout.may_hide(self, at: Int, x: Int, y: Int) -> Bool {
   @elements.get(at) is some(element)
     and element.area.has(x, y)
-    and ((any area in @keep_clear { area.has(x, y) }) or any later in @elements[at + 1..] {
+    and ((any clear in @keep_clear { clear.area.has(x, y) }) or any later in @elements[at + 1..] {
       later.area.has(x, y)
         and not (element.content is :text(_, _, _) and later.content is :text(_, _, _))
     })
@@ -222,7 +225,7 @@ pub fn Layout.warnings(self) -> List<Text> {
   var warnings = List<Text>()
   for at, element in @elements {
     if element.content is not :text(_, _, _) | :code(_) { continue }
-    if @keep_clear.any(area => area.overlaps(element.area)) {
+    if @keep_clear.any(clear => clear.area.overlaps(element.area)) {
       warnings.push("layout line {element.line} runs into a keep-clear area, which stays empty")
     }
 

@@ -6,7 +6,8 @@ fn refusal(text: Str) -> Text {
 test "a layout has a size, keep-clear areas and elements" {
   layout = parse("# A pass\r\n\r\ncard 40 30\r\n keep-clear\t1 2  3 4\r\nbox 0 0 40 30 black 5", [])
   expect (layout.width, layout.height) == (40, 30)
-  expect layout.keep_clear == [Area { left: 1, top: 2, width: 3, height: 4 }]
+  expect layout.keep_clear
+    == [KeepClear { line: 4, area: Area { left: 1, top: 2, width: 3, height: 4 } }]
   expect layout.elements is [Element { line: 5, content: :box(_, 5), .. }]
 }
 

@@ -13,7 +13,7 @@ import ./template
 pub spec fn is_card_for(card: Passes, layout: Layout, short_length: Int) -> Bool {
   card.width() == layout.width
     and card.height() == layout.height
-    and (every area in layout.keep_clear { card.is_bare_over(area) })
+    and (every clear in layout.keep_clear { card.is_bare_over(clear.area) })
     and card.has_least_panels(short_length)
 }
 
@@ -74,7 +74,7 @@ pub spec fn painted(layers: [List<Mark>], x: Int, y: Int) -> Dot {
 }
 
 pub spec fn is_kept_clear(layout: Layout, x: Int, y: Int) -> Bool {
-  any area in layout.keep_clear { area.has(x, y) }
+  any clear in layout.keep_clear { clear.area.has(x, y) }
 }
 
 // Whether there's a layer of marks for each element, and the card prints just what they draw.
@@ -95,7 +95,9 @@ pub spec fn prints_layers(
 
 // Whether any of the marks covers at least half of a dot.
 pub spec fn covers(marks: [Mark], x: Int, y: Int) -> Bool {
-  any mark in marks { mark.area.has(x, y) and mark.cover[mark.area.position(x, y)] >= 128 }
+  any mark in marks {
+    mark.area.has(x, y) and mark.cover[mark.area.position(x, y)] >= 128
+  }
 }
 
 // Whether a dot is in a code's box, or is part of lettering whose words have a field.
