@@ -10,9 +10,6 @@
   any dot along the card's length, and spans the card's height.
 - **Does color go on under black lettering?** No. A black dot has no dye beneath it, so hidden color
   never costs a full panel. A real printer whose passes drift might prefer to overprint.
-- **Should a card be refused if part of its name or code is hidden?** It's made, with one warning
-  about the layout and exit code 0, even if a keep-clear area cuts a code so that it can't scan.
-  Refusing just the cards that lose ink would save their ribbon, but rule out deliberate overlaps.
 - **Should a rider with an empty name get a card?** Yes, since any cell may be optional, as the demo's
   badge is. A row of empty cells gets one too, unless the layout needs a code, a color or a picture
   from it. A layout has no way to say that a cell is required.
@@ -25,6 +22,9 @@
 5. A rider's name or code is never cut short or altered to fit its box. The card is refused instead.
 6. The ribbon that's reported is what the cards in the output folder take, and no file that was
    already there is overwritten or mixed in with them.
+7. On every card that's made, each code and each of the rider's printed details is whole, shadows
+   aside. No card is refused for hiding anything else.
+8. A refused rider leaves nothing in the folder, and takes no ribbon.
 
 ## Other rules
 - Any dye at all counts as color, even that of `#fffffe`. White is bare card, and takes no dye.
@@ -36,8 +36,9 @@
 - The clear coat covers every dot that isn't kept clear.
 - A layout's lines end in LF or CR LF. It's refused if there's a lone CR in the middle of one.
 - Every box, and every keep-clear area, has to lie wholly on the card.
-- A keep-clear area wins over lettering and codes too. If their box runs into one, or a later element
-  overlaps it, there's a warning and the card is still made. Lettering over lettering gets none.
+- If the box of any lettering or code runs into a keep-clear area, or a later element overlaps it,
+  there's a warning, whether or not a card is refused. Lettering over lettering gets none.
+- A shadow whose WORDS have a field is protected too, from all but lettering with the same WORDS.
 - The font has ASCII and most accented Latin letters. A character that it lacks is refused. So is an
   accent that starts a line or follows a space, and a line whose capitals would be under about 11
   dots tall. Empty text draws nothing.
@@ -47,4 +48,5 @@
 - A picture is at most 16,384 pixels on a side, and its name can't lead out of the pictures folder.
   Its color profile and any EXIF rotation are ignored.
 - Cards are numbered by their rider's position, so a refused rider leaves a gap. If an element that
-  has no fields is refused, or the CSV is malformed, the run doesn't start.
+  has no fields can't be drawn, or the CSV is malformed, the run doesn't start. A code with no fields
+  that's hidden refuses each card in turn.

@@ -32,6 +32,19 @@ Each element covers those before it, except where a picture is transparent. A CO
 `white` or `#rrggbb`. In a COLOR, WORDS, VALUE or FILE, `{name}` stands for the rider's cell in that
 column, and `{{` for a brace.
 
+## Cards that are refused
+A refused rider gets a message, takes no ribbon, and doesn't hold up the others.
+
+Every dot of a code's box is protected, and so is lettering whose WORDS have a field. A card is
+refused if a protected dot lies in a keep-clear area, or a later element covers at least half of it:
+
+    farecards: card 0002 (riders line 3) wasn't made: layout line 2 hides part of layout line 1
+
+A box covers its rounded shape, a code its whole box, and a picture the dots where it's at least half
+opaque. Lettering's dots, whatever its color, are those that it would print in black. So boxes that
+merely overlap refuse nobody. To allow for shadows, lettering may cover earlier lettering whose WORDS
+are written the same.
+
 ## Output
 The `--out` folder has to be new or empty. Each rider gets a numbered folder in it, which holds:
 - yellow.png, magenta.png, cyan.png, black.png and coat.png. A pixel's palette index is its amount of
@@ -73,8 +86,11 @@ the planes as they're handed to the PNG writer. src/rules.stet has the main defi
   refused. No stroke passes the edge of its box by more than a twentieth of a dot.
 - A code has every bar of a Code 128 that reads as its whole text, with its check symbol and quiet
   zones, or the card is refused.
-- A keep-clear area or a later element can still hide part of a name or a code, but the layout then
-  gets a warning. The exception is lettering that's drawn over other lettering.
+- No protected dot lies in a keep-clear area, or is half covered by a later element, shadows aside.
+  The check that sees to it refuses no other card. Which dots a picture or a rounded corner covers
+  is only tested.
+- If a keep-clear area or a later element overlaps the box of any lettering or code, the layout gets
+  a warning. The exception is lettering that's drawn over other lettering.
 
 **The report and the folder**
 - ribbon.csv has one row for each card that was saved, with that card's panels and the total length

@@ -1,6 +1,6 @@
 // A card as it's being drawn. Each mark covers those before it.
 import ./geometry { Area, Length, Span, no_columns }
-import ./row { Dot, Dye, Row, bare, full, under_black, under_dye }
+import ./row { Dot, Dye, Row, bare, full, half, under_black, under_dye }
 
 // A picture has a dye for each dot of its mark.
 pub type Ink = black | dye(Dye) | picture(List<Dye>)
@@ -17,6 +17,39 @@ pub fn Mark.cover_row(self, y: Int) -> [u8] {
 
   start = (y - @area.top) * @area.width
   @cover[start..start + @area.width]
+}
+
+// Whether it covers at least half of the dot at x, y, as black has to if it's to be printed there.
+pub fn Mark.has(self, x: Int, y: Int) -> Bool {
+  claim result == (@area.has(x, y) and @cover[@area.position(x, y)] >= 128)
+
+  @area.has(x, y) and @cover_row(y)[x - @area.left] >= half
+}
+
+// Whether it has a dot in the area for which `is_wanted` is true.
+fn Mark.has_dot_in(self, area: Area, is_wanted: fn(Int, Int) -> Bool) -> Bool {
+  claim result == any x: Int, y: Int { @has(x, y) and area.has(x, y) and is_wanted(x, y) }
+
+  if not @area.overlaps(area) { return false }
+  for y in max(@area.top, area.top)..min(@area.bottom(), area.bottom()) {
+    for x in max(@area.left, area.left)..min(@area.right(), area.right()) {
+      if @has(x, y) and is_wanted(x, y) { return true }
+    }
+  }
+
+  false
+}
+
+pub fn Mark.reaches(self, area: Area) -> Bool {
+  claim result == any x: Int, y: Int { @has(x, y) and area.has(x, y) }
+
+  @has_dot_in(area, (_, _) => true)
+}
+
+pub fn Mark.meets(self, other: Mark) -> Bool {
+  claim result == any x: Int, y: Int { @has(x, y) and other.has(x, y) }
+
+  @has_dot_in(other.area, (x, y) => other.has(x, y))
 }
 
 // What a mark makes of the dot at x, y. It leaves the dots outside its area alone.

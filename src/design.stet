@@ -2,6 +2,7 @@
 import ./barcode
 import ./canvas { Canvas, Ink, Mark }
 import ./geometry { Area, Length }
+import ./hiding
 import ./layout { Content, Element, Layout }
 import ./lettering
 import ./passes { Passes }
@@ -59,10 +60,11 @@ pub fn Design.passes_for(self, rider: [Text], load: fn(Str) -> List<u8> fails Pr
   claim if succeeds { rules.is_card_for(result, @layout, @short_length) }
   claim if succeeds { rules.prints_as_drawn(result, @layout, rider) }
 
-  var drawn = Canvas.new(@layout.width, @layout.height)
+  var drawn = Canvas.new(@layout.width, @layout.height), details = List<List<Mark>>()
   spec var done = List<List<Mark>>()
   for at, element in @layout.elements {
     invariant done.size == at
+    invariant hiding.are_details_of(details, @layout, done) and rules.hides_no_detail(@layout, done)
     invariant every i in 0..at { rules.are_marks_for(done[i], @layout.elements[i], rider) }
     invariant every y in 0..drawn.height() {
       every x in 0..drawn.width { drawn.dot(x, y) == rules.painted(done, x, y) }
@@ -71,11 +73,15 @@ pub fn Design.passes_for(self, rider: [Text], load: fn(Str) -> List<u8> fails Pr
     match @layers[at] {
       :fixed(fixed) => {
         proof rules.fixed_marks_suit_anyone(fixed, element, rider)
+        proof hiding.one_more_layer(details, @layout, rider, done, fixed)
+        hiding.check_next(edit details, @layout, fixed)
         draw_marks(edit drawn, fixed)
         spec done = done + [fixed]
       }
       :personal => {
         personal = marks(element, rider, load)
+        proof hiding.one_more_layer(details, @layout, rider, done, personal)
+        hiding.check_next(edit details, @layout, personal)
         draw_marks(edit drawn, personal)
         spec done = done + [personal]
       }

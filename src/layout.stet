@@ -212,8 +212,8 @@ spec fn Layout.may_hide(self, at: Int, x: Int, y: Int) -> Bool {
     })
 }
 
-// Finds lettering and codes that may come out unreadable. They're still printed, since only part of
-// a box has ink in it.
+// Finds lettering and codes that may come out unreadable. It goes by their boxes, so it refuses
+// nobody: hiding.stet judges each card by its dots.
 pub fn Layout.warnings(self) -> List<Text> {
   // No part of a name or a code is hidden without a warning.
   claim every at, element in @elements {

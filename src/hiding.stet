@@ -1,0 +1,97 @@
+// Refuses a card on which part of a code, or of the rider's details, would be hidden.
+import ./canvas { Mark }
+import ./layout { Content, Element, Layout }
+import ./problem { Problem }
+import ./rules
+
+// Words that have no field are the same on every card, so the layout may mean to hide them.
+fn is_detail(content: Content) -> Bool {
+  match content {
+    :code(_) => true
+    :text(_, _, words) => not words.is_fixed()
+    :box(_, _) | :picture(_, _) => false
+  }
+}
+
+fn is_shadow(earlier: Content, later: Content) -> Bool {
+  earlier is :text(_, _, below) and later is :text(_, _, above) and below == above
+}
+
+// Checks the marks of the layout's next element, and adds its entry to `details`. An entry is an
+// element's marks, or is empty if the element may be hidden.
+pub fn check_next(edit details: List<List<Mark>>, layout: Layout, marks: [Mark]) {
+  require details.size < layout.elements.size
+  claim succeeds == fits_next(old details, layout, marks)
+  claim if succeeds {
+    details == old details + [protected_marks(layout.elements[(old details).size], marks)]
+  }
+
+  element = layout.elements[details.size]
+  for at, detail in details {
+    earlier = layout.elements[at]
+    if not is_shadow(earlier.content, element.content) and share_a_dot(detail, marks) {
+      fail hidden(earlier, element.line)
+    }
+  }
+
+  detail: List<Mark> = if is_detail(element.content) { copy marks } else { [] }
+  for clear in layout.keep_clear {
+    if detail.any(mark => mark.reaches(clear.area)) { fail hidden(element, clear.line) }
+  }
+
+  details.push(detail)
+}
+
+fn share_a_dot(below: [Mark], above: [Mark]) -> Bool {
+  claim result == any x: Int, y: Int { rules.covers(below, x, y) and rules.covers(above, x, y) }
+
+  below.any(lower => above.any(upper => lower.meets(upper)))
+}
+
+fn hidden(element: Element, by_line: Int) -> Problem {
+  Problem { message: "layout line {by_line} hides part of layout line {element.line}" }
+}
+
+spec fn protected_marks(element: Element, marks: [Mark]) -> [Mark] {
+  if is_detail(element.content) { marks } else { [] }
+}
+
+// Whether the next element neither covers an earlier detail nor has one in a keep-clear area.
+spec fn fits_next(details: [List<Mark>], layout: Layout, marks: [Mark]) -> Bool {
+  element = layout.elements.get(details.size) else return false
+  every x: Int, y: Int {
+    if rules.covers(marks, x, y) {
+      not (is_detail(element.content) and rules.is_kept_clear(layout, x, y))
+        and every at, detail in details {
+          rules.is_shadow_of(layout.elements[at], element) or not rules.covers(detail, x, y)
+        }
+    }
+  }
+}
+
+// Whether `details` has just the protected dots of the layers.
+pub spec fn are_details_of(details: [List<Mark>], layout: Layout, layers: [List<Mark>]) -> Bool {
+  details.size == layers.size <= layout.elements.size and every at, marks in layers {
+    every x: Int, y: Int {
+      rules.covers(details[at], x, y) == rules.is_protected(layout.elements[at], marks, x, y)
+    }
+  }
+}
+
+// Checking each element in turn refuses just the cards that hide a detail.
+pub proof fn one_more_layer(
+  details: [List<Mark>],
+  layout: Layout,
+  rider: [Text],
+  layers: [List<Mark>],
+  marks: List<Mark>,
+) {
+  require are_details_of(details, layout, layers), rules.hides_no_detail(layout, layers)
+  require layout.elements.get(layers.size) is some(next) and rules.are_marks_for(marks, next, rider)
+  claim rules.hides_no_detail(layout, layers + [marks]) == fits_next(details, layout, marks)
+  claim are_details_of(
+    details + [protected_marks(layout.elements[layers.size], marks)],
+    layout,
+    layers + [marks],
+  )
+}
