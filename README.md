@@ -89,6 +89,8 @@ the planes as they're handed to the PNG writer. src/rules.stet has the main defi
 - No protected dot lies in a keep-clear area, or is half covered by a later element, shadows aside.
   The check that sees to it refuses no other card. Which dots a picture or a rounded corner covers
   is only tested.
+- So the black plane has just a code's bars all over its box. It has every dot of a rider's details
+  in black too, unless the same WORDS are written over them later.
 - If a keep-clear area or a later element overlaps the box of any lettering or code, the layout gets
   a warning. The exception is lettering that's drawn over other lettering.
 

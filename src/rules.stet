@@ -229,3 +229,52 @@ pub proof fn a_code_is_black_on_white(
 
   top_layer_decides(card, layout, rider, layers, at, x, y)
 }
+
+// Whatever comes later, a scanner finds a code's bars, and no other black, all over its box.
+pub proof fn a_code_keeps_every_bar(
+  card: Passes,
+  layout: Layout,
+  rider: [Text],
+  layers: [List<Mark>],
+  at: Int,
+  x: Int,
+  y: Int,
+) {
+  require prints_layers(card, layout, rider, layers), hides_no_detail(layout, layers)
+  require 0 <= x < card.width(), 0 <= y < card.height(), 0 <= at < layers.size
+  require layout.elements[at].content is :code(_), layout.elements[at].area.has(x, y)
+  claim layers[at] is [_, bars]
+    and card.printed(x, y).black
+      == if bars.cover[bars.area.position(x, y)] >= 128 { 255 } else { 0 }
+
+  prove is_protected(layout.elements[at], layers[at], x, y)
+
+  later_layers_keep_black(layers, at + 1, x, y)
+}
+
+// A name in black loses none of its dots, unless the same words are written over it.
+pub proof fn a_black_name_keeps_every_dot(
+  card: Passes,
+  layout: Layout,
+  rider: [Text],
+  layers: [List<Mark>],
+  at: Int,
+  x: Int,
+  y: Int,
+) {
+  require prints_layers(card, layout, rider, layers), hides_no_detail(layout, layers)
+  require 0 <= x < card.width(), 0 <= y < card.height(), 0 <= at < layers.size
+  require layout.elements[at].content is :text(color, _, words)
+    and is_black(color.filled(rider))
+    and not words.is_fixed()
+  require every later in at + 1..layers.size {
+    not is_shadow_of(layout.elements[at], layout.elements[later])
+  }
+
+  claim if covers(layers[at], x, y) { card.printed(x, y).black == 255 }
+
+  if covers(layers[at], x, y) {
+    prove is_protected(layout.elements[at], layers[at], x, y)
+    later_layers_keep_black(layers, at + 1, x, y)
+  }
+}

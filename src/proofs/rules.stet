@@ -56,3 +56,20 @@ proof fn top_layer_decides(
 
   later_layers_miss(layers, at + 1, x, y)
 }
+
+proof fn marks_keep_black(dot: Dot, marks: [Mark], x: Int, y: Int) {
+  require not covers(marks, x, y)
+  claim under_marks(dot, marks, x, y).black == dot.black
+}
+
+proof fn later_layers_keep_black(layers: [List<Mark>], count: Int, x: Int, y: Int) {
+  require 0 <= count <= layers.size
+  require every later in count..layers.size { not covers(layers[later], x, y) }
+  claim painted(layers, x, y).black == painted(layers[..count], x, y).black
+
+  if count < layers.size {
+    last = layers.size - 1
+    later_layers_keep_black(layers[..last], count, x, y)
+    marks_keep_black(painted(layers[..last], x, y), layers[last], x, y)
+  }
+}
