@@ -270,6 +270,15 @@ test "hidden fixed lettering, a shadow and boxes that only overlap refuse nobody
   })
 }
 
+test "a row of blank cells gets no card" with scenarios {
+  with_tool(() => {
+    (made, refusals) =
+      made_and_refused("text 0 0 600 60 black left \{name}\n", "name,number\nAl,1\n,2\n, \n")
+    expect made == ["0001", "0002"]
+    expect refusals == ["card 0003 (riders line 4) wasn't made: the row is blank"]
+  })
+}
+
 // The model's card is 12 dots by 3. Its inks are yellow, magenta, cyan, black and coat.
 type Inks = [u8; 5]
 type Column = Int where 0 <= it <= 8
