@@ -156,6 +156,8 @@ fn make_card(batch: Batch, rider: Rider, out: Path) -> Outcome {
       and folder == card_folder(out, rider.card)
   }
 
+  claim before save_card(_, _) { rules.is_somebody(rider.cells) }
+
   // A card that's saved is counted as it is, and a refused rider leaves nothing in the folder.
   claim if succeeds {
     match result {

@@ -279,6 +279,37 @@ test "a row of blank cells gets no card" with scenarios {
   })
 }
 
+table Cell | in_csv: Str       | is_blank: Bool {
+  empty    | ""                | true
+  quoted   | `""`              | true
+  spaces   | "   "             | true
+  wide     | "\u{a0} \u{3000}" | true
+  padded   | " é "             | false
+  zero     | "0"               | false
+  tab      | "\t"              | false
+}
+
+type Sheet = List<[Cell; 3]> where it.size <= 4
+
+fn sheet_text(sheet: Sheet) -> Text {
+  "a,b c,d\n" + sheet.map(cells => cells.map(cell => cell.in_csv).join(",") + "\n").join("")
+}
+
+test "a row gets a card just if there's something in it" (sheet: Sheet) with scenarios {
+  with_tool(() => {
+    var cards = List<Text>(), messages = List<Text>()
+    for at, cells in sheet {
+      if cells.all(cell => cell.is_blank) {
+        messages.push("card 000{at + 1} (riders line {at + 2}) wasn't made: the row is blank")
+      } else {
+        cards.push("000{at + 1}")
+      }
+    }
+
+    expect made_and_refused("card 2 1", sheet_text(sheet)) == (cards, messages)
+  })
+}
+
 // The model's card is 12 dots by 3. Its inks are yellow, magenta, cyan, black and coat.
 type Inks = [u8; 5]
 type Column = Int where 0 <= it <= 8

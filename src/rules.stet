@@ -17,6 +17,14 @@ pub spec fn is_card_for(card: Passes, layout: Layout, short_length: Int) -> Bool
     and card.has_least_panels(short_length)
 }
 
+spec fn is_filled_in(cell: Str) -> Bool {
+  any c in cell.char_list() { c != ' ' }
+}
+
+pub spec fn is_somebody(rider: [Text]) -> Bool {
+  any cell in rider { is_filled_in(cell) }
+}
+
 pub spec fn is_black(color: [u8]) -> Bool { color == "black".bytes or color == "#000000".bytes }
 
 pub spec fn is_ink_named(ink: Ink, color: [u8]) -> Bool {
