@@ -10,9 +10,8 @@
   any dot along the card's length, and spans the card's height.
 - **Does color go on under black lettering?** No. A black dot has no dye beneath it, so hidden color
   never costs a full panel. A real printer whose passes drift might prefer to overprint.
-- **Should a rider with an empty name get a card?** Yes, since any cell may be optional, as the demo's
-  badge is. A row of empty cells gets one too, unless the layout needs a code, a color or a picture
-  from it. A layout has no way to say that a cell is required.
+- **Which characters are the "spaces" of a blank cell?** Unicode's space separators, so a no-break
+  space is one. A tab, a line break and a zero-width character aren't.
 
 ## Rules that must always hold
 1. Black lettering and codes go only on the solid black plane.
@@ -47,6 +46,7 @@
   allows, so `12345A` needs 242 dots where 220 could do.
 - A picture is at most 16,384 pixels on a side, and its name can't lead out of the pictures folder.
   Its color profile and any EXIF rotation are ignored.
+- A line of the riders' file with nothing at all on it isn't a row, so it's skipped and not refused.
 - Cards are numbered by their rider's position, so a refused rider leaves a gap. If an element that
   has no fields can't be drawn, or the CSV is malformed, the run doesn't start. A code with no fields
   that's hidden refuses each card in turn.

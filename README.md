@@ -35,6 +35,8 @@ column, and `{{` for a brace.
 ## Cards that are refused
 A refused rider gets a message, takes no ribbon, and doesn't hold up the others.
 
+A cell is blank if it's empty or holds only spaces. A row whose cells are all blank is refused.
+
 Every dot of a code's box is protected, and so is lettering whose WORDS have a field. A card is
 refused if a protected dot lies in a keep-clear area, or a later element covers at least half of it:
 

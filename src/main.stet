@@ -6,6 +6,7 @@ import cores
 import csv
 import io
 import system
+import ./blanks
 import ./design { Design }
 import ./geometry { Length }
 import ./layout
@@ -171,10 +172,10 @@ fn make_card(batch: Batch, rider: Rider, out: Path) -> Outcome {
   }
 
   name = report.card_name(rider.card)
-  card = batch.design.passes_for(
-    rider.cells,
-    file => load_picture(batch.pictures, file),
-  ) catch problem {
+  card = {
+    blanks.check(rider.cells)
+    batch.design.passes_for(rider.cells, file => load_picture(batch.pictures, file))
+  } catch problem {
     return :refused("card {name} (riders line {rider.line}) wasn't made: {problem.message}")
   }
 

@@ -134,7 +134,7 @@ test "a rider's photo comes from the pictures folder, and nowhere else" with sce
     write_file("art/ann.png", photo)
     write_file("secret.png", photo)
     write_file("layout", "card 30 2\npicture 28 0 2 2 \{photo}")
-    write_file("riders", "photo\nann.png\n../secret.png\nbob.png\n\"\"\n")
+    write_file("riders", "photo,id\nann.png,1\n../secret.png,2\nbob.png,3\n\"\",4\n")
     result = run_command("layout riders -o out --pictures art")
     expect result.exit_code == 1
     expect result.stderr.lines().map(line => line.cut_text("layout line 2: ").1 else line) == [
