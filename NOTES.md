@@ -22,7 +22,7 @@
 6. The ribbon that's reported is what the cards in the output folder take, and no file that was
    already there is overwritten or mixed in with them.
 7. On every card that's made, each code and each of the rider's printed details is whole, shadows
-   aside. No card is refused for hiding anything else.
+   aside, and no required cell is blank. These rules refuse nobody else.
 8. A refused rider leaves nothing in the folder, and takes no ribbon.
 
 ## Other rules
@@ -46,6 +46,7 @@
   allows, so `12345A` needs 242 dots where 220 could do.
 - A picture is at most 16,384 pixels on a side, and its name can't lead out of the pictures folder.
   Its color profile and any EXIF rotation are ignored.
+- A refusal gives one reason. It's the first required cell that's blank, if there is one.
 - A line of the riders' file with nothing at all on it isn't a row, so it's skipped and not refused.
 - Cards are numbered by their rider's position, so a refused rider leaves a gap. If an element that
   has no fields can't be drawn, or the CSV is malformed, the run doesn't start. A code with no fields

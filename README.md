@@ -22,6 +22,7 @@ starts with `#` is a comment. Sizes are in dots, at 300 to the inch, from the to
 |-|-|
 | `card WIDTH HEIGHT` | Sets the card's size, up to 4096 on a side. It comes first, and the default is 1012 by 638. |
 | `keep-clear X Y WIDTH HEIGHT` | Keeps all ink and clear coat off an area, such as a chip's contacts. |
+| `require COLUMN` | Refuses each rider whose cell in that column is blank. COLUMN is the rest of the line, without braces, and needn't be printed. |
 | `box X Y WIDTH HEIGHT COLOR [RADIUS]` | Fills a box, with rounded corners if there's a radius. |
 | `text X Y WIDTH HEIGHT COLOR ALIGN WORDS` | Draws a line as tall as the box, or smaller to fit its width. ALIGN is `left`, `center` or `right`. |
 | `code X Y WIDTH HEIGHT VALUE` | Draws a Code 128 bar code in black, on a white ground. |
@@ -35,7 +36,8 @@ column, and `{{` for a brace.
 ## Cards that are refused
 A refused rider gets a message, takes no ribbon, and doesn't hold up the others.
 
-A cell is blank if it's empty or holds only spaces. A row whose cells are all blank is refused.
+A cell is blank if it's empty or holds only spaces. A row whose cells are all blank is refused, and
+so is one with a blank cell in a column that the layout requires. Other cells may be blank.
 
 Every dot of a code's box is protected, and so is lettering whose WORDS have a field. A card is
 refused if a protected dot lies in a keep-clear area, or a later element covers at least half of it:
@@ -95,6 +97,11 @@ the planes as they're handed to the PNG writer. src/rules.stet has the main defi
   in black too, unless the same WORDS are written over them later.
 - If a keep-clear area or a later element overlaps the box of any lettering or code, the layout gets
   a warning. The exception is lettering that's drawn over other lettering.
+
+**Blank cells**
+- The required columns are just those on the layout's `require` lines.
+- A card's row has something other than plain spaces in each required cell, and in at least one
+  cell. That other kinds of space count as blank is only tested.
 
 **The report and the folder**
 - ribbon.csv has one row for each card that was saved, with that card's panels and the total length

@@ -13,11 +13,15 @@ pub type Content =
 pub data Element { line: Int, area: Area, content: Content }
 pub data KeepClear { line: Int, area: Area }
 
+// A column that no rider may leave blank.
+pub data Required { line: Int, name: Text, column: Int }
+
 // The default size is a bank card's, at 300 dots to the inch.
 pub data Layout {
   width: Length = 1012,
   height: Length = 638,
   keep_clear: List<KeepClear> = [],
+  required: List<Required> = [],
   elements: List<Element> = [],
 }
 
@@ -26,6 +30,7 @@ pub fn Layout.clear_areas(self) -> List<Area> { @keep_clear.map(clear => clear.a
 table Statement | name_in_layout: Str | operands: Str {
   card          | "card"              | "WIDTH HEIGHT"
   keep_clear    | "keep-clear"        | "X Y WIDTH HEIGHT"
+  required      | "require"           | "COLUMN"
   box           | "box"               | "X Y WIDTH HEIGHT COLOR [RADIUS]"
   text          | "text"              | "X Y WIDTH HEIGHT COLOR left|center|right WORDS"
   code          | "code"              | "X Y WIDTH HEIGHT VALUE"
@@ -41,11 +46,21 @@ pub fn parse(text: Str, columns: [Text]) -> Layout {
       == text.trim_prefix("\u{feff}").lines().filter_map(line => area_kept_clear_by(line.trim()))
   }
 
+  // The same goes for the require lines, and each is tied to the column with just that name.
+  claim if succeeds {
+    result.required_names()
+        == text.trim_prefix("\u{feff}").lines().filter_map(line => name_required_by(line.trim()))
+      and every each in result.required { columns.get(each.column) == each.name }
+  }
+
   var layout = Layout {}, is_first = true
   lines = text.trim_prefix("\u{feff}").lines()
   for index, line in lines {
     invariant layout.clear_areas()
       == lines[..index].filter_map(each => area_kept_clear_by(each.trim()))
+    invariant layout.required_names()
+      == lines[..index].filter_map(each => name_required_by(each.trim()))
+    invariant every each in layout.required { columns.get(each.column) == each.name }
 
     trimmed = line.trim()
 
@@ -79,6 +94,13 @@ spec fn area_in(words: [List<u8>]) -> Area? {
   Area { left, top, width, height }
 }
 
+spec fn name_required_by(line: [u8]) -> [u8]? {
+  if line.word_list().first() != "require".bytes { return none }
+  (try line.strip_prefix("require")).trim_start()
+}
+
+spec fn Layout.required_names(self) -> [[u8]] { @required.map(each => each.name.bytes) }
+
 spec fn starts_at_a_word(text: [u8]) -> Bool { text.size == 0 or not text[0].is_space() }
 
 fn Layout.add(edit self, text: Str, line: Int, is_first: Bool, columns: [Text]) {
@@ -90,6 +112,17 @@ fn Layout.add(edit self, text: Str, line: Int, is_first: Bool, columns: [Text]) 
       } else {
         (old self).clear_areas()
       }
+  }
+
+  claim if succeeds {
+    if name_required_by(text) is some(heading) {
+      @required.last() is some(added)
+        and @required == old @required + [added]
+        and added.name.bytes == heading
+        and columns.get(added.column) == added.name
+    } else {
+      @required == old @required
+    }
   }
 
   name = text.words().first() else panic("blank lines are skipped")
@@ -106,6 +139,14 @@ fn Layout.add(edit self, text: Str, line: Int, is_first: Bool, columns: [Text]) 
       @height = operands.number(1)
     }
     :keep_clear => @keep_clear.push(KeepClear { line, area: operands.area(@width, @height) })
+    :required => {
+      heading = operands.remainder()
+      @required.push(Required {
+        line,
+        name: heading,
+        column: template.find_column(heading, columns),
+      })
+    }
     else => {
       area = operands.area(@width, @height)
       @elements.push(Element { line, area, content: operands.content(columns) })
@@ -176,7 +217,7 @@ fn Operands.area(edit self, card_width: Int, card_height: Int) -> Area {
 
 fn Operands.content(edit self, columns: [Text]) -> Content {
   match @statement {
-    :card | :keep_clear => panic("these statements draw nothing")
+    :card | :keep_clear | :required => panic("these statements draw nothing")
     :box => {
       color = @color(columns)
       :box(color, if @rest.is_empty() { 0 } else { @number(0) })

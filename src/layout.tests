@@ -141,3 +141,20 @@ test "a field can name any column, in any operand that takes one" (bits: List<Bi
     expect templates.all(operand => operand.fill(["no", "yes"]) == `#{yesyes`)
   }
 }
+
+test "require takes the rest of its line as a column's name" {
+  text = "require  Pass  holder \nbox 0 0 1 1 black\nrequire\tname"
+  expect parse(text, ["name", "Pass holder", "Pass  holder"]).required == [
+    Required { line: 1, name: "Pass  holder", column: 2 },
+    Required { line: 3, name: "name", column: 0 },
+  ]
+}
+
+test "require needs a column, without braces, and comes after card" {
+  expect parse("\nrequire ", [""]) fails Problem {
+    message: "layout line 2: expected require COLUMN",
+  }
+
+  expect refusal(`require {name}`) == `layout line 1: the riders have no column named '{name}'`
+  expect refusal("require name\ncard 9 9") == "layout line 2: card has to be the first statement"
+}

@@ -157,7 +157,7 @@ fn make_card(batch: Batch, rider: Rider, out: Path) -> Outcome {
       and folder == card_folder(out, rider.card)
   }
 
-  claim before save_card(_, _) { rules.is_somebody(rider.cells) }
+  claim before save_card(_, _) { rules.is_somebody(batch.design.layout, rider.cells) }
 
   // A card that's saved is counted as it is, and a refused rider leaves nothing in the folder.
   claim if succeeds {
@@ -173,7 +173,7 @@ fn make_card(batch: Batch, rider: Rider, out: Path) -> Outcome {
 
   name = report.card_name(rider.card)
   card = {
-    blanks.check(rider.cells)
+    blanks.check(batch.design.layout, rider.cells)
     batch.design.passes_for(rider.cells, file => load_picture(batch.pictures, file))
   } catch problem {
     return :refused("card {name} (riders line {rider.line}) wasn't made: {problem.message}")

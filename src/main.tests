@@ -291,22 +291,56 @@ table Cell | in_csv: Str       | is_blank: Bool {
 
 type Sheet = List<[Cell; 3]> where it.size <= 4
 
+type Heading = Int where 0 <= it < 3
+type Headings = List<Heading> where it.size <= 3
+const headings: [Str; 3] = ["a", "b c", "d"]
+
 fn sheet_text(sheet: Sheet) -> Text {
   "a,b c,d\n" + sheet.map(cells => cells.map(cell => cell.in_csv).join(",") + "\n").join("")
 }
 
-test "a row gets a card just if there's something in it" (sheet: Sheet) with scenarios {
+test "a row gets a card just if it has something, and all that's required" (
+  sheet: Sheet,
+  required: Headings,
+) with scenarios {
   with_tool(() => {
     var cards = List<Text>(), messages = List<Text>()
     for at, cells in sheet {
-      if cells.all(cell => cell.is_blank) {
-        messages.push("card 000{at + 1} (riders line {at + 2}) wasn't made: the row is blank")
+      start = "card 000{at + 1} (riders line {at + 2}) wasn't made"
+      if required.find_where(column => cells[column].is_blank) is some(first) {
+        name = headings[required[first]]
+        messages.push("{start}: layout line {first + 2}: '{name}' is required, but is blank")
+      } else if cells.all(cell => cell.is_blank) {
+        messages.push("{start}: the row is blank")
       } else {
         cards.push("000{at + 1}")
       }
     }
 
-    expect made_and_refused("card 2 1", sheet_text(sheet)) == (cards, messages)
+    text = "card 2 1\n" + required.map(column => "require {headings[column]}\n").join("")
+    expect made_and_refused(text, sheet_text(sheet)) == (cards, messages)
+  })
+}
+
+test "a required column needn't be printed, and other cells may be blank" with scenarios {
+  with_tool(() => {
+    text = "card 1012 638\nrequire Pass holder\ntext 0 0 600 60 black left \{badge}\n"
+    (made, refusals) = made_and_refused(text, "Pass holder,badge\nAl,\n  ,NIGHT\n")
+    expect made == ["0001"]
+    expect refusals == [
+      "card 0002 (riders line 3) wasn't made: "
+        + "layout line 2: 'Pass holder' is required, but is blank",
+    ]
+  })
+}
+
+test "requiring a column that isn't there stops the run" with scenarios {
+  with_tool(() => {
+    write_file("layout", "text 0 0 600 60 black left \{name}\nrequire surname\n")
+    write_file("riders", "name\nAl\n")
+    expect run_command("layout riders -o out")
+      == refused("layout line 2: the riders have no column named 'surname'")
+    expect files_in("out").is_empty()
   })
 }
 

@@ -21,8 +21,10 @@ spec fn is_filled_in(cell: Str) -> Bool {
   any c in cell.char_list() { c != ' ' }
 }
 
-pub spec fn is_somebody(rider: [Text]) -> Bool {
-  any cell in rider { is_filled_in(cell) }
+pub spec fn is_somebody(layout: Layout, rider: [Text]) -> Bool {
+  (any cell in rider { is_filled_in(cell) }) and every required in layout.required {
+    rider.get(required.column) is some(cell) and is_filled_in(cell)
+  }
 }
 
 pub spec fn is_black(color: [u8]) -> Bool { color == "black".bytes or color == "#000000".bytes }

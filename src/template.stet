@@ -41,11 +41,14 @@ pub fn parse(text: Str, columns: [Text]) -> Template {
     }
 
     (name, some(after)) = inside.cut('}') else fail Problem { message: "a \{ isn't closed" }
-    column = columns.find_where(each => each == name)
-      else fail Problem { message: "the riders have no column named '{name}'" }
-    pieces.push(:cell(column))
+    pieces.push(:cell(find_column(name, columns)))
     rest = after
   }
+}
+
+pub fn find_column(name: Str, columns: [Text]) -> Int {
+  columns.find_where(each => each == name)
+    else fail Problem { message: "the riders have no column named '{name}'" }
 }
 
 // Returns the text up to its first space that isn't in a column's name.
