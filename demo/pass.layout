@@ -2,6 +2,9 @@
 # colored badge on the far left.
 card 1012 638
 
+require name
+require number
+
 # The chip's contacts
 keep-clear 100 212 152 142
 

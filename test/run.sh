@@ -29,5 +29,13 @@ expect_text err 'empty'
 expect_exit 2 "$PROGRAM" missing riders --out other
 expect_text err 'no such file or folder'
 
+# The demo's first rider, with no name and then with no number.
+demo=$(dirname "$0")/../demo
+sed -n '1p; 2{h; s/^[^,]*//p; g; s/,[0-9]*,/, ,/p;}' "$demo/riders.csv" > gaps
+expect_exit 1 "$PROGRAM" "$demo/pass.layout" gaps --pictures "$demo/pictures" --out none
+expect_text err "'name' is required"
+expect_text err "'number' is required"
+expect_text out '0 cards'
+
 expect_exit 0 "$PROGRAM" --help
 expect_text out usage
