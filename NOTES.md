@@ -1,15 +1,6 @@
 # Notes
 
 ## Open questions about the spec
-- **What ribbon does a card with no color take?** "The least ribbon that will do" suggests no color
-  panels at all, but the spec names only full and short ones, and says that short ones are chosen
-  exactly when all colored pixels fit. So such a card takes short panels, and leaves them blank.
-- **Is the ribbon chosen for each card, or for the batch?** For each card. An office whose printer
-  holds one ribbon at a time would sort its cards by the report.
-- **How long is a short panel?** Half the card, unless the operator says otherwise. It can start at
-  any dot along the card's length, and spans the card's height.
-- **Does color go on under black lettering?** No. A black dot has no dye beneath it, so hidden color
-  never costs a full panel. A real printer whose passes drift might prefer to overprint.
 - **Which characters are the "spaces" of a blank cell?** Unicode's space separators, so a no-break
   space is one. A tab, a line break and a zero-width character aren't.
 
@@ -26,6 +17,11 @@
 8. A refused rider leaves nothing in the folder, and takes no ribbon.
 
 ## Other rules
+- A card with no color takes short panels, and leaves them blank.
+- Ribbon is chosen for each card, and not for the batch.
+- A short panel is half the card by default. It can start at any dot along the card's length, and
+  spans the card's height.
+- No dye goes under black, so color that's hidden by black never costs a full panel.
 - Any dye at all counts as color, even that of `#fffffe`. White is bare card, and takes no dye.
 - `#000000` is the same as `black`. Grays, and the blacks in a `picture`, are mixed from dyes.
 - A `black-picture` is black dots on white wherever it's at least half opaque, and clear elsewhere.

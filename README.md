@@ -64,6 +64,12 @@ the run couldn't start, and 3 if the output is incomplete.
 
 On four cores it makes about 300 of the demo's cards a second.
 
+## Limits
+- **Scan a first card before you print a batch.** No code has been tried on a real scanner.
+- A code's bars aren't always the shortest that Code 128 allows, so it may need a wider box than
+  another program's would.
+- A picture's EXIF rotation and color profile are ignored. Save it upright, and in sRGB.
+
 ## What's proved
 These hold for every card that the command saves, whatever the layout and the riders. They're about
 the planes as they're handed to the PNG writer. src/rules.stet has the main definitions.
