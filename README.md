@@ -124,7 +124,9 @@ Stet's own libraries, such as csv and unicode.
 - Reading the rest of the layout: the card's size, and each element's kind, box and operands. So is
   refusing a box that runs off the card.
 - That the input files' text is what gets parsed, that warnings are printed, and the exit code.
-- That a rider with nothing wrong gets a card. The proofs would allow anyone to be refused.
+- That a rider with nothing wrong gets a card. The proofs would allow anyone to be refused. Generated
+  layouts and sheets are compared with plain models of who's refused, and of the lines and the
+  column that the message names.
 - The font's shapes, the spacing and alignment of letters, and where accents go. The proof shares the
   pen's formula with the code, so a test checks its shape.
 - The table of Code 128 patterns. It's compared with a second copy, but both were written from

@@ -16,6 +16,12 @@ head -n 2 "$demo/riders.csv" > one
 "$PROGRAM" layout one --pictures "$demo/pictures" --out huge
 grep -qx '0001,short,2048,2048,14336,1213.8' huge/ribbon.csv
 
+# Hiding just the code's last dot, in the card's far corner, is enough to refuse it.
+echo 'box 4095 4095 1 1 white' >> layout
+if "$PROGRAM" layout one --pictures "$demo/pictures" --out spoiled 2> messages; then exit 1; fi
+grep -q 'layout line 8 hides part of layout line 7' messages
+test "$(ls spoiled)" = ribbon.csv
+
 head -n 1 "$demo/riders.csv" > many
 for _ in $(seq 100); do tail -n +2 "$demo/riders.csv" >> many; done
 "$PROGRAM" "$demo/pass.layout" many --pictures "$demo/pictures" --out batch > summary
