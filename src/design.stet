@@ -73,6 +73,8 @@ pub fn Design.passes_for(self, rider: [Text], load: fn(Str) -> List<u8> fails Pr
     match @layers[at] {
       :fixed(fixed) => {
         proof rules.fixed_marks_suit_anyone(fixed, element, rider)
+
+        // If these marks pass the check, the card so far still hides no detail.
         proof hiding.one_more_layer(details, @layout, rider, done, fixed)
         hiding.check_next(edit details, @layout, fixed)
         draw_marks(edit drawn, fixed)
@@ -80,6 +82,8 @@ pub fn Design.passes_for(self, rider: [Text], load: fn(Str) -> List<u8> fails Pr
       }
       :personal => {
         personal = marks(element, rider, load)
+
+        // The same goes for a rider's own marks.
         proof hiding.one_more_layer(details, @layout, rider, done, personal)
         hiding.check_next(edit details, @layout, personal)
         draw_marks(edit drawn, personal)
