@@ -1,24 +1,32 @@
 # Notes
 
 ## Open questions about the spec
-- **Which characters are the "spaces" of a blank cell?** Unicode's space separators, so a no-break
-  space is one. A tab, a line break and a zero-width character aren't.
+- **Does a preview with "no stripes" keep the dark band that they lie on?** It does, so that all of
+  a batch's previews are the same size.
+- **Should the warning about running into a keep-clear area name a hole's line?** It names only the
+  element's, as it does for any keep-clear area. A refusal names the hole's own line too.
 
 ## Rules that must always hold
 1. Black lettering and codes go only on the solid black plane.
-2. Every plane, the clear coat too, is empty over a keep-clear area.
-3. Short color panels are chosen exactly when all colored dots fit within their length.
+2. Every plane, the clear coat too, is empty over a keep-clear area. Over a hole, that goes for both
+   sides. Nothing else on one side covers, hides or warns about anything on the other.
+3. A side that takes color panels takes short ones exactly when all its colored dots fit within their
+   length. A card takes a second set only if both sides have color.
 4. Saving ribbon never spoils a card: outside the keep-clear areas, every dot is printed as drawn.
+   Only a back with neither black nor color is left unprinted, and so uncoated.
 5. A rider's name or code is never cut short or altered to fit its box. The card is refused instead.
-6. The ribbon that's reported is what the cards in the output folder take, and no file that was
+6. The ribbon that's reported is exactly that of the planes in the output folder, and no file that was
    already there is overwritten or mixed in with them.
 7. On every card that's made, each code and each of the rider's printed details is whole, shadows
    aside, and no required cell is blank. These rules refuse nobody else.
-8. A refused rider leaves nothing in the folder, and takes no ribbon.
+8. A card is made whole or not at all. Every side that needs printing comes from the same rider, and
+   a refused rider leaves neither side in the folder, and takes no ribbon.
 
 ## Other rules
-- A card with no color takes short panels, and leaves them blank.
-- Ribbon is chosen for each card, and not for the batch.
+- A side with no color takes no color panels, unless neither side has any. Then the front takes short
+  panels, and leaves them blank. Color and ink are what's left outside keep-clear areas and holes.
+- Ribbon is chosen for each side of each card, and not for the batch. A back's panels are placed from
+  its own left edge, as you look at it.
 - A short panel is half the card by default. It can start at any dot along the card's length, and
   spans the card's height.
 - No dye goes under black, so color that's hidden by black never costs a full panel.
@@ -28,9 +36,9 @@
 - Short panels are centered on the color, as far as the card's ends allow. With no color, they start
   at its left edge. Half of an odd length is rounded up.
 - The black and clear-coat panels are as long as the card, and no gaps between panels are counted.
-- The clear coat covers every dot that isn't kept clear.
+- The clear coat covers every dot of a printed side that isn't kept clear.
 - A layout's lines end in LF or CR LF. It's refused if there's a lone CR in the middle of one.
-- Every box, and every keep-clear area, has to lie wholly on the card.
+- Every box, keep-clear area and hole has to lie wholly on the card.
 - If the box of any lettering or code runs into a keep-clear area, or a later element overlaps it,
   there's a warning, whether or not a card is refused. Lettering over lettering gets none.
 - A shadow whose WORDS have a field is protected too, from all but lettering with the same WORDS.
@@ -42,7 +50,10 @@
   allows, so `12345A` needs 242 dots where 220 could do.
 - A picture is at most 16,384 pixels on a side, and its name can't lead out of the pictures folder.
   Its color profile and any EXIF rotation are ignored.
-- A refusal gives one reason. It's the first required cell that's blank, if there is one.
+- A blank cell's spaces are Unicode's space separators, so a no-break space is one. A tab, a line
+  break and a zero-width character aren't.
+- A refusal gives one reason. It's the first required cell that's blank, if there is one, and the
+  front's reason comes before the back's. A back can be refused even if it has no ink to print.
 - A line of the riders' file with nothing at all on it isn't a row, so it's skipped and not refused.
 - Cards are numbered by their rider's position, so a refused rider leaves a gap. If an element that
   has no fields can't be drawn, or the CSV is malformed, the run doesn't start. A code with no fields
