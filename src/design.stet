@@ -3,7 +3,7 @@ import ./barcode
 import ./canvas { Canvas, Ink, Mark }
 import ./geometry { Area, Length }
 import ./hiding
-import ./layout { Content, Element, Layout }
+import ./layout { Content, Element, Face, Layout }
 import ./lettering
 import ./passes { Passes }
 import ./picture
@@ -16,22 +16,21 @@ import ./shapes
 // An element that's the same for everyone is worked out once for the whole batch.
 type Layer = fixed(List<Mark>) | personal
 
-// There's a layer for each of the layout's elements.
-pub type Design {
-  pub readonly layout: Layout,
-  pub readonly short_length: Length,
-  layers: List<Layer>,
-}
-  claim @layers.size == @layout.elements.size
+// One side of the card, with a layer for each of its elements.
+type Artwork { face: Face, layers: List<Layer> }
+  claim @layers.size == @face.elements.size
 
   // The marks that are kept for the whole batch are right for any rider.
   claim every at, layer in @layers {
     if layer is :fixed(marks) {
-      @layout.elements.get(at) is some(element)
+      @face.elements.get(at) is some(element)
         and element.content.is_fixed()
         and rules.are_marks_for(marks, element, [])
     }
   }
+
+pub type Design { pub readonly layout: Layout, pub readonly short_length: Length, front: Artwork }
+  claim @front.face == @layout.face()
 
 // A short panel is half as long as the card, unless `short_panel` gives its length. Here and
 // below, `load` returns the contents of the picture file with a given name.
@@ -49,23 +48,36 @@ pub fn Design.new(
     fail Problem { message: "a short panel can't be longer than the card's {layout.width} dots" }
   }
 
-  layers: List<Layer> = layout.elements.map(element => {
-    if element.content.is_fixed() { Layer.fixed(marks(element, [], load)) } else { :personal }
-  })
-
-  Design { layout, short_length, layers }
+  Design { layout, short_length, front: Artwork.new(layout.face(), load) }
 }
 
 pub fn Design.passes_for(self, rider: [Text], load: fn(Str) -> List<u8> fails Problem) -> Passes {
-  claim if succeeds { rules.is_card_for(result, @layout, @short_length) }
-  claim if succeeds { rules.prints_as_drawn(result, @layout, rider) }
+  @front.passes_for(rider, @short_length, load)
+}
 
-  var drawn = Canvas.new(@layout.width, @layout.height), details = List<List<Mark>>()
+fn Artwork.new(take face: Face, load: fn(Str) -> List<u8> fails Problem) -> Artwork {
+  layers: List<Layer> = face.elements.map(element => {
+    if element.content.is_fixed() { Layer.fixed(marks(element, [], load)) } else { :personal }
+  })
+
+  Artwork { face, layers }
+}
+
+fn Artwork.passes_for(
+  self,
+  rider: [Text],
+  short_length: Length,
+  load: fn(Str) -> List<u8> fails Problem,
+) -> Passes {
+  claim if succeeds { rules.is_side_for(result, @face, short_length) }
+  claim if succeeds { rules.prints_as_drawn(result, @face, rider) }
+
+  var drawn = Canvas.new(@face.width, @face.height), details = List<List<Mark>>()
   spec var done = List<List<Mark>>()
-  for at, element in @layout.elements {
+  for at, element in @face.elements {
     invariant done.size == at
-    invariant hiding.are_details_of(details, @layout, done) and rules.hides_no_detail(@layout, done)
-    invariant every i in 0..at { rules.are_marks_for(done[i], @layout.elements[i], rider) }
+    invariant hiding.are_details_of(details, @face, done) and rules.hides_no_detail(@face, done)
+    invariant every i in 0..at { rules.are_marks_for(done[i], @face.elements[i], rider) }
     invariant every y in 0..drawn.height() {
       every x in 0..drawn.width { drawn.dot(x, y) == rules.painted(done, x, y) }
     }
@@ -75,8 +87,8 @@ pub fn Design.passes_for(self, rider: [Text], load: fn(Str) -> List<u8> fails Pr
         proof rules.fixed_marks_suit_anyone(fixed, element, rider)
 
         // If these marks pass the check, the card so far still hides no detail.
-        proof hiding.one_more_layer(details, @layout, rider, done, fixed)
-        hiding.check_next(edit details, @layout, fixed)
+        proof hiding.one_more_layer(details, @face, rider, done, fixed)
+        hiding.check_next(edit details, @face, fixed)
         draw_marks(edit drawn, fixed)
         spec done = done + [fixed]
       }
@@ -84,15 +96,15 @@ pub fn Design.passes_for(self, rider: [Text], load: fn(Str) -> List<u8> fails Pr
         personal = marks(element, rider, load)
 
         // The same goes for a rider's own marks.
-        proof hiding.one_more_layer(details, @layout, rider, done, personal)
-        hiding.check_next(edit details, @layout, personal)
+        proof hiding.one_more_layer(details, @face, rider, done, personal)
+        hiding.check_next(edit details, @face, personal)
         draw_marks(edit drawn, personal)
         spec done = done + [personal]
       }
     }
   }
 
-  card = passes.separate(drawn, @layout.clear_areas(), @short_length)
+  card = passes.separate(drawn, @face.clear_areas(), short_length)
   card
 }
 

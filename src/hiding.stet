@@ -1,6 +1,6 @@
 // Refuses a card on which part of a code, or of the rider's details, would be hidden.
 import ./canvas { Mark }
-import ./layout { Content, Element, Layout }
+import ./layout { Content, Element, Face }
 import ./problem { Problem }
 import ./rules
 
@@ -17,25 +17,25 @@ fn is_shadow(earlier: Content, later: Content) -> Bool {
   earlier is :text(_, _, below) and later is :text(_, _, above) and below == above
 }
 
-// Checks the marks of the layout's next element, and adds its entry to `details`. An entry is an
+// Checks the marks of the face's next element, and adds its entry to `details`. An entry is an
 // element's marks, or is empty if the element may be hidden.
-pub fn check_next(edit details: List<List<Mark>>, layout: Layout, marks: [Mark]) {
-  require details.size < layout.elements.size
-  claim succeeds == fits_next(old details, layout, marks)
+pub fn check_next(edit details: List<List<Mark>>, face: Face, marks: [Mark]) {
+  require details.size < face.elements.size
+  claim succeeds == fits_next(old details, face, marks)
   claim if succeeds {
-    details == old details + [protected_marks(layout.elements[(old details).size], marks)]
+    details == old details + [protected_marks(face.elements[(old details).size], marks)]
   }
 
-  element = layout.elements[details.size]
+  element = face.elements[details.size]
   for at, detail in details {
-    earlier = layout.elements[at]
+    earlier = face.elements[at]
     if not is_shadow(earlier.content, element.content) and share_a_dot(detail, marks) {
       fail hidden(earlier, element.line)
     }
   }
 
   detail: List<Mark> = if is_detail(element.content) { copy marks } else { [] }
-  for clear in layout.keep_clear {
+  for clear in face.keep_clear {
     if detail.any(mark => mark.reaches(clear.area)) { fail hidden(element, clear.line) }
   }
 
@@ -57,23 +57,23 @@ spec fn protected_marks(element: Element, marks: [Mark]) -> [Mark] {
 }
 
 // Whether the next element neither covers an earlier detail nor has one in a keep-clear area.
-spec fn fits_next(details: [List<Mark>], layout: Layout, marks: [Mark]) -> Bool {
-  element = layout.elements.get(details.size) else return false
+spec fn fits_next(details: [List<Mark>], face: Face, marks: [Mark]) -> Bool {
+  element = face.elements.get(details.size) else return false
   every x: Int, y: Int {
     if rules.covers(marks, x, y) {
-      not (is_detail(element.content) and rules.is_kept_clear(layout, x, y))
+      not (is_detail(element.content) and rules.is_kept_clear(face, x, y))
         and every at, detail in details {
-          rules.is_shadow_of(layout.elements[at], element) or not rules.covers(detail, x, y)
+          rules.is_shadow_of(face.elements[at], element) or not rules.covers(detail, x, y)
         }
     }
   }
 }
 
 // Whether `details` has just the protected dots of the layers.
-pub spec fn are_details_of(details: [List<Mark>], layout: Layout, layers: [List<Mark>]) -> Bool {
-  details.size == layers.size <= layout.elements.size and every at, marks in layers {
+pub spec fn are_details_of(details: [List<Mark>], face: Face, layers: [List<Mark>]) -> Bool {
+  details.size == layers.size <= face.elements.size and every at, marks in layers {
     every x: Int, y: Int {
-      rules.covers(details[at], x, y) == rules.is_protected(layout.elements[at], marks, x, y)
+      rules.covers(details[at], x, y) == rules.is_protected(face.elements[at], marks, x, y)
     }
   }
 }
@@ -81,17 +81,17 @@ pub spec fn are_details_of(details: [List<Mark>], layout: Layout, layers: [List<
 // Checking each element in turn refuses just the cards that hide a detail.
 pub proof fn one_more_layer(
   details: [List<Mark>],
-  layout: Layout,
+  face: Face,
   rider: [Text],
   layers: [List<Mark>],
   marks: List<Mark>,
 ) {
-  require are_details_of(details, layout, layers), rules.hides_no_detail(layout, layers)
-  require layout.elements.get(layers.size) is some(next) and rules.are_marks_for(marks, next, rider)
-  claim rules.hides_no_detail(layout, layers + [marks]) == fits_next(details, layout, marks)
+  require are_details_of(details, face, layers), rules.hides_no_detail(face, layers)
+  require face.elements.get(layers.size) is some(next) and rules.are_marks_for(marks, next, rider)
+  claim rules.hides_no_detail(face, layers + [marks]) == fits_next(details, face, marks)
   claim are_details_of(
-    details + [protected_marks(layout.elements[layers.size], marks)],
-    layout,
+    details + [protected_marks(face.elements[layers.size], marks)],
+    face,
     layers + [marks],
   )
 }

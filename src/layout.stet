@@ -25,7 +25,21 @@ pub data Layout {
   elements: List<Element> = [],
 }
 
-pub fn Layout.clear_areas(self) -> List<Area> { @keep_clear.map(clear => clear.area) }
+spec fn Layout.clear_areas(self) -> [Area] { @keep_clear.map(clear => clear.area) }
+
+// All that decides how one side of the card is drawn, warned about and refused.
+pub data Face {
+  width: Length,
+  height: Length,
+  keep_clear: List<KeepClear>,
+  elements: List<Element>,
+}
+
+pub fn Face.clear_areas(self) -> List<Area> { @keep_clear.map(clear => clear.area) }
+
+pub fn Layout.face(self) -> Face {
+  Face { width: @width, height: @height, keep_clear: @keep_clear, elements: @elements }
+}
 
 table Statement | name_in_layout: Str | operands: Str {
   card          | "card"              | "WIDTH HEIGHT"
@@ -244,7 +258,7 @@ pub fn Content.is_fixed(self) -> Bool {
 }
 
 // Whether something other than more lettering over lettering lies over a dot of an element.
-spec fn Layout.may_hide(self, at: Int, x: Int, y: Int) -> Bool {
+spec fn Face.may_hide(self, at: Int, x: Int, y: Int) -> Bool {
   @elements.get(at) is some(element)
     and element.area.has(x, y)
     and ((any clear in @keep_clear { clear.area.has(x, y) }) or any later in @elements[at + 1..] {
@@ -253,9 +267,11 @@ spec fn Layout.may_hide(self, at: Int, x: Int, y: Int) -> Bool {
     })
 }
 
+pub fn Layout.warnings(self) -> List<Text> { @face().warnings() }
+
 // Finds lettering and codes that may come out unreadable. It goes by their boxes, so it refuses
 // nobody: hiding.stet judges each card by its dots.
-pub fn Layout.warnings(self) -> List<Text> {
+fn Face.warnings(self) -> List<Text> {
   // No part of a name or a code is hidden without a warning.
   claim every at, element in @elements {
     every x: Int, y: Int {

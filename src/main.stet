@@ -45,7 +45,7 @@ type Outcome = made(Usage) | refused(Text)
 claim before save_card(card, _) {
   any cli.read<Options>(_, _, _, _, _) returned options {
     any layout.parse(_, _) returned parsed {
-      rules.is_card_for(card, parsed, options.short_panel else (parsed.width + 1) / 2)
+      rules.is_side_for(card, parsed.face(), options.short_panel else (parsed.width + 1) / 2)
     }
   }
 }
@@ -153,7 +153,7 @@ fn save_card(card: Passes, folder: Path) {
 
 fn make_card(batch: Batch, rider: Rider, out: Path) -> Outcome {
   claim before save_card(card, folder) {
-    rules.prints_as_drawn(card, batch.design.layout, rider.cells)
+    rules.prints_as_drawn(card, batch.design.layout.face(), rider.cells)
       and folder == card_folder(out, rider.card)
   }
 
@@ -222,7 +222,7 @@ fn save_report(usages: [Usage], out: Path) {
 // Returns whether every rider got a card.
 fn make_cards(batch: Batch, out: Path) -> Bool {
   claim before save_card(card, _) {
-    rules.is_card_for(card, batch.design.layout, batch.design.short_length)
+    rules.is_side_for(card, batch.design.layout.face(), batch.design.short_length)
       and save_report never called
   }
 

@@ -4,16 +4,16 @@ part proofs/rules
 import ./barcode
 import ./canvas { Ink, Mark }
 import ./geometry { Area }
-import ./layout { Element, Layout }
+import ./layout { Element, Face, Layout }
 import ./lettering
 import ./passes { Passes }
 import ./row { Dot, bare, no_dye }
 import ./template
 
-pub spec fn is_card_for(card: Passes, layout: Layout, short_length: Int) -> Bool {
-  card.width() == layout.width
-    and card.height() == layout.height
-    and (every clear in layout.keep_clear { card.is_bare_over(clear.area) })
+pub spec fn is_side_for(card: Passes, face: Face, short_length: Int) -> Bool {
+  card.width() == face.width
+    and card.height() == face.height
+    and (every clear in face.keep_clear { card.is_bare_over(clear.area) })
     and card.has_least_panels(short_length)
 }
 
@@ -83,22 +83,17 @@ pub spec fn painted(layers: [List<Mark>], x: Int, y: Int) -> Dot {
   under_marks(painted(layers[..layers.size - 1], x, y), marks, x, y)
 }
 
-pub spec fn is_kept_clear(layout: Layout, x: Int, y: Int) -> Bool {
-  any clear in layout.keep_clear { clear.area.has(x, y) }
+pub spec fn is_kept_clear(face: Face, x: Int, y: Int) -> Bool {
+  any clear in face.keep_clear { clear.area.has(x, y) }
 }
 
 // Whether there's a layer of marks for each element, and the card prints just what they draw.
-pub spec fn prints_layers(
-  card: Passes,
-  layout: Layout,
-  rider: [Text],
-  layers: [List<Mark>],
-) -> Bool {
-  layers.size == layout.elements.size
-    and (every at, element in layout.elements { are_marks_for(layers[at], element, rider) })
+pub spec fn prints_layers(card: Passes, face: Face, rider: [Text], layers: [List<Mark>]) -> Bool {
+  layers.size == face.elements.size
+    and (every at, element in face.elements { are_marks_for(layers[at], element, rider) })
     and every y in 0..card.height() {
       every x in 0..card.width() {
-        card.printed(x, y) == if is_kept_clear(layout, x, y) { bare } else { painted(layers, x, y) }
+        card.printed(x, y) == if is_kept_clear(face, x, y) { bare } else { painted(layers, x, y) }
       }
     }
 }
@@ -124,23 +119,22 @@ pub spec fn is_shadow_of(earlier: Element, later: Element) -> Bool {
 }
 
 // Whether no protected dot is kept clear, or covered by a later element, shadows aside.
-pub spec fn hides_no_detail(layout: Layout, layers: [List<Mark>]) -> Bool {
-  layers.size <= layout.elements.size and every at, marks in layers {
+pub spec fn hides_no_detail(face: Face, layers: [List<Mark>]) -> Bool {
+  layers.size <= face.elements.size and every at, marks in layers {
     every x: Int, y: Int {
-      if is_protected(layout.elements[at], marks, x, y) {
-        not is_kept_clear(layout, x, y) and every later in at + 1..layers.size {
-          is_shadow_of(layout.elements[at], layout.elements[later])
-            or not covers(layers[later], x, y)
+      if is_protected(face.elements[at], marks, x, y) {
+        not is_kept_clear(face, x, y) and every later in at + 1..layers.size {
+          is_shadow_of(face.elements[at], face.elements[later]) or not covers(layers[later], x, y)
         }
       }
     }
   }
 }
 
-// Whether the card prints what the layout draws, with each code and the rider's details whole.
-pub spec fn prints_as_drawn(card: Passes, layout: Layout, rider: [Text]) -> Bool {
+// Whether the card prints what the face draws, with each code and the rider's details whole.
+pub spec fn prints_as_drawn(card: Passes, face: Face, rider: [Text]) -> Bool {
   any layers: List<List<Mark>> {
-    prints_layers(card, layout, rider, layers) and hides_no_detail(layout, layers)
+    prints_layers(card, face, rider, layers) and hides_no_detail(face, layers)
   }
 }
 
@@ -174,14 +168,14 @@ spec fn may_take_dye(element: Element, rider: [Text]) -> Bool {
 // Black lettering and codes never put dye on a card, and so never cost a color panel.
 pub proof fn dye_is_only_in_colored_elements(
   card: Passes,
-  layout: Layout,
+  face: Face,
   rider: [Text],
   layers: [List<Mark>],
   x: Int,
   y: Int,
 ) {
-  require prints_layers(card, layout, rider, layers), 0 <= x < card.width(), 0 <= y < card.height()
-  require every element in layout.elements {
+  require prints_layers(card, face, rider, layers), 0 <= x < card.width(), 0 <= y < card.height()
+  require every element in face.elements {
     not (element.area.has(x, y) and may_take_dye(element, rider))
   }
 
@@ -191,73 +185,73 @@ pub proof fn dye_is_only_in_colored_elements(
 }
 
 // Whether neither a keep-clear area nor a later element lies over a dot of the element at `at`.
-spec fn is_on_top(card: Passes, layout: Layout, at: Int, x: Int, y: Int) -> Bool {
+spec fn is_on_top(card: Passes, face: Face, at: Int, x: Int, y: Int) -> Bool {
   0 <= x < card.width()
     and 0 <= y < card.height()
-    and 0 <= at < layout.elements.size
-    and layout.elements[at].area.has(x, y)
-    and not is_kept_clear(layout, x, y)
-    and every later in at + 1..layout.elements.size { not layout.elements[later].area.has(x, y) }
+    and 0 <= at < face.elements.size
+    and face.elements[at].area.has(x, y)
+    and not is_kept_clear(face, x, y)
+    and every later in at + 1..face.elements.size { not face.elements[later].area.has(x, y) }
 }
 
 // Whatever is behind it, black lettering is solid black, with no dye, where it half covers a dot.
 pub proof fn black_lettering_is_solid(
   card: Passes,
-  layout: Layout,
+  face: Face,
   rider: [Text],
   layers: [List<Mark>],
   at: Int,
   x: Int,
   y: Int,
 ) {
-  require prints_layers(card, layout, rider, layers), is_on_top(card, layout, at, x, y)
-  require layout.elements[at].content is :text(color, _, _) and is_black(color.filled(rider))
+  require prints_layers(card, face, rider, layers), is_on_top(card, face, at, x, y)
+  require face.elements[at].content is :text(color, _, _) and is_black(color.filled(rider))
   claim layers[at] is [letters]
     and if letters.cover[letters.area.position(x, y)] >= 128 {
       card.printed(x, y).black == 255 and card.printed(x, y).dye == no_dye
     }
 
-  top_layer_decides(card, layout, rider, layers, at, x, y)
+  top_layer_decides(card, face, rider, layers, at, x, y)
 }
 
 // Whatever is behind it, a code's box has no dye, and has black just where the bars are.
 pub proof fn a_code_is_black_on_white(
   card: Passes,
-  layout: Layout,
+  face: Face,
   rider: [Text],
   layers: [List<Mark>],
   at: Int,
   x: Int,
   y: Int,
 ) {
-  require prints_layers(card, layout, rider, layers), is_on_top(card, layout, at, x, y)
-  require layout.elements[at].content is :code(_)
+  require prints_layers(card, face, rider, layers), is_on_top(card, face, at, x, y)
+  require face.elements[at].content is :code(_)
   claim card.printed(x, y).dye == no_dye
   claim layers[at] is [_, bars]
     and card.printed(x, y).black
       == if bars.cover[bars.area.position(x, y)] >= 128 { 255 } else { 0 }
 
-  top_layer_decides(card, layout, rider, layers, at, x, y)
+  top_layer_decides(card, face, rider, layers, at, x, y)
 }
 
 // Whatever comes later, a scanner finds a code's bars, and no other black, all over its box.
 pub proof fn a_code_keeps_every_bar(
   card: Passes,
-  layout: Layout,
+  face: Face,
   rider: [Text],
   layers: [List<Mark>],
   at: Int,
   x: Int,
   y: Int,
 ) {
-  require prints_layers(card, layout, rider, layers), hides_no_detail(layout, layers)
+  require prints_layers(card, face, rider, layers), hides_no_detail(face, layers)
   require 0 <= x < card.width(), 0 <= y < card.height(), 0 <= at < layers.size
-  require layout.elements[at].content is :code(_), layout.elements[at].area.has(x, y)
+  require face.elements[at].content is :code(_), face.elements[at].area.has(x, y)
   claim layers[at] is [_, bars]
     and card.printed(x, y).black
       == if bars.cover[bars.area.position(x, y)] >= 128 { 255 } else { 0 }
 
-  prove is_protected(layout.elements[at], layers[at], x, y)
+  prove is_protected(face.elements[at], layers[at], x, y)
 
   later_layers_keep_black(layers, at + 1, x, y)
 }
@@ -265,26 +259,26 @@ pub proof fn a_code_keeps_every_bar(
 // A name in black loses none of its dots, unless the same words are written over it.
 pub proof fn a_black_name_keeps_every_dot(
   card: Passes,
-  layout: Layout,
+  face: Face,
   rider: [Text],
   layers: [List<Mark>],
   at: Int,
   x: Int,
   y: Int,
 ) {
-  require prints_layers(card, layout, rider, layers), hides_no_detail(layout, layers)
+  require prints_layers(card, face, rider, layers), hides_no_detail(face, layers)
   require 0 <= x < card.width(), 0 <= y < card.height(), 0 <= at < layers.size
-  require layout.elements[at].content is :text(color, _, words)
+  require face.elements[at].content is :text(color, _, words)
     and is_black(color.filled(rider))
     and not words.is_fixed()
   require every later in at + 1..layers.size {
-    not is_shadow_of(layout.elements[at], layout.elements[later])
+    not is_shadow_of(face.elements[at], face.elements[later])
   }
 
   claim if covers(layers[at], x, y) { card.printed(x, y).black == 255 }
 
   if covers(layers[at], x, y) {
-    prove is_protected(layout.elements[at], layers[at], x, y)
+    prove is_protected(face.elements[at], layers[at], x, y)
     later_layers_keep_black(layers, at + 1, x, y)
   }
 }

@@ -44,14 +44,14 @@ proof fn later_layers_miss(layers: [List<Mark>], count: Int, x: Int, y: Int) {
 
 proof fn top_layer_decides(
   card: Passes,
-  layout: Layout,
+  face: Face,
   rider: [Text],
   layers: [List<Mark>],
   at: Int,
   x: Int,
   y: Int,
 ) {
-  require prints_layers(card, layout, rider, layers), is_on_top(card, layout, at, x, y)
+  require prints_layers(card, face, rider, layers), is_on_top(card, face, at, x, y)
   claim card.printed(x, y) == under_marks(painted(layers[..at], x, y), layers[at], x, y)
 
   later_layers_miss(layers, at + 1, x, y)
