@@ -1,10 +1,12 @@
-// Makes the pictures that are saved for a card: its five planes, and a preview.
+// Makes the pictures that are saved for a side of a card: its planes, and a preview.
 import ./passes { Passes, Plane }
 import ./png/encode
 import ./row { full }
 
 // A pixel's value is the amount of ink, and the palette only tints it for people who look at it.
 pub fn plane_png(card: Passes, plane: Plane) -> List<u8> {
+  require card.takes(plane)
+
   // The file's header gives the plane's own size, and so the ribbon that it takes.
   claim result.be32(16) == card.line(plane, 0).size and result.be32(20) == card.height()
 

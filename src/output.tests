@@ -18,6 +18,14 @@ test "the gauge shows where the panels lie" {
   expect pixels == [64, 64, 64, 64, 64, 64, 255, 255, 0, 255, 255, 0, 255, 255, 0, 64, 64, 64]
 }
 
+test "the gauge has no stripes if there are no color panels" {
+  text = "card 6 1\nbox 0 0 1 1 black"
+  side = Design.new(layout.parse(text, []), none, _ => []).passes_for([], _ => [])
+  var pixels = List.filled(18, u8(1))
+  draw_gauge_row(side.without_color_panels(), each(0..5) * stripe_height, edit pixels)
+  expect pixels.all(level => level == gauge_gray)
+}
+
 test "a color plane is as wide as its panel" {
   expect plane_png(sample(), :cyan).be32(16) == 3
   expect plane_png(sample(), :black).be32(16) == 6

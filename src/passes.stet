@@ -1,7 +1,7 @@
-// Separates a drawn card into the five passes that the printer makes.
+// Separates a drawn side of a card into the five passes that the printer makes.
 import ./canvas { Canvas }
 import ./geometry { Area, Length }
-import ./ribbon { Panels, choose_panels }
+import ./ribbon { Panels, choose_panels, no_panels }
 import ./row { Dot, Dye, bare, no_dye }
 
 pub type Plane = yellow | magenta | cyan | black | coat
@@ -27,7 +27,42 @@ pub fn Passes.line(self, plane: Plane, y: Int) -> [u8] {
   }
 }
 
-// Returns the length of ribbon that the card takes, in dots.
+// Whether the side takes a panel for this plane.
+pub fn Passes.takes(self, plane: Plane) -> Bool { plane is :black | :coat or @panels.length > 0 }
+
+fn Passes.has_ink_on(self, plane: Plane) -> Bool {
+  claim result == any y in 0..@height() {
+    any ink in @line(plane, y) { ink > 0 }
+  }
+
+  for y in 0..@height() {
+    if @line(plane, y).any(ink => ink > 0) { return true }
+  }
+
+  false
+}
+
+pub fn Passes.has_color(self) -> Bool {
+  claim result == @prints_color()
+
+  @has_ink_on(:yellow) or @has_ink_on(:magenta) or @has_ink_on(:cyan)
+}
+
+// Clear coat isn't ink.
+pub fn Passes.has_ink(self) -> Bool {
+  claim result == @prints_ink()
+
+  @has_ink_on(:black) or @has_color()
+}
+
+pub fn Passes.without_color_panels(take self) -> Passes {
+  proved require not @prints_color()
+  claim result.panels == no_panels and result.prints_the_same_as(old self)
+
+  Passes { panels: no_panels, canvas: take @canvas }
+}
+
+// Returns the length of ribbon that the side takes, in dots.
 pub fn Passes.ribbon_length(self) -> Int {
   claim every y in 0..@height() {
     result
@@ -100,6 +135,24 @@ spec fn Passes.prints_color_in(self, x: Int) -> Bool {
   0 <= x < @width() and any y in 0..@height() { @printed(x, y).dye != no_dye }
 }
 
+pub spec fn Passes.prints_color(self) -> Bool {
+  any y in 0..@height() {
+    any x in 0..@width() { @printed(x, y).dye != no_dye }
+  }
+}
+
+pub spec fn Passes.prints_ink(self) -> Bool {
+  @prints_color() or any y in 0..@height() {
+    any x in 0..@width() { @printed(x, y).black > 0 }
+  }
+}
+
+pub spec fn Passes.prints_the_same_as(self, other: Passes) -> Bool {
+  @width() == other.width() and @height() == other.height() and every y in 0..@height() {
+    every x in 0..@width() { @printed(x, y) == other.printed(x, y) }
+  }
+}
+
 // Whether the panels are short just if one of that length reaches any two dots printed in color.
 pub spec fn Passes.has_least_panels(self, short_length: Int) -> Bool {
   fits = every first in 0..@width() {
@@ -108,7 +161,11 @@ pub spec fn Passes.has_least_panels(self, short_length: Int) -> Bool {
     }
   }
 
-  (@panels.kind is :short) == fits and @panels.length == if fits { short_length } else { @width() }
+  if fits {
+    @panels.kind is :short and @panels.length == short_length
+  } else {
+    @panels.kind is :full and @panels.length == @width()
+  }
 }
 
 pub fn separate(take drawn: Canvas, keep_clear: [Area], short_length: Length) -> Passes {

@@ -1,16 +1,23 @@
-// Chooses a card's color panels. The black and clear-coat panels are always as long as the card.
+// Chooses a side's color panels. The black and clear-coat panels are always as long as the card.
 import ./geometry { Length, Offset, Span }
 
-pub type PanelKind = short | full
+pub table PanelKind | label: Str {
+  short             | "short"
+  full              | "full"
+  omitted           | "none"
+}
 
 // The yellow, magenta and cyan panels all lie over the same columns.
-pub data Panels { kind: PanelKind, start: Offset, length: Length }
+pub data Panels { kind: PanelKind, start: Offset, length: Offset }
+
+pub const no_panels = Panels { kind: :omitted, start: 0, length: 0 }
 
 pub fn Panels.end(self) -> Int { @start + @length }
 
 pub fn choose_panels(colored: Span, card_length: Length, short_length: Length) -> Panels {
   require short_length <= card_length, colored.end <= card_length
   claim (result.kind is :short) == (Int(colored.end) - colored.start <= short_length)
+  claim result.kind is not :omitted
   claim result.length == if result.kind is :short { short_length } else { card_length }
 
   // The panels never hang off the card, and never miss any color.
