@@ -7,6 +7,8 @@ pub const max_side = 4096
 pub type Offset = Int where 0 <= it <= max_side
 pub type Length = Int where 1 <= it <= max_side
 
+pub type Side = front | back
+
 pub data Area { left: Offset, top: Offset, width: Length, height: Length }
 
 // The right and bottom edges are just outside the area.

@@ -180,7 +180,7 @@ fn make_card(batch: Batch, rider: Rider, out: Path) -> Outcome {
   }
 
   save_card(card, card_folder(out, rider.card))
-  :made(Usage { card: rider.card, panels: card.panels, ribbon: card.ribbon_length() })
+  :made(Usage { card: rider.card, side: :front, panels: card.panels, ribbon: card.ribbon_length() })
 }
 
 fn make_each_card(batch: Batch, out: Path) -> List<Outcome> {
@@ -209,14 +209,14 @@ fn save_report(usages: [Usage], out: Path) {
   claim before io.save(path, contents, _) {
     io.sync_tree(out) returned _
       and path == report_file(out)
-      and contents == report.ribbon_csv(usages).bytes
+      and contents == report.ribbon_csv(usages, false).bytes
   }
 
   claim if succeeds { io.save returned _ }
   claim never uses files except [io.sync_tree, io.save]
 
   io.sync_tree(out)
-  io.save(report_file(out), report.ribbon_csv(usages))
+  io.save(report_file(out), report.ribbon_csv(usages, false))
 }
 
 // Returns whether every rider got a card.
@@ -237,7 +237,7 @@ fn make_cards(batch: Batch, out: Path) -> Bool {
 
   claim before io.write_stdout(text) {
     any save_report(usages, _) returned _ {
-      text == report.summary(usages, batch.design.layout.width).bytes
+      text == report.summary(usages, batch.design.layout.width, false).bytes
     }
   }
 
@@ -257,7 +257,7 @@ fn make_cards(batch: Batch, out: Path) -> Bool {
   }
 
   save_report(usages, out)
-  io.write_stdout(report.summary(usages, batch.design.layout.width))
+  io.write_stdout(report.summary(usages, batch.design.layout.width, false))
   usages.size == batch.riders.size
 }
 

@@ -1,10 +1,11 @@
 // Says how much ribbon a batch takes.
-import ./ribbon { Panels }
+import ./geometry { Side }
+import ./ribbon { PanelKind, Panels }
 
 const dots_per_inch = 300
 
-// `card` counts the riders from 1, and `ribbon` is in dots.
-pub data Usage { card: Int, panels: Panels, ribbon: Int }
+// What one printed side takes. `card` counts the riders from 1, and `ribbon` is in dots.
+pub data Usage { card: Int, side: Side, panels: Panels, ribbon: Int }
 
 // A card's folder has this name too.
 pub fn card_name(card: Int) -> Text { card.zero_pad(4) }
@@ -27,9 +28,22 @@ fn millimeters(dots: Int) -> Text {
   "{tenths / 10}.{tenths % 10}"
 }
 
-spec fn csv_row(usage: Usage) -> [u8] {
+spec fn side_cell(side: Side) -> [u8] {
+  if side is :front { ",front".bytes } else { ",back".bytes }
+}
+
+spec fn panels_cell(kind: PanelKind) -> [u8] {
+  match kind {
+    :short => ",short,".bytes
+    :full => ",full,".bytes
+    :omitted => ",none,".bytes
+  }
+}
+
+spec fn csv_row(usage: Usage, has_back: Bool) -> [u8] {
   zero_padded(usage.card, 4)
-    + (if usage.panels.kind is :short { ",short,".bytes } else { ",full,".bytes })
+    + (if has_back { side_cell(usage.side) } else { [] })
+    + panels_cell(usage.panels.kind)
     + signed_decimal(usage.panels.start)
     + ",".bytes
     + signed_decimal(usage.panels.length)
@@ -40,22 +54,36 @@ spec fn csv_row(usage: Usage) -> [u8] {
     + "\n".bytes
 }
 
-pub fn ribbon_csv(usages: [Usage]) -> Text {
+// Here and below, sides are only mentioned if the layout has a back, whether or not any is printed.
+pub fn ribbon_csv(usages: [Usage], has_back: Bool) -> Text {
   claim result.bytes
-    == "card,panels,color_start,color_length,ribbon_dots,ribbon_mm\n".bytes
-      + usages.flat_map(usage => csv_row(usage))
+    == (if has_back { "card,side".bytes } else { "card".bytes })
+      + ",panels,color_start,color_length,ribbon_dots,ribbon_mm\n".bytes
+      + usages.flat_map(usage => csv_row(usage, has_back))
 
-  var text = "card,panels,color_start,color_length,ribbon_dots,ribbon_mm\n"
+  var text: Text = if has_back { "card,side" } else { "card" }
+  text.add(",panels,color_start,color_length,ribbon_dots,ribbon_mm\n")
   for usage in usages {
     panels = usage.panels
-    text.add("{card_name(usage.card)},{panels.kind.name},{panels.start},{panels.length},")
+    text.add(card_name(usage.card))
+    if has_back { text.add(",{usage.side.name}") }
+    text.add(",{panels.kind.label},{panels.start},{panels.length},")
     text.add("{usage.ribbon},{millimeters(usage.ribbon)}\n")
   }
 
   text
 }
 
-pub fn summary(usages: [Usage], card_length: Int) -> Text {
+fn counts(usages: [Usage], has_back: Bool) -> Text {
+  cards = usages.count(usage => usage.side is :front).with_noun("card", "cards")
+  short = usages.count(usage => usage.panels.kind is :short)
+  full = usages.count(usage => usage.panels.kind is :full)
+  in_color = "{short} on short color panels, {full} on full ones"
+  if not has_back { return "{cards}: {in_color}" }
+  "{cards}, {usages.size.with_noun("side", "sides")}: {in_color}, {usages.size - short - full} on none"
+}
+
+pub fn summary(usages: [Usage], card_length: Int, has_back: Bool) -> Text {
   spec total = usages.sum(usage => usage.ribbon)
   claim result.bytes.ends_with(
     "\nRibbon used: ".bytes
@@ -65,12 +93,30 @@ pub fn summary(usages: [Usage], card_length: Int) -> Text {
       + " mm less than all full\n".bytes
   )
 
-  short = usages.count(usage => usage.panels.kind is :short)
   used = usages.sum(usage => usage.ribbon)
   saved = 5 * card_length * usages.size - used
-  cards = usages.size.with_noun("card", "cards")
-  "{cards}: {short} on short color panels, {usages.size - short} on full ones\n"
+  "{counts(usages, has_back)}\n"
     + "Ribbon used: {millimeters(used)} mm, which is {millimeters(saved)} mm less than all full\n"
 }
 
 expect millimeters(0) == "0.0" and millimeters(300) == "25.4" and millimeters(1012) == "85.7"
+
+test "a layout with a back is reported a side at a time" {
+  panels = Panels { kind: :short, start: 506, length: 506 }
+  usages = [
+    Usage { card: 1, side: :front, panels, ribbon: 3542 },
+    Usage { card: 1, side: :back, panels: ribbon.no_panels, ribbon: 2024 },
+  ]
+
+  expect ribbon_csv(usages, true).lines() == [
+    "card,side,panels,color_start,color_length,ribbon_dots,ribbon_mm",
+    "0001,front,short,506,506,3542,299.9",
+    "0001,back,none,0,0,2024,171.4",
+  ]
+  expect summary(usages, 1012, true).lines() == [
+    "1 card, 2 sides: 1 on short color panels, 0 on full ones, 1 on none",
+    "Ribbon used: 471.3 mm, which is 385.6 mm less than all full",
+  ]
+  expect counts(usages[..1], true)
+    == "1 card, 1 side: 1 on short color panels, 0 on full ones, 0 on none"
+}
