@@ -1,4 +1,4 @@
-// Turns a layout and a rider's record into that rider's passes.
+// Turns a layout and a rider's record into that rider's card.
 import ./barcode
 import ./canvas { Canvas, Ink, Mark }
 import ./geometry { Area, Length }
@@ -12,6 +12,7 @@ import ./problem { Problem }
 import ./row { Dye, full, no_dye }
 import ./rules
 import ./shapes
+import ./sides { Card }
 
 // An element that's the same for everyone is worked out once for the whole batch.
 type Layer = fixed(List<Mark>) | personal
@@ -29,8 +30,15 @@ type Artwork { face: Face, layers: List<Layer> }
     }
   }
 
-pub type Design { pub readonly layout: Layout, pub readonly short_length: Length, front: Artwork }
-  claim @front.face == @layout.face()
+pub type Design {
+  pub readonly layout: Layout,
+  pub readonly short_length: Length,
+  front: Artwork,
+  back: Artwork?,
+}
+  claim @front.face == @layout.face(:front)
+  claim if @back is some(back) { back.face == @layout.face(:back) }
+  claim (@back is not none) == @layout.has_back()
 
 // A short panel is half as long as the card, unless `short_panel` gives its length. Here and
 // below, `load` returns the contents of the picture file with a given name.
@@ -48,11 +56,18 @@ pub fn Design.new(
     fail Problem { message: "a short panel can't be longer than the card's {layout.width} dots" }
   }
 
-  Design { layout, short_length, front: Artwork.new(layout.face(), load) }
+  front = Artwork.new(layout.face(:front), load)
+  back: Artwork? = if layout.has_back() { Artwork.new(layout.face(:back), load) } else { none }
+  Design { layout, short_length, front, back }
 }
 
-pub fn Design.passes_for(self, rider: [Text], load: fn(Str) -> List<u8> fails Problem) -> Passes {
-  @front.passes_for(rider, @short_length, load)
+pub fn Design.card_for(self, rider: [Text], load: fn(Str) -> List<u8> fails Problem) -> Card {
+  claim if succeeds { rules.is_card_for(result, @layout, @short_length) }
+  claim if succeeds { rules.shows_the_rider(result, @layout, rider) }
+
+  front = @front.passes_for(rider, @short_length, load)
+  some(back) = @back else return Card.new(front, none)
+  Card.new(front, back.passes_for(rider, @short_length, load))
 }
 
 fn Artwork.new(take face: Face, load: fn(Str) -> List<u8> fails Problem) -> Artwork {
@@ -69,7 +84,10 @@ fn Artwork.passes_for(
   short_length: Length,
   load: fn(Str) -> List<u8> fails Problem,
 ) -> Passes {
-  claim if succeeds { rules.is_side_for(result, @face, short_length) }
+  claim if succeeds {
+    rules.is_side_for(result, @face) and result.has_least_panels(short_length)
+  }
+
   claim if succeeds { rules.prints_as_drawn(result, @face, rider) }
 
   var drawn = Canvas.new(@face.width, @face.height), details = List<List<Mark>>()

@@ -9,7 +9,7 @@ fn load(name: Str) -> List<u8> {
 
 // The riders have one column, named `cell`.
 fn card(layout_text: Str, cell: Str = "") -> Passes {
-  Design.new(layout.parse(layout_text, ["cell"]), none, load).passes_for([cell], load)
+  Design.new(layout.parse(layout_text, ["cell"]), none, load).card_for([cell], load).front
 }
 
 fn refusal(layout_text: Str, cell: Str = "") -> Text {
@@ -123,7 +123,7 @@ fn swatch(color: [u8; 3], opacity: u8) -> List<u8> {
 // Every dot of a card that's as small as a code allows, and whose pictures are all `file`.
 fn dots_of(elements: Str, file: [u8]) -> List<row.Dot> {
   parsed = layout.parse("card 132 2\n{elements}", [])
-  made = Design.new(parsed, none, _ => copy file).passes_for([], _ => copy file)
+  made = Design.new(parsed, none, _ => copy file).card_for([], _ => copy file).front
   List.filled_by(132 * 2, at => made.printed(at % 132, at / 132))
 }
 
@@ -232,7 +232,7 @@ fn check_against_model(sketch: [Placed]) {
   text = "card 180 56\n" + sketch.map(placed => placed.statement()).join("")
   plan = Design.new(layout.parse(text, ["cell"]), none, load_white)
   reasons = model_refusals(sketch)
-  _ = plan.passes_for(["Al"], load_white) catch problem {
+  _ = plan.card_for(["Al"], load_white) catch problem {
     expect reasons.has(problem.message)
     return
   }
@@ -273,5 +273,5 @@ test "only a field in its words protects lettering, and only the same words make
 
   // The two lines read the same on this card, but aren't written the same.
   twins = layout.parse("text 0 0 60 20 black left \{a}\ntext 0 0 60 20 black left \{b}", ["a", "b"])
-  expect Design.new(twins, none, load).passes_for(["Al", "Al"], load) fails Problem { .. }
+  expect Design.new(twins, none, load).card_for(["Al", "Al"], load) fails Problem { .. }
 }

@@ -9,6 +9,9 @@ pub type Length = Int where 1 <= it <= max_side
 
 pub type Side = front | back
 
+// How a card is turned over: left to right like a book's page, or top to bottom.
+pub type Turn = page | tumble
+
 pub data Area { left: Offset, top: Offset, width: Length, height: Length }
 
 // The right and bottom edges are just outside the area.

@@ -1,5 +1,5 @@
 // Reads a layout, which has one statement on each line. README.md describes them.
-import ./geometry { Area, Length, Offset, max_side }
+import ./geometry { Area, Length, Offset, Side, Turn, max_side }
 import ./lettering { Align }
 import ./problem { Problem }
 import ./template { Template }
@@ -10,8 +10,8 @@ pub type Content =
   | code(value: Template)
   | picture(file: Template, is_black: Bool)
 
-pub data Element { line: Int, area: Area, content: Content }
-pub data KeepClear { line: Int, area: Area }
+pub data Element { line: Int, side: Side, area: Area, content: Content }
+pub data KeepClear { line: Int, side: Side, area: Area }
 
 // A column that no rider may leave blank.
 pub data Required { line: Int, name: Text, column: Int }
@@ -20,10 +20,13 @@ pub data Required { line: Int, name: Text, column: Int }
 pub data Layout {
   width: Length = 1012,
   height: Length = 638,
+  turn: Turn? = none,  // It's none if the layout has no back.
   keep_clear: List<KeepClear> = [],
   required: List<Required> = [],
   elements: List<Element> = [],
 }
+
+pub fn Layout.has_back(self) -> Bool { @turn is not none }
 
 spec fn Layout.clear_areas(self) -> [Area] { @keep_clear.map(clear => clear.area) }
 
@@ -37,12 +40,18 @@ pub data Face {
 
 pub fn Face.clear_areas(self) -> List<Area> { @keep_clear.map(clear => clear.area) }
 
-pub fn Layout.face(self) -> Face {
-  Face { width: @width, height: @height, keep_clear: @keep_clear, elements: @elements }
+pub fn Layout.face(self, side: Side) -> Face {
+  Face {
+    width: @width,
+    height: @height,
+    keep_clear: @keep_clear.filter(clear => clear.side == side),
+    elements: @elements.filter(element => element.side == side),
+  }
 }
 
 table Statement | name_in_layout: Str | operands: Str {
   card          | "card"              | "WIDTH HEIGHT"
+  back          | "back"              | "[tumble]"
   keep_clear    | "keep-clear"        | "X Y WIDTH HEIGHT"
   required      | "require"           | "COLUMN"
   box           | "box"               | "X Y WIDTH HEIGHT COLOR [RADIUS]"
@@ -143,6 +152,7 @@ fn Layout.add(edit self, text: Str, line: Int, is_first: Bool, columns: [Text]) 
   statement = Statement.all.first_where(each => each.name_in_layout == name)
     else fail Problem { message: "there's no statement named '{name}'" }
   var operands = Operands { statement, rest: text[name.size..].trim_start() }
+  side: Side = if @has_back() { :back } else { :front }
   match statement {
     :card => {
       if not is_first {
@@ -152,7 +162,11 @@ fn Layout.add(edit self, text: Str, line: Int, is_first: Bool, columns: [Text]) 
       @width = operands.number(1)
       @height = operands.number(1)
     }
-    :keep_clear => @keep_clear.push(KeepClear { line, area: operands.area(@width, @height) })
+    :back => {
+      if @has_back() { fail Problem { message: "the card already has a back" } }
+      @turn = operands.turn()
+    }
+    :keep_clear => @keep_clear.push(KeepClear { line, side, area: operands.area(@width, @height) })
     :required => {
       heading = operands.remainder()
       @required.push(Required {
@@ -163,7 +177,7 @@ fn Layout.add(edit self, text: Str, line: Int, is_first: Bool, columns: [Text]) 
     }
     else => {
       area = operands.area(@width, @height)
-      @elements.push(Element { line, area, content: operands.content(columns) })
+      @elements.push(Element { line, side, area, content: operands.content(columns) })
     }
   }
 
@@ -185,6 +199,12 @@ fn Operands.word(edit self) -> Text {
   word: Text = @rest.words().first() else fail @usage()
   @rest = @rest[word.size..].trim_start()
   word
+}
+
+fn Operands.turn(edit self) -> Turn {
+  if @rest.is_empty() { return :page }
+  if @word() != "tumble" { fail @usage() }
+  :tumble
 }
 
 fn Operands.color(edit self, columns: [Text]) -> Template {
@@ -231,7 +251,7 @@ fn Operands.area(edit self, card_width: Int, card_height: Int) -> Area {
 
 fn Operands.content(edit self, columns: [Text]) -> Content {
   match @statement {
-    :card | :keep_clear | :required => panic("these statements draw nothing")
+    :card | :back | :keep_clear | :required => panic("these statements draw nothing")
     :box => {
       color = @color(columns)
       :box(color, if @rest.is_empty() { 0 } else { @number(0) })
@@ -267,7 +287,7 @@ spec fn Face.may_hide(self, at: Int, x: Int, y: Int) -> Bool {
     })
 }
 
-pub fn Layout.warnings(self) -> List<Text> { @face().warnings() }
+pub fn Layout.warnings(self) -> List<Text> { @face(:front).warnings() + @face(:back).warnings() }
 
 // Finds lettering and codes that may come out unreadable. It goes by their boxes, so it refuses
 // nobody: hiding.stet judges each card by its dots.

@@ -7,7 +7,7 @@ test "a layout has a size, keep-clear areas and elements" {
   layout = parse("# A pass\r\n\r\ncard 40 30\r\n keep-clear\t1 2  3 4\r\nbox 0 0 40 30 black 5", [])
   expect (layout.width, layout.height) == (40, 30)
   expect layout.keep_clear
-    == [KeepClear { line: 4, area: Area { left: 1, top: 2, width: 3, height: 4 } }]
+    == [KeepClear { line: 4, side: :front, area: Area { left: 1, top: 2, width: 3, height: 4 } }]
   expect layout.elements is [Element { line: 5, content: :box(_, 5), .. }]
 }
 
@@ -157,4 +157,44 @@ test "require needs a column, without braces, and comes after card" {
 
   expect refusal(`require {name}`) == `layout line 1: the riders have no column named '{name}'`
   expect refusal("require name\ncard 9 9") == "layout line 2: card has to be the first statement"
+}
+
+test "what comes after back is the back's, but a require is the whole card's" {
+  (statement, turn) = each(("back"[..], Turn.page), (" back \t tumble "[..], Turn.tumble))
+  both = "box 0 0 1 1 black\nkeep-clear 1 2 3 4\n"
+  layout = parse("card 40 30\n{both}{statement}\n{both}require name", ["name"])
+  expect layout.turn == turn and layout.required is [Required { line: 7, .. }]
+  expect layout.face(:front) is Face {
+    width: 40,
+    height: 30,
+    elements: [Element { line: 2, .. }],
+    keep_clear: [KeepClear { line: 3, .. }],
+  }
+
+  expect layout.face(:back) is Face {
+    width: 40,
+    height: 30,
+    elements: [Element { line: 5, .. }],
+    keep_clear: [KeepClear { line: 6, .. }],
+  }
+}
+
+test "there's one back, which takes no word but tumble" {
+  expect refusal("{each("back", "back tumble")}\n\n{each("back", "back tumble")}")
+    == "layout line 3: the card already has a back"
+  expect refusal("back {each("page", "Tumble", "tumble tumble", "# the stripe")}")
+    == "layout line 1: expected back [tumble]"
+  expect refusal("back\ncard 9 9") == "layout line 2: card has to be the first statement"
+}
+
+test "each side gets its own warnings, and none about the other" {
+  (code, hiders) = ("code 0 0 9 9 A\n", "box 0 0 9 9 white\nkeep-clear 0 0 9 9\n")
+  expect parse("{code}back\n{hiders}", []).warnings().is_empty()
+  expect parse("{hiders}back\n{code}", []).warnings().is_empty()
+  expect parse("{code}{hiders}back\n{code}{hiders}", []).warnings() == [
+    "layout line 1 runs into a keep-clear area, which stays empty",
+    "layout line 2 is drawn over the code on line 1",
+    "layout line 5 runs into a keep-clear area, which stays empty",
+    "layout line 6 is drawn over the code on line 5",
+  ]
 }

@@ -15,6 +15,7 @@ import ./passes { Passes, Plane }
 import ./problem { Problem }
 import ./report { Usage }
 import ./rules
+import ./sides { Card }
 
 // Splits fare cards into color, black and clear-coat passes, on the least ribbon that will do.
 data Options {
@@ -39,13 +40,13 @@ const output_incomplete: u8 = 3
 
 data Rider { card: Int, line: Int, cells: List<Text> }
 data Batch { design: Design, riders: List<Rider>, pictures: Path? }
-type Outcome = made(Usage) | refused(Text)
+type Outcome = made(List<Usage>) | refused(Text)
 
 // Every card that's saved follows the layout that was read, and the operator's short panel.
 claim before save_card(card, _) {
   any cli.read<Options>(_, _, _, _, _) returned options {
     any layout.parse(_, _) returned parsed {
-      rules.is_side_for(card, parsed.face(), options.short_panel else (parsed.width + 1) / 2)
+      rules.is_card_for(card, parsed, options.short_panel else (parsed.width + 1) / 2)
     }
   }
 }
@@ -128,16 +129,24 @@ fn reserve_folder(out: Path) -> io.Lock {
 }
 
 fn card_folder(out: Path, card: Int) -> Path { "{out}/{report.card_name(card)}" }
+fn back_folder(folder: Path) -> Path { "{folder}/back" }
+fn preview_file(folder: Path) -> Path { "{folder}/preview.png" }
 fn plane_file(folder: Path, plane: Plane) -> Path { "{folder}/{plane.name}.png" }
 fn report_file(out: Path) -> Path { "{out}/ribbon.csv" }
 
-fn save_card(card: Passes, folder: Path) {
+fn save_side(side: Passes, folder: Path) {
   claim if succeeds {
     every plane: Plane {
-      any io.save(path, contents, _) returned _ {
-        path == plane_file(folder, plane) and contents == output.plane_png(card, plane)
+      not side.takes(plane) or any io.save(path, contents, _) returned _ {
+        path == plane_file(folder, plane) and contents == output.plane_png(side, plane)
       }
     }
+  }
+
+  // No plane is saved that the side takes no panel for.
+  claim before io.save(path, _, _) {
+    path == preview_file(folder)
+      or any plane: Plane { side.takes(plane) and path == plane_file(folder, plane) }
   }
 
   claim io.save.calls.size <= 6
@@ -145,15 +154,30 @@ fn save_card(card: Passes, folder: Path) {
 
   io.make_folders(folder, durable: false)
   for plane in Plane.all {
-    io.save(plane_file(folder, plane), output.plane_png(card, plane), durable: false)
+    if side.takes(plane) {
+      io.save(plane_file(folder, plane), output.plane_png(side, plane), durable: false)
+    }
   }
 
-  io.save("{folder}/preview.png", output.preview_png(card), durable: false)
+  io.save(preview_file(folder), output.preview_png(side), durable: false)
+}
+
+fn save_card(card: Card, folder: Path) {
+  claim if succeeds {
+    save_side(card.front, folder) returned _
+      and if card.back is some(back) { save_side(back, back_folder(folder)) returned _ }
+  }
+
+  claim save_side.calls.size <= if card.back is none { 1 } else { 2 }
+  claim never uses files except [save_side]
+
+  save_side(card.front, folder)
+  if card.back is some(back) { save_side(back, back_folder(folder)) }
 }
 
 fn make_card(batch: Batch, rider: Rider, out: Path) -> Outcome {
   claim before save_card(card, folder) {
-    rules.prints_as_drawn(card, batch.design.layout.face(), rider.cells)
+    rules.shows_the_rider(card, batch.design.layout, rider.cells)
       and folder == card_folder(out, rider.card)
   }
 
@@ -162,11 +186,8 @@ fn make_card(batch: Batch, rider: Rider, out: Path) -> Outcome {
   // A card that's saved is counted as it is, and a refused rider leaves nothing in the folder.
   claim if succeeds {
     match result {
-      :made(usage) => save_card.calls.size == 1 and any save_card(card, _) returned _ {
-        usage.card == rider.card
-          and usage.panels == card.panels
-          and usage.ribbon == card.ribbon_length()
-      }
+      :made(usages) => save_card.calls.size == 1
+        and any save_card(card, _) returned _ { report.are_usages_of(usages, rider.card, card) }
       :refused(_) => save_card never called
     }
   }
@@ -174,13 +195,13 @@ fn make_card(batch: Batch, rider: Rider, out: Path) -> Outcome {
   name = report.card_name(rider.card)
   card = {
     blanks.check(batch.design.layout, rider.cells)
-    batch.design.passes_for(rider.cells, file => load_picture(batch.pictures, file))
+    batch.design.card_for(rider.cells, file => load_picture(batch.pictures, file))
   } catch problem {
     return :refused("card {name} (riders line {rider.line}) wasn't made: {problem.message}")
   }
 
   save_card(card, card_folder(out, rider.card))
-  :made(Usage { card: rider.card, side: :front, panels: card.panels, ribbon: card.ribbon_length() })
+  :made(report.usages_of(rider.card, card))
 }
 
 fn make_each_card(batch: Batch, out: Path) -> List<Outcome> {
@@ -200,44 +221,46 @@ fn make_each_card(batch: Batch, out: Path) -> List<Outcome> {
   cores.map(batch.riders, rider => make_card(batch, rider, out))
 }
 
-spec fn usage_of(outcome: Outcome) -> Usage? {
-  if outcome is :made(usage) { usage } else { none }
+spec fn usages_in(outcome: Outcome) -> [Usage] {
+  if outcome is :made(usages) { usages } else { [] }
 }
 
 // The report comes last, so a folder that has one is complete, even after a power cut.
-fn save_report(usages: [Usage], out: Path) {
+fn save_report(usages: [Usage], has_back: Bool, out: Path) {
   claim before io.save(path, contents, _) {
     io.sync_tree(out) returned _
       and path == report_file(out)
-      and contents == report.ribbon_csv(usages, false).bytes
+      and contents == report.ribbon_csv(usages, has_back).bytes
   }
 
   claim if succeeds { io.save returned _ }
   claim never uses files except [io.sync_tree, io.save]
 
   io.sync_tree(out)
-  io.save(report_file(out), report.ribbon_csv(usages, false))
+  io.save(report_file(out), report.ribbon_csv(usages, has_back))
 }
 
 // Returns whether every rider got a card.
 fn make_cards(batch: Batch, out: Path) -> Bool {
   claim before save_card(card, _) {
-    rules.is_side_for(card, batch.design.layout.face(), batch.design.short_length)
+    rules.is_card_for(card, batch.design.layout, batch.design.short_length)
       and save_report never called
   }
 
-  // The report has a row for each card that was made, in order, and the summary adds up the same.
-  claim before save_report(usages, folder) {
-    folder == out and any make_each_card(asked, into) returned made {
-      identical(asked, batch)
-        and into == out
-        and usages == made.filter_map(outcome => usage_of(outcome))
-    }
+  // The report has a row for each side that was saved, in order, and the summary adds up the same.
+  claim before save_report(usages, has_back, folder) {
+    folder == out
+      and has_back == batch.design.layout.has_back()
+      and any make_each_card(asked, into) returned made {
+        identical(asked, batch)
+          and into == out
+          and usages == made.flat_map(outcome => usages_in(outcome))
+      }
   }
 
   claim before io.write_stdout(text) {
-    any save_report(usages, _) returned _ {
-      text == report.summary(usages, batch.design.layout.width, false).bytes
+    any save_report(usages, has_back, _) returned _ {
+      text == report.summary(usages, batch.design.layout.width, has_back).bytes
     }
   }
 
@@ -248,17 +271,17 @@ fn make_cards(batch: Batch, out: Path) -> Bool {
   var usages = List<Usage>()
   outcomes = make_each_card(batch, out)
   for at, outcome in outcomes {
-    invariant usages == outcomes[..at].filter_map(each => usage_of(each))
+    invariant usages == outcomes[..at].flat_map(each => usages_in(each))
 
     match outcome {
-      :made(usage) => usages.push(usage)
+      :made(printed) => usages.extend(printed)
       :refused(reason) => complain(reason)
     }
   }
 
-  save_report(usages, out)
-  io.write_stdout(report.summary(usages, batch.design.layout.width, false))
-  usages.size == batch.riders.size
+  save_report(usages, batch.design.layout.has_back(), out)
+  io.write_stdout(report.summary(usages, batch.design.layout.width, batch.design.layout.has_back()))
+  outcomes.all(outcome => outcome is :made(_))
 }
 
 fn complain(message: Str) { Log.line("farecards: {system.unquoted_line(message)}") }

@@ -202,9 +202,7 @@ test "a warning doesn't stop a card" with scenarios {
 // Runs a layout on some riders. Returns the names of the cards that were made, and the messages
 // about those that weren't, once it has checked that the exit code and the folder agree with them.
 fn made_and_refused(layout_text: Str, riders: Str) -> (List<Text>, List<Text>) {
-  write_file("layout", layout_text)
-  write_file("riders", riders)
-  result = run_command("layout riders -o out")
+  result = run_layout(layout_text, riders)
   report_text = read_file("out/ribbon.csv") else panic("it's saved")
   made: List<Text> = report_text.lines()[1..].map(line => "{line.cut(',').0}")
   messages: List<Text> = result.stderr.lines().map(line => "{line.trim_prefix("farecards: ")}")
@@ -341,6 +339,106 @@ test "requiring a column that isn't there stops the run" with scenarios {
     expect run_command("layout riders -o out")
       == refused("layout line 2: the riders have no column named 'surname'")
     expect files_in("out").is_empty()
+  })
+}
+
+fn run_layout(layout_text: Str, riders: Str) -> CommandResult {
+  write_file("layout", layout_text)
+  write_file("riders", riders)
+  run_command("layout riders -o out")
+}
+
+fn totals(counts: Str, used: Str, saved: Str) -> Text {
+  "{counts}\nRibbon used: {used} mm, which is {saved} mm less than all full\n"
+}
+
+const sides_header = "card,side,panels,color_start,color_length,ribbon_dots,ribbon_mm\n"
+
+test "a black back takes no color panels, and has its own folder" with scenarios {
+  with_tool(() => {
+    text = """
+      keep-clear 100 212 152 142
+      box 620 0 392 638 #0b5d8c
+      text 44 384 550 78 black left \{name}
+      back
+      keep-clear 0 56 1012 150
+      code 24 330 572 140 \{number}
+      """
+    expect run_layout(text, "name,number\nAmara Okafor,402718550193\n") == CommandResult {
+      stdout: totals(
+        "1 card, 2 sides: 1 on short color panels, 0 on full ones, 1 on none",
+        "471.3",
+        "385.6",
+      ),
+    }
+
+    expect read_file("out/ribbon.csv")
+      == sides_header + "0001,front,short,506,506,3542,299.9\n0001,back,none,0,0,2024,171.4\n"
+    expect has_card("0001")
+    expect files_in("out/0001/back").keys().sorted() == ["black.png", "coat.png", "preview.png"]
+  })
+}
+
+test "each side of each rider's card takes the panels that it needs" with scenarios {
+  with_tool(() => {
+    text = "box 0 0 1012 40 \{front}\nback\nbox 0 0 506 40 \{back}\n"
+    riders = "front,back\nblack,black\nblack,#ff0000\n#ff0000,#ff0000\n#ff0000,black\nblack,white\n"
+    expect run_layout(text, riders) == CommandResult {
+      stdout: totals(
+        "5 cards, 9 sides: 4 on short color panels, 2 on full ones, 3 on none",
+        "2570.5",
+        "1285.2",
+      ),
+    }
+
+    expect read_file_bytes("out/0002/cyan.png") is none and has_card("0002/back")
+    expect files_in("out/0005/back").is_empty()
+  })
+}
+
+test "a rider who's refused on the back gets no front either" with scenarios {
+  with_tool(() => {
+    text = "box 0 0 1012 40 #ff0000\nback\nrequire name\ntext 0 0 600 60 black left \{note}\n"
+    result = run_layout(text, "name,note\nAl,\n,Carer\nBo,東\n")
+    expect result.exit_code == 1
+    expect result.stdout == totals(
+      "1 card, 1 side: 0 on short color panels, 1 on full ones, 0 on none",
+      "428.4",
+      "0.0",
+    )
+    expect result.stderr.lines() is [blank, unknown]
+      and blank.contains("card 0002 (riders line 3) wasn't made: layout line 3:")
+      and unknown.contains("card 0003 (riders line 4) wasn't made: layout line 4:")
+    expect has_card("0001") and files_in("out").size == 7
+  })
+}
+
+test "a rider who's refused on both sides gets one message, about the front" with scenarios {
+  with_tool(() => {
+    result = run_layout("box 0 0 9 9 \{tint}\nback\nbox 0 0 9 9 \{tint}\n", "tint\nteal\n")
+    expect result.stderr.lines() is [only] and only.contains("layout line 1:")
+    expect files_in("out").keys() == ["ribbon.csv"] and read_file("out/ribbon.csv") == sides_header
+  })
+}
+
+test "a second back, or a back that can't be drawn for anyone, stops the run" with scenarios {
+  with_tool(() => {
+    expect run_layout("text 0 0 600 60 black left \{name}\nback\nback tumble\n", "name\nAl\n")
+      == refused("layout line 3: the card already has a back")
+    expect run_layout("back\nbox 0 0 9 9 teal\n", "name\nAl\n")
+      == refused("layout line 2: expected black, white or #rrggbb, but found 'teal'")
+    expect files_in("out").is_empty()
+  })
+}
+
+test "whatever fails, a folder that has a report has both sides of its cards" with scenarios {
+  with_tool(() => {
+    write_file("layout", "card 4 1\nback\nbox 0 0 4 1 \{tint}\n")
+    write_file("riders", "tint\nteal\n#00ff00\n")
+    expect run_command("layout riders -o quiet").exit_code == 1
+    simulate(() => { _ = run_command("layout riders -o out") })
+    scenarios.power_loss()
+    if read_file("out/ribbon.csv") is not none { expect files_in("out") == files_in("quiet") }
   })
 }
 

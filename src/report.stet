@@ -1,11 +1,40 @@
 // Says how much ribbon a batch takes.
 import ./geometry { Side }
+import ./passes { Passes }
 import ./ribbon { PanelKind, Panels }
+import ./sides { Card }
 
 const dots_per_inch = 300
 
 // What one printed side takes. `card` counts the riders from 1, and `ribbon` is in dots.
 pub data Usage { card: Int, side: Side, panels: Panels, ribbon: Int }
+
+spec fn is_usage_of(usage: Usage, number: Int, side: Side, printed: Passes) -> Bool {
+  usage.card == number
+    and usage.side == side
+    and usage.panels == printed.panels
+    and usage.ribbon == printed.ribbon_length()
+}
+
+// Whether there's one for each printed side, front first.
+pub spec fn are_usages_of(usages: [Usage], number: Int, card: Card) -> Bool {
+  if card.back is some(back) {
+    usages is [first, second]
+      and is_usage_of(first, number, :front, card.front)
+      and is_usage_of(second, number, :back, back)
+  } else {
+    usages is [only] and is_usage_of(only, number, :front, card.front)
+  }
+}
+
+fn Usage.new(card: Int, side: Side, printed: Passes) -> Usage {
+  Usage { card, side, panels: printed.panels, ribbon: printed.ribbon_length() }
+}
+
+pub fn usages_of(number: Int, card: Card) -> List<Usage> {
+  front = Usage.new(number, :front, card.front)
+  if card.back is some(back) { [front, Usage.new(number, :back, back)] } else { [front] }
+}
 
 // A card's folder has this name too.
 pub fn card_name(card: Int) -> Text { card.zero_pad(4) }

@@ -7,14 +7,37 @@ import ./geometry { Area }
 import ./layout { Element, Face, Layout }
 import ./lettering
 import ./passes { Passes }
+import ./ribbon { no_panels }
 import ./row { Dot, bare, no_dye }
+import ./sides { Card }
 import ./template
 
-pub spec fn is_side_for(card: Passes, face: Face, short_length: Int) -> Bool {
+pub spec fn is_side_for(card: Passes, face: Face) -> Bool {
   card.width() == face.width
     and card.height() == face.height
     and (every clear in face.keep_clear { card.is_bare_over(clear.area) })
-    and card.has_least_panels(short_length)
+}
+
+// Whether each side with color takes the least panels that will do, and a side without takes none.
+// If neither side has color, the front takes short ones.
+pub spec fn has_right_panels(card: Card, short_length: Int) -> Bool {
+  some(back) = card.back else return card.front.has_least_panels(short_length)
+  if not back.prints_color() {
+    return card.front.has_least_panels(short_length) and back.panels == no_panels
+  }
+
+  back.has_least_panels(short_length)
+    and if card.front.prints_color() {
+      card.front.has_least_panels(short_length)
+    } else {
+      card.front.panels == no_panels
+    }
+}
+
+pub spec fn is_card_for(card: Card, layout: Layout, short_length: Int) -> Bool {
+  is_side_for(card.front, layout.face(:front))
+    and (if card.back is some(back) { layout.has_back() and is_side_for(back, layout.face(:back)) })
+    and has_right_panels(card, short_length)
 }
 
 spec fn is_filled_in(cell: Str) -> Bool {
@@ -136,6 +159,20 @@ pub spec fn prints_as_drawn(card: Passes, face: Face, rider: [Text]) -> Bool {
   any layers: List<List<Mark>> {
     prints_layers(card, face, rider, layers) and hides_no_detail(face, layers)
   }
+}
+
+// Whether both sides are drawn for this rider, and the back is only left out if it has no ink.
+pub spec fn shows_the_rider(card: Card, layout: Layout, rider: [Text]) -> Bool {
+  prints_as_drawn(card.front, layout.face(:front), rider)
+    and if card.back is some(back) {
+      prints_as_drawn(back, layout.face(:back), rider)
+    } else {
+      not layout.has_back() or any blank: Passes {
+        is_side_for(blank, layout.face(:back))
+          and prints_as_drawn(blank, layout.face(:back), rider)
+          and not blank.prints_ink()
+      }
+    }
 }
 
 pub proof fn fixed_marks_suit_anyone(marks: [Mark], element: Element, rider: [Text]) {
