@@ -33,6 +33,16 @@ pub fn Area.fits_on(self, width: Int, height: Int) -> Bool {
   @right() <= width and @bottom() <= height
 }
 
+// Returns where the area comes out on the other side of a card of this size.
+pub fn Area.turned(self, turn: Turn, width: Length, height: Length) -> Area {
+  require @fits_on(width, height)
+
+  match turn {
+    :page => Area { ..self, left: width - @right() }
+    :tumble => Area { ..self, top: height - @bottom() }
+  }
+}
+
 pub fn Area.overlaps(self, other: Area) -> Bool {
   max(@left, other.left) < min(@right(), other.right())
     and max(@top, other.top) < min(@bottom(), other.bottom())

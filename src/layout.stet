@@ -11,7 +11,9 @@ pub type Content =
   | picture(file: Template, is_black: Bool)
 
 pub data Element { line: Int, side: Side, area: Area, content: Content }
-pub data KeepClear { line: Int, side: Side, area: Area }
+
+// A hole goes through the card. Its area is as it's seen from `side`.
+pub data KeepClear { line: Int, side: Side, area: Area, is_hole: Bool }
 
 // A column that no rider may leave blank.
 pub data Required { line: Int, name: Text, column: Int }
@@ -40,11 +42,17 @@ pub data Face {
 
 pub fn Face.clear_areas(self) -> List<Area> { @keep_clear.map(clear => clear.area) }
 
+fn Layout.seen_from(self, side: Side, clear: KeepClear) -> KeepClear? {
+  if clear.side == side { return clear }
+  if not clear.is_hole { return none }
+  KeepClear { ..clear, side, area: clear.area.turned(try @turn, @width, @height) }
+}
+
 pub fn Layout.face(self, side: Side) -> Face {
   Face {
     width: @width,
     height: @height,
-    keep_clear: @keep_clear.filter(clear => clear.side == side),
+    keep_clear: @keep_clear.filter_map(clear => @seen_from(side, clear)),
     elements: @elements.filter(element => element.side == side),
   }
 }
@@ -53,6 +61,7 @@ table Statement | name_in_layout: Str | operands: Str {
   card          | "card"              | "WIDTH HEIGHT"
   back          | "back"              | "[tumble]"
   keep_clear    | "keep-clear"        | "X Y WIDTH HEIGHT"
+  hole          | "hole"              | "X Y WIDTH HEIGHT"
   required      | "require"           | "COLUMN"
   box           | "box"               | "X Y WIDTH HEIGHT COLOR [RADIUS]"
   text          | "text"              | "X Y WIDTH HEIGHT COLOR left|center|right WORDS"
@@ -63,7 +72,7 @@ table Statement | name_in_layout: Str | operands: Str {
 
 // `columns` are the names that the layout's fields may use.
 pub fn parse(text: Str, columns: [Text]) -> Layout {
-  // No keep-clear line is dropped or misread, and no other line makes a keep-clear area.
+  // No keep-clear or hole line is dropped or misread, and no other line makes a keep-clear area.
   claim if succeeds {
     result.clear_areas()
       == text.trim_prefix("\u{feff}").lines().filter_map(line => area_kept_clear_by(line.trim()))
@@ -105,7 +114,11 @@ pub fn parse(text: Str, columns: [Text]) -> Layout {
 
 spec fn area_kept_clear_by(line: [u8]) -> Area? {
   words = line.word_list()
-  if words.first() == "keep-clear".bytes { area_in(words[1..]) } else { none }
+  if words.first() == "keep-clear".bytes or words.first() == "hole".bytes {
+    area_in(words[1..])
+  } else {
+    none
+  }
 }
 
 spec fn area_in(words: [List<u8>]) -> Area? {
@@ -166,7 +179,10 @@ fn Layout.add(edit self, text: Str, line: Int, is_first: Bool, columns: [Text]) 
       if @has_back() { fail Problem { message: "the card already has a back" } }
       @turn = operands.turn()
     }
-    :keep_clear => @keep_clear.push(KeepClear { line, side, area: operands.area(@width, @height) })
+    :keep_clear | :hole => {
+      area = operands.area(@width, @height)
+      @keep_clear.push(KeepClear { line, side, area, is_hole: statement is :hole })
+    }
     :required => {
       heading = operands.remainder()
       @required.push(Required {
@@ -251,7 +267,7 @@ fn Operands.area(edit self, card_width: Int, card_height: Int) -> Area {
 
 fn Operands.content(edit self, columns: [Text]) -> Content {
   match @statement {
-    :card | :back | :keep_clear | :required => panic("these statements draw nothing")
+    :card | :back | :keep_clear | :hole | :required => panic("these statements draw nothing")
     :box => {
       color = @color(columns)
       :box(color, if @rest.is_empty() { 0 } else { @number(0) })

@@ -6,8 +6,14 @@ fn refusal(text: Str) -> Text {
 test "a layout has a size, keep-clear areas and elements" {
   layout = parse("# A pass\r\n\r\ncard 40 30\r\n keep-clear\t1 2  3 4\r\nbox 0 0 40 30 black 5", [])
   expect (layout.width, layout.height) == (40, 30)
-  expect layout.keep_clear
-    == [KeepClear { line: 4, side: :front, area: Area { left: 1, top: 2, width: 3, height: 4 } }]
+  expect layout.keep_clear == [
+    KeepClear {
+      line: 4,
+      side: :front,
+      area: Area { left: 1, top: 2, width: 3, height: 4 },
+      is_hole: false,
+    },
+  ]
   expect layout.elements is [Element { line: 5, content: :box(_, 5), .. }]
 }
 
@@ -197,4 +203,33 @@ test "each side gets its own warnings, and none about the other" {
     "layout line 5 runs into a keep-clear area, which stays empty",
     "layout line 6 is drawn over the code on line 5",
   ]
+}
+
+fn clear_on(side: Side, text: Str) -> List<(Int, Offset, Offset)> {
+  parse("card 40 30\n{text}", []).face(side).keep_clear.map(clear => {
+    expect (clear.area.width, clear.area.height) == (3, 4)
+    (clear.line, clear.area.left, clear.area.top)
+  })
+}
+
+test "a hole on either side comes out on the other, as the card is turned" {
+  page = "hole 1 2 3 4\nback\nhole 37 26 3 4"
+  expect clear_on(:front, page) == [(2, 1, 2), (4, 0, 26)]
+  expect clear_on(:back, page) == [(2, 36, 2), (4, 37, 26)]
+
+  tumble = page.replace("back", "back tumble")
+  expect clear_on(:front, tumble) == [(2, 1, 2), (4, 37, 0)]
+  expect clear_on(:back, tumble) == [(2, 1, 24), (4, 37, 26)]
+}
+
+test "a hole has to be on the card" {
+  expect refusal("hole 1 2 3") == "layout line 1: expected hole X Y WIDTH HEIGHT"
+  expect refusal("card 9 8\nback\nhole 1 0 9 8")
+    == "layout line 3: this runs off the card, which is 9 by 8 dots"
+}
+
+test "lettering that runs into a hole from the other side gets a warning" {
+  text = "card 40 30\nhole 0 0 5 5\nback\ntext 0 0 35 20 black left A\ntext 0 0 36 20 black left A"
+  expect parse(text, []).warnings()
+    == ["layout line 5 runs into a keep-clear area, which stays empty"]
 }

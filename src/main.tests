@@ -421,6 +421,67 @@ test "a rider who's refused on both sides gets one message, about the front" wit
   })
 }
 
+test "color over a hole from the other side costs no ribbon" with scenarios {
+  with_tool(() => {
+    text = """
+      hole 912 0 100 100
+      box 0 200 100 100 #00ff00
+      back
+      box 0 0 100 100 #ff0000
+      box 100 0 1 100 \{edge}
+      box 600 200 400 100 #0000ff
+      """
+    counts = "2 cards, 4 sides: 3 on short color panels, 1 on full ones, 0 on none"
+    expect run_layout(text, "edge\nblack\n#ff0000\n")
+      == CommandResult { stdout: totals(counts, "1328.1", "385.6") }
+  })
+}
+
+test "a name that runs into a hole on a tumbled card is refused" with scenarios {
+  with_tool(() => {
+    text = """
+      hole 0 0 200 60
+      text 0 100 600 60 black left \{name}
+      back tumble
+      text 0 578 600 60 black right \{name}
+      """
+    result = run_layout(text, "name\nAl\nMaximiliana Featherstonehaugh\n")
+    counts = "1 card, 2 sides: 1 on short color panels, 0 on full ones, 1 on none"
+    expect result.exit_code == 1 and result.stdout == totals(counts, "471.3", "385.6")
+    expect result.stderr.lines() == [
+      "farecards: warning: layout line 4 runs into a keep-clear area, which stays empty",
+      "farecards: card 0002 (riders line 3) wasn't made: layout line 1 hides part of layout line 4",
+    ]
+    expect files_in("out/0002").is_empty()
+  })
+}
+
+test "a hole that's written on the back can spoil a code on the front" with scenarios {
+  with_tool(() => {
+    text = "code 0 100 600 60 \{number}\nback\nhole 400 159 13 20\n"
+    result = run_layout(text, "number\n402718550193\n")
+    counts = "0 cards, 0 sides: 0 on short color panels, 0 on full ones, 0 on none"
+    expect result.exit_code == 1 and result.stdout == totals(counts, "0.0", "0.0")
+    expect result.stderr.ends_with("wasn't made: layout line 3 hides part of layout line 1\n")
+
+    // A dot narrower, it just misses.
+    write_file("layout", text.replace("13 20", "12 20"))
+    expect run_command("layout riders -o other") is CommandResult { exit_code: 0, stderr: "", .. }
+  })
+}
+
+test "without a back, a hole is just a keep-clear area" with scenarios {
+  with_tool(() => {
+    text = "hole 0 0 100 100\nbox 0 0 100 100 #ff0000\nbox 600 200 400 100 #0000ff\n"
+    counts = "1 card: 1 on short color panels, 0 on full ones"
+    result = run_layout(text, "name\nAl\n")
+    expect result == CommandResult { stdout: totals(counts, "299.9", "128.5") }
+
+    write_file("layout", text.replace("hole", "keep-clear"))
+    expect run_command("layout riders -o other") == result and files_in("other") == files_in("out")
+  })
+}
+
 test "a second back, or a back that can't be drawn for anyone, stops the run" with scenarios {
   with_tool(() => {
     expect run_layout("text 0 0 600 60 black left \{name}\nback\nback tumble\n", "name\nAl\n")
