@@ -207,7 +207,7 @@ fn Placed.dots(self) -> Set<(Int, Int)> {
 }
 
 // Returns each message that would be a true reason to refuse the card.
-fn model_refusals(sketch: [Placed]) -> List<Text> {
+fn model_refusals(sketch: [Placed], first_line: Int = 2) -> List<Text> {
   var messages = List<Text>()
   for at, hidden in sketch {
     if hidden.kind is not :name | :gray_name | :longer_name | :fixed_code { continue }
@@ -216,7 +216,9 @@ fn model_refusals(sketch: [Placed]) -> List<Text> {
       is_shadow = (hidden.kind is :name | :gray_name and hider.kind is :name | :gray_name)
         or (hidden.kind is :longer_name and hider.kind is :longer_name)
       if is_on_top and not is_shadow and hidden.dots().has_any(hider.dots()) {
-        messages.push("layout line {other + 2} hides part of layout line {at + 2}")
+        messages.push(
+          "layout line {first_line + other} hides part of layout line {first_line + at}"
+        )
       }
     }
   }
@@ -228,10 +230,14 @@ fn load_white(opacity: Str) -> List<u8> {
   swatch([255, 255, 255], u8(opacity.to_int() else panic("the name is a number")))
 }
 
+fn statements(sketch: [Placed]) -> Text { sketch.map(placed => placed.statement()).join("") }
+
 fn check_against_model(sketch: [Placed]) {
-  text = "card 180 56\n" + sketch.map(placed => placed.statement()).join("")
-  plan = Design.new(layout.parse(text, ["cell"]), none, load_white)
-  reasons = model_refusals(sketch)
+  check_refusal(statements(sketch), model_refusals(sketch))
+}
+
+fn check_refusal(text: Str, reasons: [Text]) {
+  plan = Design.new(layout.parse("card 180 56\n{text}", ["cell"]), none, load_white)
   _ = plan.card_for(["Al"], load_white) catch problem {
     expect reasons.has(problem.message)
     return
@@ -242,6 +248,11 @@ fn check_against_model(sketch: [Placed]) {
 
 test "a card is refused just when a detail is hidden, and with a true reason" (sketch: Sketch) {
   check_against_model(sketch)
+}
+
+test "each side is judged by itself, and either can refuse the card" (front: Sketch, back: Sketch) {
+  reasons = model_refusals(front) + model_refusals(back, front.size + 3)
+  check_refusal("{statements(front)}back\n{statements(back)}", reasons)
 }
 
 test "any kind of statement, over any other, is judged as the model says" {

@@ -509,7 +509,7 @@ type Column = Int where 0 <= it <= 8
 type Extent = Int where 1 <= it <= 4
 type PanelLength = Int where 1 <= it <= 12
 data Patch { left: Column, width: Extent, is_low: Bool }
-type Paint = keep_clear | fixed(Tint) | personal
+type Paint = keep_clear | hole | fixed(Tint) | personal
 type Script = List<(Patch, Paint)> where it.size <= 6
 type Tints = List<Tint?> where it.size <= 3
 
@@ -523,12 +523,13 @@ table Tint | spelling: Str | inks: Inks {
 
 fn Patch.has(self, x: Int, y: Int) -> Bool { 0 <= x - @left < @width and 0 <= y - Int(@is_low) < 2 }
 
-fn layout_text(script: Script) -> Text {
-  var text = "card 12 3\n"
+fn statements(script: Script) -> Text {
+  var text = ""
   for (patch, paint) in script {
     area = "{patch.left} {Int(patch.is_low)} {patch.width} 2"
     text.add(match paint {
       :keep_clear => "keep-clear {area}\n"
+      :hole => "hole {area}\n"
       :fixed(tint) => "box {area} {tint.spelling}\n"
       :personal => "box {area} \{tint}\n"
     })
@@ -542,7 +543,7 @@ fn model_inks(script: Script, riders_tint: Tint, x: Int, y: Int) -> Inks {
   for (patch, paint) in script {
     if not patch.has(x, y) { continue }
     inks = match paint {
-      :keep_clear => return [0; 5]
+      :keep_clear | :hole => return [0; 5]
       :fixed(tint) => tint.inks
       :personal => riders_tint.inks
     }
@@ -551,15 +552,34 @@ fn model_inks(script: Script, riders_tint: Tint, x: Int, y: Int) -> Inks {
   inks
 }
 
+// The inks of each dot of a side, a row at a time. `other` is what's on the other side.
+fn model_side(script: Script, other: Script, tumbles: Bool, tint: Tint) -> List<Inks> {
+  List.filled_by(12 * 3, at => {
+    (x, y) = (at % 12, at / 12)
+    (other_x, other_y) = if tumbles { (x, 2 - y) } else { (11 - x, y) }
+    is_cut_out = other.any(((patch, paint)) => paint is :hole and patch.has(other_x, other_y))
+    if is_cut_out { [0; 5] } else { model_inks(script, tint, x, y) }
+  })
+}
+
+fn has_dye(side: [Inks]) -> Bool { side.any(inks => inks[..3].any(ink => ink > 0)) }
+
 const plane_names: [Str; 5] = ["yellow", "magenta", "cyan", "black", "coat"]
 
-// Checks a card's files against the model and its row of the report. Returns the planes' length.
-fn check_card(script: Script, tint: Tint, short_length: Int, row: [Str]) -> Int {
-  [name, kind, start_text, length_text, _, _] = row else panic("a row has six cells")
+// Checks a side's files against the model and its row of the report. Returns the planes' length.
+// `short_length` is none if the side should take no color panels.
+fn check_side(name: Str, wanted: [Inks], short_length: Int?, row: [Str]) -> Int {
+  [kind, start_text, length_text, _, _] = row.last_items(5) else panic("a row has these cells")
   start = start_text.to_int() else panic("it's a number")
   var total = 0, colored = List<Int>()
   for plane, plane_name in plane_names {
-    image = decode.decode(read_file_bytes("out/{name}/{plane_name}.png") else panic("it's saved"))
+    file = read_file_bytes("out/{name}/{plane_name}.png")
+    if plane < 3 and short_length is none {
+      expect file is none
+      continue
+    }
+
+    image = decode.decode(file else panic("it's saved"))
     (left, width) = if plane < 3 { (start, length_text.to_int()) } else { (0, some(12)) }
     expect image.width == width and image.height == 3 and left + image.width <= 12
     total += image.width
@@ -574,46 +594,118 @@ fn check_card(script: Script, tint: Tint, short_length: Int, row: [Str]) -> Int 
 
         coat = if red == 255 { u8(0) } else { 255 }
         ink = [255 - blue, 255 - green, 255 - red, 255 - red, coat][plane]
-        expect ink == model_inks(script, tint, x, y)[plane]
+        expect ink == wanted[12 * y + x][plane]
         if plane < 3 and ink > 0 { colored.push(x) }
       }
     }
   }
 
-  fits = colored.all(first => colored.all(last => last - first < short_length))
-  expect (kind, length_text) == if fits { ("short", "{short_length}"[..]) } else { ("full", "12") }
+  if short_length is some(short) {
+    fits = colored.all(first => colored.all(last => last - first < short))
+    expect (kind, length_text) == if fits { ("short", "{short}"[..]) } else { ("full", "12") }
+  } else {
+    expect (kind, start_text, length_text) == ("none", "0", "0")
+  }
+
   total
 }
 
 // A rider whose tint is none has a color that doesn't exist.
+fn run_model(text: Str, riders: Tints, short_panel: PanelLength?) -> CommandResult {
+  write_file("layout", "card 12 3\n{text}")
+  write_file("riders", "tint\n" + riders.map(tint => "{tint?.spelling else "teal"}\n").join(""))
+  option = if short_panel is some(length) { " --short-panel {length}" } else { "" }
+  run_command("layout riders -o out{option}")
+}
+
+fn in_mm(dots: Int) -> Text { ((F64(dots) * 254.0 / 300.0).round() / 10.0).to_fixed(1) }
+
 test "the saved planes and the report agree with a plain model" (
   script: Script,
   riders: Tints,
   short_panel: PanelLength?,
 ) with scenarios {
   with_tool(() => {
-    write_file("layout", layout_text(script))
-    write_file("riders", "tint\n" + riders.map(tint => "{tint?.spelling else "teal"}\n").join(""))
-    option = if short_panel is some(length) { " --short-panel {length}" } else { "" }
-    result = run_command("layout riders -o out{option}")
-
+    result = run_model(statements(script), riders, short_panel)
     report_text = read_file("out/ribbon.csv") else panic("it's saved")
     rows = report_text.lines()[1..].map(line => line.split(',').list())
     var made = 0, total = 0
     for at, tint in riders {
       if tint is none and script.any(((_, paint)) => paint is :personal) { continue }
-      ribbon = check_card(script, tint else :white, short_panel else 6, rows[made])
-      expect rows[made][0] == "000{at + 1}" and rows[made][4].to_int() == ribbon
+      wanted = model_side(script, [], false, tint else :white)
+      ribbon = check_side(rows[made][0], wanted, short_panel else 6, rows[made])
+      expect rows[made].size == 6
+        and rows[made][0] == "000{at + 1}"
+        and rows[made][4].to_int() == ribbon
       made += 1
       total += ribbon
     }
 
     short = rows.count(row => row[1] == "short")
-    millimeters = (F64(total) * 254.0 / 300.0).round() / 10.0
     expect rows.size == made and files_in("out").size == 6 * made + 1
     expect result.stdout.starts_with("{made} card")
     expect result.stdout.contains(": {short} on short color panels, {made - short} on full ones\n")
-    expect result.stdout.contains("used: {millimeters.to_fixed(1)} mm")
+    expect result.stdout.contains("used: {in_mm(total)} mm")
+    expect result.exit_code == if made == riders.size { 0 } else { 1 }
+  })
+}
+
+// Returns the sides that the model prints, and whether each takes color panels.
+fn model_card(
+  front: Script,
+  back: Script,
+  tumbles: Bool,
+  tint: Tint,
+) -> List<(Text, List<Inks>, Bool)> {
+  (ahead, behind) = (model_side(front, back, tumbles, tint), model_side(back, front, tumbles, tint))
+  var printed: List<(Text, List<Inks>, Bool)> = [
+    ("front", ahead, has_dye(ahead) or not has_dye(behind)),
+  ]
+  if has_dye(behind) or behind.any(inks => inks[3] > 0) {
+    printed.push(("back", behind, has_dye(behind)))
+  }
+
+  printed
+}
+
+test "both sides' planes and the report agree with a plain model" (
+  front: Script,
+  back: Script,
+  tumbles: Bool,
+  riders: Tints,
+  short_panel: PanelLength?,
+) with scenarios {
+  with_tool(() => {
+    turn = if tumbles { "back tumble" } else { "back" }
+    result = run_model("{statements(front)}{turn}\n{statements(back)}", riders, short_panel)
+    report_text = read_file("out/ribbon.csv") else panic("it's saved")
+    rows = report_text.lines()[1..].map(line => line.split(',').list())
+    var made = 0, printed = 0, files = 1, total = 0
+    for at, tint in riders {
+      if tint is none and (front + back).any(((_, paint)) => paint is :personal) { continue }
+      made += 1
+      for (side, wanted, takes_color) in model_card(front, back, tumbles, tint else :white) {
+        name = "000{at + 1}"
+        folder = if side == "back" { "{name}/back" } else { name }
+        short_length: Int? = if takes_color { short_panel else 6 } else { none }
+        ribbon = check_side(folder, wanted, short_length, rows[printed])
+        expect rows[printed] is [card, side_name, _, _, _, dots, mm]
+          and card == name
+          and side_name == side
+          and dots == "{ribbon}"
+          and mm == in_mm(ribbon)
+        printed += 1
+        files += if takes_color { 6 } else { 3 }
+        total += ribbon
+      }
+    }
+
+    on = ["short", "full", "none"].map(kind => rows.count(row => row[2] == kind))
+    counts = "{made.with_noun("card")}, {printed.with_noun("side")}: "
+      + "{on[0]} on short color panels, {on[1]} on full ones, {on[2]} on none"
+    expect rows.size == printed and files_in("out").size == files
+    expect result.stdout == totals(counts, in_mm(total), in_mm(5 * 12 * printed - total))
+    expect result.stderr.lines().size == riders.size - made
     expect result.exit_code == if made == riders.size { 0 } else { 1 }
   })
 }
