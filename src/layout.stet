@@ -19,18 +19,17 @@ pub data KeepClear { line: Int, side: Side, area: Area, is_hole: Bool }
 pub data Required { line: Int, name: Text, column: Int }
 
 // The default size is a bank card's, at 300 dots to the inch.
-pub data Layout {
-  width: Length = 1012,
-  height: Length = 638,
-  turn: Turn? = none,  // It's none if the layout has no back.
-  keep_clear: List<KeepClear> = [],
-  required: List<Required> = [],
-  elements: List<Element> = [],
+pub type Layout {
+  pub readonly width: Length = 1012,
+  pub readonly height: Length = 638,
+  pub readonly turn: Turn? = none,  // It's none if the layout has no back.
+  pub readonly keep_clear: List<KeepClear> = [],
+  pub readonly required: List<Required> = [],
+  pub readonly elements: List<Element> = [],
 }
+  claim every clear in @keep_clear { clear.area.fits_on(@width, @height) }
 
 pub fn Layout.has_back(self) -> Bool { @turn is not none }
-
-spec fn Layout.clear_areas(self) -> [Area] { @keep_clear.map(clear => clear.area) }
 
 // All that decides how one side of the card is drawn, warned about and refused.
 pub data Face {
@@ -48,7 +47,30 @@ fn Layout.seen_from(self, side: Side, clear: KeepClear) -> KeepClear? {
   KeepClear { ..clear, side, area: clear.area.turned(try @turn, @width, @height) }
 }
 
+// Whether a dot of a side lies in an area that's written on that side, or over a hole.
+pub spec fn Layout.keeps_clear(self, side: Side, x: Int, y: Int) -> Bool {
+  0 <= x < @width and 0 <= y < @height and any clear in @keep_clear {
+    if clear.side == side {
+      clear.area.has(x, y)
+    } else {
+      clear.is_hole and match @turn {
+        some(:page) => clear.area.has(@width - 1 - x, y)
+        some(:tumble) => clear.area.has(x, @height - 1 - y)
+        none => false
+      }
+    }
+  }
+}
+
 pub fn Layout.face(self, side: Side) -> Face {
+  claim result.width == @width and result.height == @height
+
+  // A side has all of its own elements, in order. Holes are all that comes through from the other.
+  claim result.elements == @elements.filter(element => element.side == side)
+  claim every x: Int, y: Int {
+    (any clear in result.keep_clear { clear.area.has(x, y) }) == @keeps_clear(side, x, y)
+  }
+
   Face {
     width: @width,
     height: @height,
@@ -72,24 +94,35 @@ table Statement | name_in_layout: Str | operands: Str {
 
 // `columns` are the names that the layout's fields may use.
 pub fn parse(text: Str, columns: [Text]) -> Layout {
-  // No keep-clear or hole line is dropped or misread, and no other line makes a keep-clear area.
+  spec written = text.trim_prefix("\u{feff}").lines()
+
+  // The back line says how the card is turned, and the elements after it are the back's.
   claim if succeeds {
-    result.clear_areas()
-      == text.trim_prefix("\u{feff}").lines().filter_map(line => area_kept_clear_by(line.trim()))
+    result.turn == turn_in(written) and every element in result.elements {
+      1 <= element.line <= written.size and element.side == side_after(written[..element.line - 1])
+    }
   }
+
+  // No keep-clear or hole line is dropped, misread or put on the wrong side, and no other line
+  // makes a keep-clear area.
+  claim if succeeds { result.clearings() == clearings_in(written) }
 
   // The same goes for the require lines, and each is tied to the column with just that name.
   claim if succeeds {
-    result.required_names()
-        == text.trim_prefix("\u{feff}").lines().filter_map(line => name_required_by(line.trim()))
+    result.required_names() == written.filter_map(line => name_required_by(line.trim()))
       and every each in result.required { columns.get(each.column) == each.name }
   }
 
   var layout = Layout {}, is_first = true
   lines = text.trim_prefix("\u{feff}").lines()
   for index, line in lines {
-    invariant layout.clear_areas()
-      == lines[..index].filter_map(each => area_kept_clear_by(each.trim()))
+    invariant not is_first or layout.keep_clear.is_empty()
+    invariant layout.turn == turn_in(lines[..index])
+    invariant every element in layout.elements {
+      1 <= element.line <= index and element.side == side_after(lines[..element.line - 1])
+    }
+
+    invariant layout.clearings() == clearings_in(lines[..index])
     invariant layout.required_names()
       == lines[..index].filter_map(each => name_required_by(each.trim()))
     invariant every each in layout.required { columns.get(each.column) == each.name }
@@ -112,13 +145,38 @@ pub fn parse(text: Str, columns: [Text]) -> Layout {
   layout
 }
 
+spec fn turn_given_by(line: [u8]) -> Turn? {
+  words = line.word_list()
+  if words.first() != "back".bytes { return none }
+  if words.get(1) == "tumble".bytes { :tumble } else { :page }
+}
+
+spec fn turn_in(lines: [Str]) -> Turn? {
+  last = try lines.last()
+  turn_in(lines[..lines.size - 1]) else turn_given_by(last.trim())
+}
+
+spec fn side_after(lines: [Str]) -> Side {
+  if turn_in(lines) is none { :front } else { :back }
+}
+
+// The line, the side and the area of each keep-clear area, and whether it's a hole.
+spec fn Layout.clearings(self) -> [(Int, Side, Area, Bool)] {
+  @keep_clear.map(clear => (clear.line, clear.side, clear.area, clear.is_hole))
+}
+
+spec fn clearings_in(lines: [Str]) -> [(Int, Side, Area, Bool)] {
+  last = lines.last() else return []
+  earlier = lines[..lines.size - 1]
+  area = area_kept_clear_by(last.trim()) else return clearings_in(earlier)
+  clearings_in(earlier) + [(lines.size, side_after(earlier), area, is_hole_line(last.trim()))]
+}
+
+spec fn is_hole_line(line: [u8]) -> Bool { line.word_list().first() == "hole".bytes }
+
 spec fn area_kept_clear_by(line: [u8]) -> Area? {
   words = line.word_list()
-  if words.first() == "keep-clear".bytes or words.first() == "hole".bytes {
-    area_in(words[1..])
-  } else {
-    none
-  }
+  if words.first() == "keep-clear".bytes or is_hole_line(line) { area_in(words[1..]) } else { none }
 }
 
 spec fn area_in(words: [List<u8>]) -> Area? {
@@ -141,13 +199,25 @@ spec fn starts_at_a_word(text: [u8]) -> Bool { text.size == 0 or not text[0].is_
 
 fn Layout.add(edit self, text: Str, line: Int, is_first: Bool, columns: [Text]) {
   proved require text.size > 0 and starts_at_a_word(text)
+  proved require not is_first or @keep_clear.is_empty()
+  spec side_before = if (old @turn) is none { Side.front } else { Side.back }
+  claim if succeeds { @turn == (old @turn else turn_given_by(text)) }
   claim if succeeds {
-    @clear_areas()
-      == if area_kept_clear_by(text) is some(area) {
-        (old self).clear_areas() + [area]
-      } else {
-        (old self).clear_areas()
-      }
+    @elements == old @elements
+      or (@elements.last() is some(added)
+        and @elements == old @elements + [added]
+        and added.line == line
+        and added.side == side_before)
+  }
+
+  claim if succeeds {
+    if area_kept_clear_by(text) is some(area) {
+      @keep_clear
+        == old @keep_clear
+          + [KeepClear { line, side: side_before, area, is_hole: is_hole_line(text) }]
+    } else {
+      @keep_clear == old @keep_clear
+    }
   }
 
   claim if succeeds {
@@ -303,7 +373,12 @@ spec fn Face.may_hide(self, at: Int, x: Int, y: Int) -> Bool {
     })
 }
 
-pub fn Layout.warnings(self) -> List<Text> { @face(:front).warnings() + @face(:back).warnings() }
+pub fn Layout.warnings(self) -> List<Text> {
+  // Neither side's warnings are left out.
+  claim every side: Side { result.size >= @face(side).warnings().size }
+
+  @face(:front).warnings() + @face(:back).warnings()
+}
 
 // Finds lettering and codes that may come out unreadable. It goes by their boxes, so it refuses
 // nobody: hiding.stet judges each card by its dots.

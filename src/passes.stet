@@ -124,7 +124,7 @@ pub spec fn Passes.is_bare_over(self, area: Area) -> Bool {
   }
 }
 
-spec fn is_bare_in_every_plane(card: Passes, x: Int, y: Int) -> Bool {
+pub spec fn is_bare_in_every_plane(card: Passes, x: Int, y: Int) -> Bool {
   0 <= y < card.height() and every plane: Plane {
     start = if plane is :black | :coat { 0 } else { card.panels.start }
     (card.line(plane, y).get(x - start) else 0) == 0

@@ -34,9 +34,20 @@ pub spec fn has_right_panels(card: Card, short_length: Int) -> Bool {
     }
 }
 
+// Said from the punch's side: it meets no ink and no coat on either side of the card.
+pub spec fn keeps_both_sides_clear(card: Card, layout: Layout) -> Bool {
+  every x: Int, y: Int {
+    (if layout.keeps_clear(:front, x, y) { passes.is_bare_in_every_plane(card.front, x, y) })
+      and if card.back is some(back) and layout.keeps_clear(:back, x, y) {
+        passes.is_bare_in_every_plane(back, x, y)
+      }
+  }
+}
+
 pub spec fn is_card_for(card: Card, layout: Layout, short_length: Int) -> Bool {
   is_side_for(card.front, layout.face(:front))
     and (if card.back is some(back) { layout.has_back() and is_side_for(back, layout.face(:back)) })
+    and keeps_both_sides_clear(card, layout)
     and has_right_panels(card, short_length)
 }
 
