@@ -28,7 +28,11 @@ pub fn Passes.line(self, plane: Plane, y: Int) -> [u8] {
 }
 
 // Whether the side takes a panel for this plane.
-pub fn Passes.takes(self, plane: Plane) -> Bool { plane is :black | :coat or @panels.length > 0 }
+pub fn Passes.takes(self, plane: Plane) -> Bool {
+  claim every y in 0..@height() { result == (@line(plane, y).size > 0) }
+
+  plane is :black | :coat or @panels.length > 0
+}
 
 fn Passes.has_ink_on(self, plane: Plane) -> Bool {
   claim result == any y in 0..@height() {
