@@ -55,6 +55,7 @@
 - A refusal gives one reason. It's the first required cell that's blank, if there is one, and the
   front's reason comes before the back's. A back can be refused even if it has no ink to print.
 - A line of the riders' file with nothing at all on it isn't a row, so it's skipped and not refused.
+- The summary's counts of cards and sides have commas from 1,000 up, and its counts of panels don't.
 - Cards are numbered by their rider's position, so a refused rider leaves a gap. If an element that
   has no fields can't be drawn, or the CSV is malformed, the run doesn't start. A code with no fields
   that's hidden refuses each card in turn.

@@ -14,6 +14,16 @@ That prints:
 Look at cards/0001/preview.png, and then at cards/0004/preview.png, whose red badge is too far from
 its photo for a short panel. A short panel is half the card's length, or `--short-panel DOTS`.
 
+The second demo has a lanyard slot, and a stripe and a code on its back:
+
+    ./farecards demo/two-sided.layout demo/riders.csv --pictures demo/pictures --out cards/two-sided
+
+    4 cards, 8 sides: 4 on short color panels, 0 on full ones, 4 on none
+    Ribbon used: 1885.0 mm, which is 1542.3 mm less than all full
+
+In cards/two-sided/0001, compare preview.png with back/preview.png. The slot is written once, and is
+clear on both. The back is all black, so it takes no color panels.
+
 ## Input
 The riders are a CSV file with a header. The layout has one statement on each line, and a line that
 starts with `#` is a comment. Sizes are in dots, at 300 to the inch, from the top left corner.
@@ -22,6 +32,8 @@ starts with `#` is a comment. Sizes are in dots, at 300 to the inch, from the to
 |-|-|
 | `card WIDTH HEIGHT` | Sets the card's size, up to 4096 on a side. It comes first, and the default is 1012 by 638. |
 | `keep-clear X Y WIDTH HEIGHT` | Keeps all ink and clear coat off an area, such as a chip's contacts. |
+| `hole X Y WIDTH HEIGHT` | Is a keep-clear area that goes through the card, such as a lanyard slot. It may be written on either side. |
+| `back [tumble]` | Ends the front. The elements and keep-clear areas after it are the back's. There can only be one. |
 | `require COLUMN` | Refuses each rider whose cell in that column is blank. COLUMN is the rest of the line, without braces, and needn't be printed. |
 | `box X Y WIDTH HEIGHT COLOR [RADIUS]` | Fills a box, with rounded corners if there's a radius. |
 | `text X Y WIDTH HEIGHT COLOR ALIGN WORDS` | Draws a line as tall as the box, or smaller to fit its width. ALIGN is `left`, `center` or `right`. |
@@ -33,8 +45,20 @@ Each element covers those before it, except where a picture is transparent. A CO
 `white` or `#rrggbb`. In a COLOR, WORDS, VALUE or FILE, `{name}` stands for the rider's cell in that
 column, and `{{` for a brace.
 
+## Two sides
+The back is measured from its top left corner as you look at it, and is never mirrored. The card is
+turned left to right, like a book's page, so on the other side a hole's X becomes the card's width −
+X − WIDTH. With `back tumble` it's turned top to bottom, and the hole's Y becomes the card's height −
+Y − HEIGHT instead. Nothing else on one side affects what's drawn on the other. The card's size, the
+short panel's length and every `require` apply to the whole card.
+
+The front is always printed, and the back is if it has any black or color for this rider. Each
+printed side takes a black panel and a coat panel, and each side with color takes its own color
+panels. If neither side has color, the front takes blank short ones.
+
 ## Cards that are refused
-A refused rider gets a message, takes no ribbon, and doesn't hold up the others.
+A refused rider gets a message, takes no ribbon, and doesn't hold up the others. If either side is
+refused, so is the whole card.
 
 A cell is blank if it's empty or holds only spaces. A row whose cells are all blank is refused, and
 so is one with a blank cell in a column that the layout requires. Other cells may be blank.
@@ -55,14 +79,22 @@ The `--out` folder has to be new or empty. Each rider gets a numbered folder in 
   ink, from 0 to 255. A color plane is only as wide as its panel.
 - preview.png, which is the card as printed from those planes. Keep-clear areas are gray, and three
   stripes below the card show where the color panels lie.
+- back, if the back is printed, which is a folder with the same files for that side.
+
+A side without color panels has no yellow.png, magenta.png or cyan.png, and no stripes.
 
 ribbon.csv is written last. For each card, it says whether the panels are short or full, the column
-where they start, their length, and the ribbon that the card takes.
+where they start, their length, and the ribbon that the card takes. If the layout has a `back`, there's
+a row for each printed side, and the summary's "all full" is five full panels for each of them:
+
+    card,side,panels,color_start,color_length,ribbon_dots,ribbon_mm
+    0001,front,short,506,506,3542,299.9
+    0001,back,none,0,0,2024,171.4
 
 The exit code is 0 if every card was made, 1 if some riders were refused and the rest were made, 2 if
 the run couldn't start, and 3 if the output is incomplete.
 
-On four cores it makes about 300 of the demo's cards a second.
+On four cores it makes about 300 of the first demo's cards a second.
 
 ## Limits
 - **Scan a first card before you print a batch.** No code has been tried on a real scanner.

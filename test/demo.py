@@ -72,6 +72,30 @@ def check_demo():
         check_demo_card(report)
 
 
+def uncoated(folder):
+    return {(x, y) for y, row in enumerate(read_rows(f"{folder}/coat.png")) for x, coat in enumerate(row) if not coat}
+
+
+def check_two_sided_demo():
+    printed = run(DEMO / "two-sided.layout", DEMO / "riders.csv", "--pictures", DEMO / "pictures", "--out", "both")
+    assert printed == (
+        "4 cards, 8 sides: 4 on short color panels, 0 on full ones, 4 on none\n"
+        "Ribbon used: 1885.0 mm, which is 1542.3 mm less than all full\n"
+    ), printed
+    slot = {(x, y) for x in range(40, 200) for y in range(30, 66)}
+    stripe = {(x, y) for x in range(1012) for y in range(90, 240)}
+    assert uncoated("both/0002") == slot
+    assert uncoated("both/0002/back") == stripe | {(1011 - x, y) for x, y in slot}
+    assert sorted(os.listdir("both/0002/back")) == ["black.png", "coat.png", "preview.png"]
+    assert set(b"".join(read_rows("both/0002/back/preview.png")[638:])) == {64}
+
+    # The back isn't mirrored, and is this rider's: it's what the same lines print on a front.
+    Path("back.layout").write_text((DEMO / "two-sided.layout").read_text().split("\nback\n")[1])
+    run("back.layout", DEMO / "riders.csv", "--out", "alone")
+    for card in ["0001", "0002", "0003", "0004"]:
+        assert Path(f"both/{card}/back/black.png").read_bytes() == Path(f"alone/{card}/black.png").read_bytes()
+
+
 def check_picture_survives():
     """A picture that zlib compressed, with far matches and several blocks, comes out pixel for pixel."""
     rng = random.Random(1)
@@ -92,4 +116,5 @@ def check_picture_survives():
 
 
 check_demo()
+check_two_sided_demo()
 check_picture_survives()

@@ -16,6 +16,12 @@ head -n 2 "$demo/riders.csv" > one
 "$PROGRAM" layout one --pictures "$demo/pictures" --out huge
 grep -qx '0001,short,2048,2048,14336,1213.8' huge/ribbon.csv
 
+# The same on both sides, with a hole between the name and the code.
+{ cat layout; echo back; tail -n +2 layout; echo 'hole 4095 2048 1 1'; } > both
+"$PROGRAM" both one --pictures "$demo/pictures" --out huge-both
+grep -qx '0001,front,short,2048,2048,14336,1213.8' huge-both/ribbon.csv
+grep -qx '0001,back,short,2048,2048,14336,1213.8' huge-both/ribbon.csv
+
 # Hiding just the code's last dot, in the card's far corner, is enough to refuse it.
 echo 'box 4095 4095 1 1 white' >> layout
 if "$PROGRAM" layout one --pictures "$demo/pictures" --out spoiled 2> messages; then exit 1; fi
@@ -30,4 +36,11 @@ grep -qx '400 cards: 300 on short color panels, 100 on full ones' summary
 # The cards are made on several cores at once, and each still has to be its own rider's.
 for card in $(seq 5 400); do
   diff -r "batch/$(printf %04d "$card")" "batch/000$(((card - 1) % 4 + 1))"
+done
+
+# So does each back.
+"$PROGRAM" "$demo/two-sided.layout" many --pictures "$demo/pictures" --out pairs > summary
+grep -qx '400 cards, 800 sides: 400 on short color panels, 0 on full ones, 400 on none' summary
+for card in $(seq 5 400); do
+  diff -r "pairs/$(printf %04d "$card")" "pairs/000$(((card - 1) % 4 + 1))"
 done
