@@ -103,8 +103,8 @@ On four cores it makes about 300 of the first demo's cards a second.
 - A picture's EXIF rotation and color profile are ignored. Save it upright, and in sRGB.
 
 ## What's proved
-These hold for every card that the command saves, whatever the layout and the riders. They're about
-the planes as they're handed to the PNG writer. src/rules.stet has the main definitions.
+These hold for each side of every card that the command saves, whatever the layout and the riders.
+They're about the planes as they're handed to the PNG writer. src/rules.stet has the main definitions.
 
 **Black**
 - Lettering is drawn in solid black exactly when its color is `black` or `#000000`. No dot has both
@@ -112,15 +112,22 @@ the planes as they're handed to the PNG writer. src/rules.stet has the main defi
 - A code's box has black just where its bars are, and no dye, whatever is behind it. That's
   wherever no keep-clear area or later element lies over it.
 - Dye appears only inside the box of a color picture, or of a box or lettering that's neither black
-  nor white. So black lettering and codes never cost a color panel.
+  nor white. So black lettering and codes never count as color.
 
 **Keep-clear areas and panels**
-- The keep-clear areas are just those on the layout's `keep-clear` lines. Every plane, the clear coat
-  too, is empty over them.
-- Short panels are chosen exactly when all the colored dots fit within the operator's length, or half
-  the card's if none is given. The panels stay on the card.
+- A side's keep-clear areas are just those on its own `keep-clear` and `hole` lines, and the other
+  side's holes, turned as the `back` line says. Every plane, the clear coat too, is empty over them.
+- A side with color takes short panels exactly when all its colored dots fit within the operator's
+  length, or half the card's if none is given, and otherwise full ones. The panels stay on the card.
+- A side without color takes no color panels, except that the front takes short ones if neither side
+  has color. So a card takes a second set only if both sides have color.
 - Every other dot is printed as the elements draw it, in their order and in the colors that they
   name. Drawing changes nothing outside an element's box, and leaves the clear coat alone.
+
+**Two sides**
+- The back has the elements after the `back` line, and the front those before it.
+- Both sides are drawn from the same rider's cells. The back is saved exactly when it has black or
+  color, and one that's left out hides no code or detail either.
 
 **Names and codes**
 - A rider's cells are read from the CSV, and put in the fields that name their columns, unchanged.
@@ -133,8 +140,8 @@ the planes as they're handed to the PNG writer. src/rules.stet has the main defi
   is only tested.
 - So the black plane has just a code's bars all over its box. It has every dot of a rider's details
   in black too, unless the same WORDS are written over them later.
-- If a keep-clear area or a later element overlaps the box of any lettering or code, the layout gets
-  a warning. The exception is lettering that's drawn over other lettering.
+- If a keep-clear area or a later element overlaps the box of any lettering or code on its side, the
+  layout gets a warning. The exception is lettering that's drawn over other lettering.
 
 **Blank cells**
 - The required columns are just those on the layout's `require` lines.
@@ -142,8 +149,9 @@ the planes as they're handed to the PNG writer. src/rules.stet has the main defi
   cell. That other kinds of space count as blank is only tested.
 
 **The report and the folder**
-- ribbon.csv has one row for each card that was saved, with that card's panels and the total length
-  of its five planes, in dots and in millimeters. Each plane's file gives that plane's size.
+- ribbon.csv has one row for each side that was saved, front first, with that side's panels and the
+  total length of its planes, in dots and in millimeters. A plane is saved just if it takes a panel,
+  and its file gives its size.
 - The ribbon used, as printed at the end, is the total of those rows.
 - No two cards have the same number, and a refused rider leaves nothing in the folder.
 - Nothing is saved until the output folder has been found empty. The report is only saved after all
@@ -154,8 +162,9 @@ Stet's own libraries, such as csv and unicode.
 
 ## What's only tested
 - Reading the rest of the layout: the card's size, and each element's kind, box and operands. So is
-  refusing a box that runs off the card.
+  refusing a box that runs off the card, a second `back`, or a wrong word after one.
 - That the input files' text is what gets parsed, that warnings are printed, and the exit code.
+- That nothing but a hole causes a warning on the other side.
 - That a rider with nothing wrong gets a card. The proofs would allow anyone to be refused. Generated
   layouts and sheets are compared with plain models of who's refused, and of the lines and the
   column that the message names.
@@ -165,8 +174,8 @@ Stet's own libraries, such as csv and unicode.
   memory, and no code has been tried on a real scanner.
 - Rounded corners, which dots a picture becomes, and that an opaque picture hides what's behind it.
 - Reading and writing PNG files, the names of files and folders, the preview, and the summary's
-  counts of cards. Generated layouts of boxes are run through the command, and its files compared
-  with a plain model.
+  counts of cards and sides. Generated layouts of boxes and holes, with one side and with two, are
+  run through the command, and its files compared with a plain model.
 - That the folder's lock keeps two runs from mixing their cards, and that a folder with a ribbon.csv
   is complete, even after a crash or a power cut.
 
