@@ -195,6 +195,8 @@ pub proof fn fixed_marks_suit_anyone(marks: [Mark], element: Element, rider: [Te
     :text(color, _, words) => {
       // Lettering has two places for a field, and neither may have one.
       template.fixed_ignores_the_rider(color, rider)
+
+      // The words are the second.
       template.fixed_ignores_the_rider(words, rider)
     }
     :code(value) => template.fixed_ignores_the_rider(value, rider)
