@@ -16,12 +16,12 @@ its photo for a short panel. A short panel is half the card's length, or `--shor
 
 The second demo has a lanyard slot, and a stripe and a code on its back:
 
-    ./farecards demo/two-sided.layout demo/riders.csv --pictures demo/pictures --out cards/two-sided
+    ./farecards demo/two-sided.layout demo/riders.csv --pictures demo/pictures --out two-sided
 
     4 cards, 8 sides: 4 on short color panels, 0 on full ones, 4 on none
     Ribbon used: 1885.0 mm, which is 1542.3 mm less than all full
 
-In cards/two-sided/0001, compare preview.png with back/preview.png. The slot is written once, and is
+In two-sided/0001, compare preview.png with back/preview.png. The slot is written once, and is
 clear on both. The back is all black, so it takes no color panels.
 
 ## Input
@@ -125,7 +125,7 @@ They're about the planes as they're handed to the PNG writer. src/rules.stet has
   name. Drawing changes nothing outside an element's box, and leaves the clear coat alone.
 
 **Two sides**
-- The back has the elements after the `back` line, and the front those before it.
+- No element from before the `back` line is drawn on the back, and none from after it on the front.
 - Both sides are drawn from the same rider's cells. The back is saved exactly when it has black or
   color, and one that's left out hides no code or detail either.
 
