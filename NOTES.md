@@ -1,10 +1,11 @@
 # Notes
 
 ## Open questions about the spec
-- **Does a preview with "no stripes" keep the dark band that they lie on?** It does, so that all of
-  a batch's previews are the same size.
-- **Should the warning about running into a keep-clear area name a hole's line?** It names only the
-  element's, as it does for any keep-clear area. A refusal names the hole's own line too.
+- **Should a card be made if the margin would cut a code or a rider's details?** The margin's ticket
+  says that whatever is drawn there is left off, but rules 5 and 7 say that those are never cut. The
+  rules win, so that card is refused. Fixed lettering, boxes and pictures are trimmed.
+- **May a code's quiet zone lie in the margin?** It may, since it's white and coated either way, so
+  the code loses nothing. In a keep-clear area, or under a later element, it's still refused.
 
 ## Rules that must always hold
 1. Black lettering and codes go only on the solid black plane.
@@ -12,8 +13,9 @@
    sides. Nothing else on one side covers, hides or warns about anything on the other.
 3. A side that takes color panels takes short ones exactly when all its colored dots fit within their
    length. A card takes a second set only if both sides have color.
-4. Saving ribbon never spoils a card: outside the keep-clear areas, every dot is printed as drawn.
-   Only a back with neither black nor color is left unprinted, and so uncoated.
+4. Saving ribbon never spoils a card: outside the keep-clear areas and the margin, every dot is
+   printed as drawn, and so just as it would be with no margin. Only a back with neither black nor
+   color is left unprinted, and so uncoated.
 5. A rider's name or code is never cut short or altered to fit its box. The card is refused instead.
 6. The ribbon that's reported is exactly that of the planes in the output folder, and no file that was
    already there is overwritten or mixed in with them.
@@ -21,10 +23,12 @@
    aside, and no required cell is blank. These rules refuse nobody else.
 8. A card is made whole or not at all. Every side that needs printing comes from the same rider, and
    a refused rider leaves neither side in the folder, and takes no ribbon.
+9. No color or black is printed in the margin of either side.
 
 ## Other rules
 - A side with no color takes no color panels, unless neither side has any. Then the front takes short
-  panels, and leaves them blank. Color and ink are what's left outside keep-clear areas and holes.
+  panels, and leaves them blank. Color and ink are what's left outside keep-clear areas, holes and
+  the margin.
 - Ribbon is chosen for each side of each card, and not for the batch. A back's panels are placed from
   its own left edge, as you look at it.
 - A short panel is half the card by default. It can start at any dot along the card's length, and
@@ -36,12 +40,16 @@
 - Short panels are centered on the color, as far as the card's ends allow. With no color, they start
   at its left edge. Half of an odd length is rounded up.
 - The black and clear-coat panels are as long as the card, and no gaps between panels are counted.
-- The clear coat covers every dot of a printed side that isn't kept clear.
+- The clear coat covers every dot of a printed side that isn't kept clear, in the margin too.
+- A preview with no stripes keeps its dark band, so that all of a batch's previews are the same size.
 - A layout's lines end in LF or CR LF. It's refused if there's a lone CR in the middle of one.
 - Every box, keep-clear area and hole has to lie wholly on the card.
 - If the box of any lettering or code runs into a keep-clear area, or a later element overlaps it,
-  there's a warning, whether or not a card is refused. Lettering over lettering gets none.
+  there's a warning, whether or not a card is refused. Lettering over lettering gets none, and nor
+  does running into the margin.
+- A warning about running into a hole names only the element's line. A refusal names the hole's too.
 - A shadow whose WORDS have a field is protected too, from all but lettering with the same WORDS.
+- A rider's details in white are refused in the margin too, since the color behind them is gone.
 - The font has ASCII and most accented Latin letters. A character that it lacks is refused. So is an
   accent that starts a line or follows a space, and a line whose capitals would be under about 11
   dots tall. Empty text draws nothing.
@@ -58,4 +66,4 @@
 - The summary's counts of cards and sides have commas from 1,000 up, and its counts of panels don't.
 - Cards are numbered by their rider's position, so a refused rider leaves a gap. If an element that
   has no fields can't be drawn, or the CSV is malformed, the run doesn't start. A code with no fields
-  that's hidden refuses each card in turn.
+  that's hidden, or cut by the margin, refuses each card in turn.
