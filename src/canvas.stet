@@ -1,6 +1,6 @@
 // A card as it's being drawn. Each mark covers those before it.
 import ./geometry { Area, Length, Span, no_columns }
-import ./row { Dot, Dye, Row, bare, full, half, under_black, under_dye }
+import ./row { Dot, Dye, Row, bare, blanked, full, half, under_black, under_dye }
 
 // A picture has a dye for each dot of its mark.
 pub type Ink = black | dye(Dye) | picture(List<Dye>)
@@ -116,6 +116,19 @@ spec fn takes_black(row: Row, before: Row, mark: Mark, y: Int) -> Bool {
     cover = if mark.area.has(x, y) { mark.cover_row(y)[x - mark.area.left] } else { 0 }
     row.dot(x) == under_black(before.dot(x), cover)
   }
+}
+
+pub fn Canvas.blank(edit self, area: Area) {
+  require area.fits_on(@width, @height())
+  claim @width == old @width and @height() == (old self).height()
+  claim every y in 0..@height() {
+    every x in 0..@width {
+      was = (old self).dot(x, y)
+      @dot(x, y) == if area.has(x, y) { blanked(was) } else { was }
+    }
+  }
+
+  for y in area.top..area.bottom() { @rows[y].blank(area.left, area.right()) }
 }
 
 pub fn Canvas.erase(edit self, area: Area) {

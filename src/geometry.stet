@@ -48,6 +48,28 @@ pub fn Area.overlaps(self, other: Area) -> Bool {
     and max(@top, other.top) < min(@bottom(), other.bottom())
 }
 
+// Returns the strips along the four edges of a card of this size. They overlap at its corners.
+pub fn margin_strips(margin: Offset, width: Length, height: Length) -> List<Area> {
+  require margin <= width, margin <= height
+  claim every strip in result { strip.fits_on(width, height) }
+  claim every x: Int, y: Int {
+    (any strip in result { strip.has(x, y) }) == is_near_edge(margin, width, height, x, y)
+  }
+
+  if margin == 0 { return [] }
+  [
+    Area { left: 0, top: 0, width, height: margin },
+    Area { left: 0, top: height - margin, width, height: margin },
+    Area { left: 0, top: 0, width: margin, height },
+    Area { left: width - margin, top: 0, width: margin, height },
+  ]
+}
+
+// Whether a dot of a card has fewer than `margin` others between it and the nearest edge.
+pub spec fn is_near_edge(margin: Int, width: Int, height: Int, x: Int, y: Int) -> Bool {
+  0 <= min(min(x, width - 1 - x), min(y, height - 1 - y)) < margin
+}
+
 // A position along the card, in a type that's narrow enough for vector loops.
 type Edge = u16 where it <= max_side
 

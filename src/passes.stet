@@ -1,12 +1,12 @@
 // Separates a drawn side of a card into the five passes that the printer makes.
 import ./canvas { Canvas }
-import ./geometry { Area, Length }
+import ./geometry { Area, Length, Offset, is_near_edge, margin_strips }
 import ./ribbon { Panels, choose_panels, no_panels }
-import ./row { Dot, Dye, bare, no_dye }
+import ./row { Dot, Dye, bare, blanked, no_dye }
 
 pub type Plane = yellow | magenta | cyan | black | coat
 
-// The canvas is private, so nothing can be drawn once the keep-clear areas have been erased.
+// The canvas is private, so nothing can be drawn once the keep-clear areas and margin are cleared.
 pub type Passes { pub readonly panels: Panels, canvas: Canvas }
   claim @panels.end() <= @canvas.width
 
@@ -102,20 +102,23 @@ pub fn Passes.printed(self, x: Int, y: Int) -> Dot {
 }
 
 // What a dot of the finished card should hold.
-spec fn wanted(drawn: Canvas, keep_clear: [Area], x: Int, y: Int) -> Dot {
+spec fn wanted(drawn: Canvas, keep_clear: [Area], margin: Int, x: Int, y: Int) -> Dot {
   if x < 0 or x >= drawn.width or y < 0 or y >= drawn.height() { return bare }
-  if any area in keep_clear { area.has(x, y) } { bare } else { drawn.dot(x, y) }
+  if any area in keep_clear { area.has(x, y) } { return bare }
+  dot = drawn.dot(x, y)
+  if is_near_edge(margin, drawn.width, drawn.height(), x, y) { blanked(dot) } else { dot }
 }
 
-spec fn wants_color(drawn: Canvas, keep_clear: [Area], x: Int) -> Bool {
-  any y in 0..drawn.height() { wanted(drawn, keep_clear, x, y).dye != no_dye }
+spec fn wants_color(drawn: Canvas, keep_clear: [Area], margin: Int, x: Int) -> Bool {
+  any y in 0..drawn.height() { wanted(drawn, keep_clear, margin, x, y).dye != no_dye }
 }
 
 // Whether one panel of this length can reach any two colored dots.
-spec fn color_fits(drawn: Canvas, keep_clear: [Area], length: Int) -> Bool {
+spec fn color_fits(drawn: Canvas, keep_clear: [Area], margin: Int, length: Int) -> Bool {
   every first in 0..drawn.width {
     every last in 0..drawn.width {
-      if wants_color(drawn, keep_clear, first) and wants_color(drawn, keep_clear, last) {
+      if wants_color(drawn, keep_clear, margin, first)
+          and wants_color(drawn, keep_clear, margin, last) {
         last - first < length
       }
     }
@@ -172,29 +175,49 @@ pub spec fn Passes.has_least_panels(self, short_length: Int) -> Bool {
   }
 }
 
-pub fn separate(take drawn: Canvas, keep_clear: [Area], short_length: Length) -> Passes {
-  require short_length <= drawn.width
+pub fn separate(
+  take drawn: Canvas,
+  keep_clear: [Area],
+  short_length: Length,
+  margin: Offset = 0,
+) -> Passes {
+  require short_length <= drawn.width, margin <= drawn.width, margin <= drawn.height()
   require keep_clear.all(area => area.fits_on(drawn.width, drawn.height()))
   claim result.width() == (old drawn).width and result.height() == (old drawn).height()
 
-  // Keep-clear areas get nothing, and every other dot is printed as it was drawn.
+  // Keep-clear areas get nothing, the margin only its coat, and every other dot is as it was drawn.
   claim every y in 0..result.height() {
-    every x in 0..result.width() { result.printed(x, y) == wanted(old drawn, keep_clear, x, y) }
+    every x in 0..result.width() {
+      result.printed(x, y) == wanted(old drawn, keep_clear, margin, x, y)
+    }
   }
 
   // Said from the contacts' side: no plane that's handed to the printer has any ink over them.
   claim every area in keep_clear { result.is_bare_over(area) }
 
-  claim (result.panels.kind is :short) == color_fits(old drawn, keep_clear, short_length)
+  claim (result.panels.kind is :short) == color_fits(old drawn, keep_clear, margin, short_length)
   claim result.panels.length
     == if result.panels.kind is :short { short_length } else { result.width() }
   claim result.has_least_panels(short_length)
 
-  // Erasing comes first, so that color that won't be printed can't cost a full panel.
+  // Blanking and erasing come first, so that color that won't be printed can't cost a full panel.
+  strips = margin_strips(margin, drawn.width, drawn.height())
+  for done, strip in strips {
+    invariant every y in 0..drawn.height() {
+      every x in 0..drawn.width {
+        was = (old drawn).dot(x, y)
+        drawn.dot(x, y)
+          == if any each in strips[..done] { each.has(x, y) } { blanked(was) } else { was }
+      }
+    }
+
+    drawn.blank(strip)
+  }
+
   for done, area in keep_clear {
     invariant every y in 0..drawn.height() {
       every x in 0..drawn.width {
-        drawn.dot(x, y) == wanted(old drawn, keep_clear[..done], x, y)
+        drawn.dot(x, y) == wanted(old drawn, keep_clear[..done], margin, x, y)
       }
     }
 

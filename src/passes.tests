@@ -34,6 +34,39 @@ test "color that's kept clear or hidden by black costs no ribbon" {
   expect passes.line(:coat, 0) == [255, 255, 255, 255, 255, 255, 255, 255, 0, 0]
 }
 
+// Every dot of a side of 10 dots by 7 has this ink.
+fn flooded(ink: Ink) -> Canvas {
+  var canvas = Canvas.new(10, 7)
+  area = Area { left: 0, top: 0, width: 10, height: 7 }
+  canvas.draw(Mark { area, cover: List.filled(70, u8(255)), ink })
+  canvas
+}
+
+test "the margin has only clear coat, along all four edges, and the rest is as drawn" {
+  canvas = flooded(each(Ink.black, Ink.dye(Dye { yellow: 1, magenta: 2, cyan: 3 })))
+  margin = each(0..=3)
+  passes = separate(canvas, [], 5, margin)
+  for y in 0..7 {
+    for x in 0..10 {
+      is_inside = margin <= x < 10 - margin and margin <= y < 7 - margin
+      expect passes.printed(x, y)
+        == if is_inside { canvas.dot(x, y) } else { Dot { ..bare, coat: 255 } }
+    }
+  }
+}
+
+test "color in the margin costs no ribbon, and a panel may lie over the margin" {
+  canvas = flooded(:dye(faint))
+  expect separate(canvas, [], 6, 1).panels == Panels { kind: :full, start: 0, length: 10 }
+  expect separate(canvas, [], 6, 2).panels == Panels { kind: :short, start: 2, length: 6 }
+  expect separate(canvas, [], 6, 3).line(:cyan, 3) == [0, 1, 1, 1, 1, 0]
+}
+
+test "a keep-clear area in the margin gets no coat" {
+  passes = separate(flooded(:black), [columns(0, 3)], 5, 1)
+  expect passes.line(:coat, 0) == [0, 0, 0, 255, 255, 255, 255, 255, 255, 255]
+}
+
 type Column = Int where 0 <= it <= 7
 type Narrow = Int where 1 <= it <= 3
 type ShortLength = Int where 1 <= it <= 10

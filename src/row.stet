@@ -130,6 +130,23 @@ inline fn blend(below: u8, above: u8, share: u8) -> u8 {
   u8((u16(below) * u16(full - share) + u16(above) * u16(share) + 127) / 255)
 }
 
+pub spec fn blanked(dot: Dot) -> Dot { Dot { dye: no_dye, black: 0, coat: dot.coat } }
+
+// Removes the dye and the black from the dots in start..end, and leaves their clear coat.
+pub fn Row.blank(edit self, start: Int, end: Int) {
+  require 0 <= start <= end <= @width()
+  claim @width() == (old self).width()
+  claim every x in 0..@width() {
+    was = (old self).dot(x)
+    @dot(x) == if start <= x < end { blanked(was) } else { was }
+  }
+
+  @yellow[start..end].fill(0)
+  @magenta[start..end].fill(0)
+  @cyan[start..end].fill(0)
+  @black[start..end].fill(0)
+}
+
 // Removes every ink, the clear coat too, from the dots in start..end.
 pub fn Row.erase(edit self, start: Int, end: Int) {
   require 0 <= start <= end <= @width()
@@ -138,10 +155,7 @@ pub fn Row.erase(edit self, start: Int, end: Int) {
     @dot(x) == if start <= x < end { bare } else { (old self).dot(x) }
   }
 
-  @yellow[start..end].fill(0)
-  @magenta[start..end].fill(0)
-  @cyan[start..end].fill(0)
-  @black[start..end].fill(0)
+  @blank(start, end)
   @coat[start..end].fill(0)
 }
 
