@@ -1,7 +1,7 @@
 // Turns a layout and a rider's record into that rider's card.
 import ./barcode
 import ./canvas { Canvas, Ink, Mark }
-import ./geometry { Area, Length }
+import ./geometry { Area, Length, Offset }
 import ./hiding
 import ./layout { Content, Element, Face, Layout }
 import ./lettering
@@ -33,11 +33,12 @@ type Artwork { face: Face, layers: List<Layer> }
 pub type Design {
   pub readonly layout: Layout,
   pub readonly short_length: Length,
+  pub readonly margin: Offset,
   front: Artwork,
   back: Artwork?,
 }
-  claim @front.face == @layout.face(:front)
-  claim if @back is some(back) { back.face == @layout.face(:back) }
+  claim @front.face == @layout.face(:front, @margin)
+  claim if @back is some(back) { back.face == @layout.face(:back, @margin) }
   claim (@back is not none) == @layout.has_back()
 
 // A short panel is half as long as the card, unless `short_panel` gives its length. Here and
@@ -46,9 +47,14 @@ pub fn Design.new(
   layout: Layout,
   short_panel: Length?,
   load: fn(Str) -> List<u8> fails Problem,
+  margin: Offset = 0,
 ) -> Design {
   claim if succeeds {
     result.layout == layout and result.short_length == (short_panel else (layout.width + 1) / 2)
+  }
+
+  claim if succeeds {
+    result.margin == margin and 2 * margin < min(layout.width, layout.height)
   }
 
   short_length = short_panel else layout.width.ceil_div(2)
@@ -56,14 +62,24 @@ pub fn Design.new(
     fail Problem { message: "a short panel can't be longer than the card's {layout.width} dots" }
   }
 
-  front = Artwork.new(layout.face(:front), load)
-  back: Artwork? = if layout.has_back() { Artwork.new(layout.face(:back), load) } else { none }
-  Design { layout, short_length, front, back }
+  if 2 * margin >= min(layout.width, layout.height) {
+    size = "{layout.width} by {layout.height} dots"
+    fail Problem { message: "a margin of {margin} leaves nothing of the card, which is {size}" }
+  }
+
+  front = Artwork.new(layout.face(:front, margin), load)
+  back: Artwork? = if layout.has_back() {
+    Artwork.new(layout.face(:back, margin), load)
+  } else {
+    none
+  }
+
+  Design { layout, short_length, margin, front, back }
 }
 
 pub fn Design.card_for(self, rider: [Text], load: fn(Str) -> List<u8> fails Problem) -> Card {
-  claim if succeeds { rules.is_card_for(result, @layout, @short_length) }
-  claim if succeeds { rules.shows_the_rider(result, @layout, rider) }
+  claim if succeeds { rules.is_card_for(result, @layout, @short_length, @margin) }
+  claim if succeeds { rules.shows_the_rider(result, @layout, @margin, rider) }
 
   front = @front.passes_for(rider, @short_length, load)
   some(back) = @back else return Card.new(front, none)
@@ -122,7 +138,7 @@ fn Artwork.passes_for(
     }
   }
 
-  card = passes.separate(drawn, @face.clear_areas(), short_length)
+  card = passes.separate(drawn, @face.clear_areas(), short_length, @face.margin)
   card
 }
 

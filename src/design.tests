@@ -8,12 +8,12 @@ fn load(name: Str) -> List<u8> {
 }
 
 // The riders have one column, named `cell`.
-fn card(layout_text: Str, cell: Str = "") -> Passes {
-  Design.new(layout.parse(layout_text, ["cell"]), none, load).card_for([cell], load).front
+fn card(layout_text: Str, cell: Str = "", margin: Offset = 0) -> Passes {
+  Design.new(layout.parse(layout_text, ["cell"]), none, load, margin).card_for([cell], load).front
 }
 
-fn refusal(layout_text: Str, cell: Str = "") -> Text {
-  _ = card(layout_text, cell) catch problem { return problem.message }
+fn refusal(layout_text: Str, cell: Str = "", margin: Offset = 0) -> Text {
+  _ = card(layout_text, cell, margin) catch problem { return problem.message }
   "it was accepted"
 }
 
@@ -196,6 +196,19 @@ fn Placed.dots(self) -> Set<(Int, Int)> {
     :longer_name => lettering.cover("Al.", 40, 20, :left)
   }
 
+  half_covered(area, amounts)
+}
+
+// The dots that would be missed in the margin, where a code's white comes out the same.
+fn Placed.inked_dots(self) -> Set<(Int, Int)> {
+  if @kind is :fixed_code { half_covered(@area(), barcode.cover("A", 132, 20)) } else { @dots() }
+}
+
+fn is_inside(margin: Int, x: Int, y: Int) -> Bool {
+  margin <= x < 180 - margin and margin <= y < 56 - margin
+}
+
+fn half_covered(area: Area, amounts: [u8]) -> Set<(Int, Int)> {
   var dots = Set<(Int, Int)>()
   for at, amount in amounts {
     if amount >= 128 {
@@ -207,10 +220,14 @@ fn Placed.dots(self) -> Set<(Int, Int)> {
 }
 
 // Returns each message that would be a true reason to refuse the card.
-fn model_refusals(sketch: [Placed], first_line: Int = 2) -> List<Text> {
+fn model_refusals(sketch: [Placed], first_line: Int = 2, margin: Int = 0) -> List<Text> {
   var messages = List<Text>()
   for at, hidden in sketch {
     if hidden.kind is not :name | :gray_name | :longer_name | :fixed_code { continue }
+    if hidden.inked_dots().any(((x, y)) => not is_inside(margin, x, y)) {
+      messages.push("the margin hides part of layout line {first_line + at}")
+    }
+
     for other, hider in sketch {
       is_on_top = other > at or hider.kind is :keep_clear
       is_shadow = (hidden.kind is :name | :gray_name and hider.kind is :name | :gray_name)
@@ -236,8 +253,8 @@ fn check_against_model(sketch: [Placed]) {
   check_refusal(statements(sketch), model_refusals(sketch))
 }
 
-fn check_refusal(text: Str, reasons: [Text]) {
-  plan = Design.new(layout.parse("card 180 56\n{text}", ["cell"]), none, load_white)
+fn check_refusal(text: Str, reasons: [Text], margin: Offset = 0) {
+  plan = Design.new(layout.parse("card 180 56\n{text}", ["cell"]), none, load_white, margin)
   _ = plan.card_for(["Al"], load_white) catch problem {
     expect reasons.has(problem.message)
     return
@@ -285,4 +302,52 @@ test "only a field in its words protects lettering, and only the same words make
   // The two lines read the same on this card, but aren't written the same.
   twins = layout.parse("text 0 0 60 20 black left \{a}\ntext 0 0 60 20 black left \{b}", ["a", "b"])
   expect Design.new(twins, none, load).card_for(["Al", "Al"], load) fails Problem { .. }
+}
+
+test "a margin has to leave some of the card, both ways" {
+  (roomy, tight) = each(("card 7 9", "6 9"), ("card 9 7", "9 6"))
+  expect refusal(roomy, margin: 3) == "it was accepted"
+  expect refusal("card {tight}", margin: 3)
+    == "a margin of 3 leaves nothing of the card, which is {tight.replace(" ", " by ")} dots"
+}
+
+type Margin = Int where 0 <= it <= 27
+
+test "the margin refuses just the cards that would lose part of a detail" (
+  front: Sketch,
+  back: Sketch,
+  margin: Margin,
+) {
+  reasons = model_refusals(front, 2, margin) + model_refusals(back, front.size + 3, margin)
+  check_refusal("{statements(front)}back\n{statements(back)}", reasons, margin)
+}
+
+test "any kind of statement is refused as the model says, or else is only trimmed" {
+  placed = Placed { kind: each(Kind.all), left: each(0, 8), top: each(0..=2) }
+  parsed = layout.parse("card 180 56\n{placed.statement()}", ["cell"])
+  whole = Design.new(parsed, none, load_white).card_for(["Al"], load_white).front
+  for margin in [1, 5, 18, 19] {
+    reasons = model_refusals([placed], 2, margin)
+    check_refusal(placed.statement(), reasons, margin)
+    if not reasons.is_empty() { continue }
+    trimmed = Design.new(parsed, none, load_white, margin).card_for(["Al"], load_white).front
+    for y in 0..56 {
+      for x in 0..180 {
+        dot = whole.printed(x, y)
+        expect trimmed.printed(x, y)
+          == if is_inside(margin, x, y) { dot } else { row.Dot { ..row.bare, coat: dot.coat } }
+      }
+    }
+  }
+}
+
+// The code's box is 132 dots wide, and its quiet zones take 20 of them at each end.
+test "a code's quiet zone may lie in the margin, but no dot of a bar" {
+  (left, top) = (each(0..=2), each(20..=22))
+  expect refusal("card 134 44\ncode {left} {top} 132 2 \{cell}", "A", 21)
+    == if (left, top) == (1, 21) {
+      "it was accepted"
+    } else {
+      "the margin hides part of layout line 2"
+    }
 }

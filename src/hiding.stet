@@ -1,5 +1,6 @@
 // Refuses a card on which part of a code, or of the rider's details, would be hidden.
 import ./canvas { Mark }
+import ./geometry { margin_strips }
 import ./layout { Content, Element, Face }
 import ./problem { Problem }
 import ./rules
@@ -39,6 +40,12 @@ pub fn check_next(edit details: List<List<Mark>>, face: Face, marks: [Mark]) {
     if detail.any(mark => mark.reaches(clear.area)) { fail hidden(element, clear.line) }
   }
 
+  // The top mark is the lettering, or a code's bars. Its white ground loses nothing in the margin.
+  strips = margin_strips(face.margin, face.width, face.height)
+  if detail.last() is some(top) and strips.any(strip => top.reaches(strip)) {
+    fail Problem { message: "the margin hides part of layout line {element.line}" }
+  }
+
   details.push(detail)
 }
 
@@ -56,10 +63,11 @@ spec fn protected_marks(element: Element, marks: [Mark]) -> [Mark] {
   if is_detail(element.content) { marks } else { [] }
 }
 
-// Whether the next element neither covers an earlier detail nor has one in a keep-clear area.
+// Whether the next element covers no earlier detail, and loses none to a keep-clear area or the
+// margin.
 spec fn fits_next(details: [List<Mark>], face: Face, marks: [Mark]) -> Bool {
   element = face.elements.get(details.size) else return false
-  every x: Int, y: Int {
+  rules.stays_out_of_margin(face, element, marks) and every x: Int, y: Int {
     if rules.covers(marks, x, y) {
       not (is_detail(element.content) and rules.is_kept_clear(face, x, y))
         and every at, detail in details {

@@ -31,10 +31,12 @@ pub type Layout {
 
 pub fn Layout.has_back(self) -> Bool { @turn is not none }
 
-// All that decides how one side of the card is drawn, warned about and refused.
+// All that decides how one side of the card is drawn, warned about and refused. The margin is the
+// operator's choice, and the rest is the layout's.
 pub data Face {
   width: Length,
   height: Length,
+  margin: Offset,
   keep_clear: List<KeepClear>,
   elements: List<Element>,
 }
@@ -62,8 +64,8 @@ pub spec fn Layout.keeps_clear(self, side: Side, x: Int, y: Int) -> Bool {
   }
 }
 
-pub fn Layout.face(self, side: Side) -> Face {
-  claim result.width == @width and result.height == @height
+pub fn Layout.face(self, side: Side, margin: Offset = 0) -> Face {
+  claim result.width == @width and result.height == @height and result.margin == margin
 
   // A side has all of its own elements, in order. Holes are all that comes through from the other.
   claim result.elements == @elements.filter(element => element.side == side)
@@ -74,6 +76,7 @@ pub fn Layout.face(self, side: Side) -> Face {
   Face {
     width: @width,
     height: @height,
+    margin,
     keep_clear: @keep_clear.filter_map(clear => @seen_from(side, clear)),
     elements: @elements.filter(element => element.side == side),
   }

@@ -173,6 +173,7 @@ test "what comes after back is the back's, but a require is the whole card's" {
   expect layout.face(:front) is Face {
     width: 40,
     height: 30,
+    margin: 0,
     elements: [Element { line: 2, .. }],
     keep_clear: [KeepClear { line: 3, .. }],
   }
@@ -180,6 +181,7 @@ test "what comes after back is the back's, but a require is the whole card's" {
   expect layout.face(:back) is Face {
     width: 40,
     height: 30,
+    margin: 0,
     elements: [Element { line: 5, .. }],
     keep_clear: [KeepClear { line: 6, .. }],
   }

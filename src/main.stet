@@ -46,7 +46,7 @@ type Outcome = made(List<Usage>) | refused(Text)
 claim before save_card(card, _) {
   any cli.read<Options>(_, _, _, _, _) returned options {
     any layout.parse(_, _) returned parsed {
-      rules.is_card_for(card, parsed, options.short_panel else (parsed.width + 1) / 2)
+      rules.is_card_for(card, parsed, options.short_panel else (parsed.width + 1) / 2, 0)
     }
   }
 }
@@ -177,7 +177,7 @@ fn save_card(card: Card, folder: Path) {
 
 fn make_card(batch: Batch, rider: Rider, out: Path) -> Outcome {
   claim before save_card(card, folder) {
-    rules.shows_the_rider(card, batch.design.layout, rider.cells)
+    rules.shows_the_rider(card, batch.design.layout, batch.design.margin, rider.cells)
       and folder == card_folder(out, rider.card)
   }
 
@@ -243,7 +243,7 @@ fn save_report(usages: [Usage], has_back: Bool, out: Path) {
 // Returns whether every rider got a card.
 fn make_cards(batch: Batch, out: Path) -> Bool {
   claim before save_card(card, _) {
-    rules.is_card_for(card, batch.design.layout, batch.design.short_length)
+    rules.is_card_for(card, batch.design.layout, batch.design.short_length, batch.design.margin)
       and save_report never called
   }
 

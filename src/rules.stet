@@ -3,7 +3,7 @@ part proofs/rules
 
 import ./barcode
 import ./canvas { Ink, Mark }
-import ./geometry { Area }
+import ./geometry { Area, Offset, is_near_edge }
 import ./layout { Element, Face, Layout }
 import ./lettering
 import ./passes { Passes }
@@ -16,6 +16,16 @@ pub spec fn is_side_for(card: Passes, face: Face) -> Bool {
   card.width() == face.width
     and card.height() == face.height
     and (every clear in face.keep_clear { card.is_bare_over(clear.area) })
+}
+
+// Said from the printer's side: no plane gives it any color or black to smear near an edge.
+pub spec fn has_white_margin(side: Passes, margin: Int) -> Bool {
+  every y in 0..side.height() {
+    every x in 0..side.width() {
+      (margin <= x < side.width() - margin and margin <= y < side.height() - margin)
+        or (side.printed(x, y).dye == no_dye and side.printed(x, y).black == 0)
+    }
+  }
 }
 
 // Whether each side with color takes the least panels that will do, and a side without takes none.
@@ -44,9 +54,13 @@ pub spec fn keeps_both_sides_clear(card: Card, layout: Layout) -> Bool {
   }
 }
 
-pub spec fn is_card_for(card: Card, layout: Layout, short_length: Int) -> Bool {
-  is_side_for(card.front, layout.face(:front))
-    and (if card.back is some(back) { layout.has_back() and is_side_for(back, layout.face(:back)) })
+pub spec fn is_card_for(card: Card, layout: Layout, short_length: Int, margin: Offset) -> Bool {
+  is_side_for(card.front, layout.face(:front, margin))
+    and (if card.back is some(back) {
+      layout.has_back() and is_side_for(back, layout.face(:back, margin))
+    })
+    and has_white_margin(card.front, margin)
+    and (if card.back is some(back) { has_white_margin(back, margin) })
     and keeps_both_sides_clear(card, layout)
     and has_right_panels(card, short_length)
 }
@@ -121,14 +135,25 @@ pub spec fn is_kept_clear(face: Face, x: Int, y: Int) -> Bool {
   any clear in face.keep_clear { clear.area.has(x, y) }
 }
 
+pub spec fn is_in_margin(face: Face, x: Int, y: Int) -> Bool {
+  is_near_edge(face.margin, face.width, face.height, x, y)
+}
+
+spec fn wanted(face: Face, layers: [List<Mark>], x: Int, y: Int) -> Dot {
+  if is_kept_clear(face, x, y) { return bare }
+  if is_in_margin(face, x, y) {
+    Dot { dye: no_dye, black: 0, coat: 255 }
+  } else {
+    painted(layers, x, y)
+  }
+}
+
 // Whether there's a layer of marks for each element, and the card prints just what they draw.
 pub spec fn prints_layers(card: Passes, face: Face, rider: [Text], layers: [List<Mark>]) -> Bool {
   layers.size == face.elements.size
     and (every at, element in face.elements { are_marks_for(layers[at], element, rider) })
     and every y in 0..card.height() {
-      every x in 0..card.width() {
-        card.printed(x, y) == if is_kept_clear(face, x, y) { bare } else { painted(layers, x, y) }
-      }
+      every x in 0..card.width() { card.printed(x, y) == wanted(face, layers, x, y) }
     }
 }
 
@@ -152,10 +177,21 @@ pub spec fn is_shadow_of(earlier: Element, later: Element) -> Bool {
   earlier.content is :text(_, _, below) and later.content is :text(_, _, above) and below == above
 }
 
-// Whether no protected dot is kept clear, or covered by a later element, shadows aside.
+// Whether the margin has none of a code's bars, and no protected dot of lettering. A code's white
+// ground may lie there, since it comes out the same.
+pub spec fn stays_out_of_margin(face: Face, element: Element, marks: [Mark]) -> Bool {
+  every x: Int, y: Int {
+    if is_in_margin(face, x, y) and is_protected(element, marks, x, y) {
+      element.content is :code(_) and marks is [_, bars] and not covers([bars], x, y)
+    }
+  }
+}
+
+// Whether no protected dot is kept clear, lost in the margin, or covered by a later element,
+// shadows aside.
 pub spec fn hides_no_detail(face: Face, layers: [List<Mark>]) -> Bool {
   layers.size <= face.elements.size and every at, marks in layers {
-    every x: Int, y: Int {
+    stays_out_of_margin(face, face.elements[at], marks) and every x: Int, y: Int {
       if is_protected(face.elements[at], marks, x, y) {
         not is_kept_clear(face, x, y) and every later in at + 1..layers.size {
           is_shadow_of(face.elements[at], face.elements[later]) or not covers(layers[later], x, y)
@@ -173,14 +209,14 @@ pub spec fn prints_as_drawn(card: Passes, face: Face, rider: [Text]) -> Bool {
 }
 
 // Whether both sides are drawn for this rider, and the back is only left out if it has no ink.
-pub spec fn shows_the_rider(card: Card, layout: Layout, rider: [Text]) -> Bool {
-  prints_as_drawn(card.front, layout.face(:front), rider)
+pub spec fn shows_the_rider(card: Card, layout: Layout, margin: Offset, rider: [Text]) -> Bool {
+  prints_as_drawn(card.front, layout.face(:front, margin), rider)
     and if card.back is some(back) {
-      prints_as_drawn(back, layout.face(:back), rider)
+      prints_as_drawn(back, layout.face(:back, margin), rider)
     } else {
       not layout.has_back() or any blank: Passes {
-        is_side_for(blank, layout.face(:back))
-          and prints_as_drawn(blank, layout.face(:back), rider)
+        is_side_for(blank, layout.face(:back, margin))
+          and prints_as_drawn(blank, layout.face(:back, margin), rider)
           and not blank.prints_ink()
       }
     }
@@ -234,13 +270,14 @@ pub proof fn dye_is_only_in_colored_elements(
   stays_without_dye(layers, x, y)
 }
 
-// Whether neither a keep-clear area nor a later element lies over a dot of the element at `at`.
+// Whether no keep-clear area, margin or later element lies over a dot of the element at `at`.
 spec fn is_on_top(card: Passes, face: Face, at: Int, x: Int, y: Int) -> Bool {
   0 <= x < card.width()
     and 0 <= y < card.height()
     and 0 <= at < face.elements.size
     and face.elements[at].area.has(x, y)
     and not is_kept_clear(face, x, y)
+    and not is_in_margin(face, x, y)
     and every later in at + 1..face.elements.size { not face.elements[later].area.has(x, y) }
 }
 
