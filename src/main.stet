@@ -1,4 +1,4 @@
-// farecards LAYOUT RIDERS --out FOLDER [--pictures FOLDER]
+// farecards LAYOUT RIDERS --out FOLDER [--pictures FOLDER] [--margin DOTS]
 //
 // This is the only module that touches files.
 import cli
@@ -8,7 +8,7 @@ import io
 import system
 import ./blanks
 import ./design { Design }
-import ./geometry { Length }
+import ./geometry { Length, Offset }
 import ./layout
 import ./output
 import ./passes { Passes, Plane }
@@ -24,6 +24,7 @@ data Options {
   out: cli.File,         // a new or empty folder for the planes, previews and ribbon.csv
   pictures: cli.File?,   // the folder that has the PNG files that the layout names
   short_panel: Length?,  // the length of a short color panel (default: half the card)
+  margin: Offset = 0,    // the width of a white margin along each edge of the card
 }
 
 Options is cli.Cli {
@@ -31,7 +32,8 @@ Options is cli.Cli {
   riders as "RIDERS",
   out as "-o --out FOLDER",
   pictures as "-p --pictures FOLDER",
-  short_panel as "--short-panel DOTS"
+  short_panel as "--short-panel DOTS",
+  margin as "--margin DOTS"
 }
 
 const some_riders_refused: u8 = 1
@@ -42,11 +44,17 @@ data Rider { card: Int, line: Int, cells: List<Text> }
 data Batch { design: Design, riders: List<Rider>, pictures: Path? }
 type Outcome = made(List<Usage>) | refused(Text)
 
-// Every card that's saved follows the layout that was read, and the operator's short panel.
+// Every card that's saved follows the layout that was read, and the operator's short panel and
+// margin.
 claim before save_card(card, _) {
   any cli.read<Options>(_, _, _, _, _) returned options {
     any layout.parse(_, _) returned parsed {
-      rules.is_card_for(card, parsed, options.short_panel else (parsed.width + 1) / 2, 0)
+      rules.is_card_for(
+        card,
+        parsed,
+        options.short_panel else (parsed.width + 1) / 2,
+        options.margin,
+      )
     }
   }
 }
@@ -58,6 +66,11 @@ claim before make_cards(batch, _) {
       columns == sheet.0 and batch.design.layout == parsed
     }
   }
+}
+
+// Its margin is the one that the operator asked for.
+claim before make_cards(batch, _) {
+  any cli.read<Options>(_, _, _, _, _) returned options { batch.design.margin == options.margin }
 }
 
 // Nothing is saved until the folder has been reserved, and nothing else is written.
@@ -107,7 +120,8 @@ fn read_batch(options: Options) -> Batch {
   pictures = options.pictures?.path()
   parsed = layout.parse(layout_text, columns)
   for warning in parsed.warnings() { complain("warning: {warning}") }
-  plan = Design.new(parsed, options.short_panel, file => load_picture(pictures, file))
+  plan =
+    Design.new(parsed, options.short_panel, file => load_picture(pictures, file), options.margin)
   Batch { design: plan, riders, pictures }
 }
 

@@ -342,10 +342,10 @@ test "requiring a column that isn't there stops the run" with scenarios {
   })
 }
 
-fn run_layout(layout_text: Str, riders: Str) -> CommandResult {
+fn run_layout(layout_text: Str, riders: Str, options: Str = "") -> CommandResult {
   write_file("layout", layout_text)
   write_file("riders", riders)
-  run_command("layout riders -o out")
+  run_command("layout riders -o out {options}")
 }
 
 fn totals(counts: Str, used: Str, saved: Str) -> Text {
@@ -503,12 +503,120 @@ test "whatever fails, a folder that has a report has both sides of its cards" wi
   })
 }
 
+test "a margin can bring a band of color within a short panel" with scenarios {
+  with_tool(() => {
+    text = """
+      keep-clear 100 212 152 142
+      box 500 0 512 638 #0b5d8c
+      text 44 384 440 78 black left \{name}
+      code 44 478 440 84 \{number}
+      """
+    expect run_layout(text, "name,number\nAmara Okafor,402718550193\n", "--margin 6")
+      == CommandResult {
+        stdout: totals("1 card: 1 on short color panels, 0 on full ones", "299.9", "128.5"),
+      }
+
+    expect read_file("out/ribbon.csv") == header + "0001,short,500,506,3542,299.9\n"
+    expect run_command("layout riders -o other --margin 5") == CommandResult {
+      stdout: totals("1 card: 0 on short color panels, 1 on full ones", "428.4", "0.0"),
+    }
+  })
+}
+
+test "color just inside the margin counts, and color in it doesn't" with scenarios {
+  with_tool(() => {
+    text = """
+      box 0 0 1012 12 #ff0000
+      box 0 626 1012 12 #ff0000
+      box 0 0 12 638 #ff0000
+      box 620 0 392 638 #0b5d8c
+      box 12 12 1 1 \{first}
+      box 12 625 1 1 \{last}
+      """
+    riders = "first,last\nblack,white\n#ff0000,white\nblack,#ff0000\n"
+    expect run_layout(text, riders, "--margin 12") == CommandResult {
+      stdout: totals("3 cards: 1 on short color panels, 2 on full ones", "1156.7", "128.5"),
+    }
+  })
+}
+
+test "a back whose ink is all in the margin isn't printed" with scenarios {
+  with_tool(() => {
+    text = """
+      box 0 0 10 638 #ff0000
+      box 100 100 50 50 black
+      back
+      box 0 628 1012 10 \{strip}
+      box 100 100 50 50 \{mark}
+      """
+    riders = "strip,mark\n#ff0000,white\nblack,white\n#ff0000,black\n#ff0000,#0000ff\n"
+    counts = "4 cards, 6 sides: 4 on short color panels, 0 on full ones, 2 on none"
+    expect run_layout(text, riders, "--margin 10")
+      == CommandResult { stdout: totals(counts, "1542.3", "1028.2") }
+    expect files_in("out/0001/back").is_empty() and files_in("out/0002/back").is_empty()
+  })
+}
+
+test "the widest margin leaves one row, and the preview shows the rest white" with scenarios {
+  with_tool(() => {
+    text = "card 100 41\nbox 0 0 100 41 #ff0000\n"
+    expect run_layout(text, "name\nAl\n", "--margin 20 --short-panel 60") == CommandResult {
+      stdout: totals("1 card: 1 on short color panels, 0 on full ones", "32.2", "10.2"),
+    }
+
+    preview = decode.decode(read_file_bytes("out/0001/preview.png") else panic("it's saved"))
+    for at, pixel in preview.pixels[..100 * 41] {
+      is_inside = at / 100 == 20 and 20 <= at % 100 < 80
+      expect pixel == if is_inside { [255, 0, 0, 255] } else { [255; 4] }
+    }
+  })
+}
+
+test "a margin of 0 changes nothing" with scenarios {
+  with_tool(() => {
+    result = run_layout("box 0 0 1012 1 #ff0000\n", "name\nAl\n", "--margin 0")
+    expect result == CommandResult {
+      stdout: totals("1 card: 0 on short color panels, 1 on full ones", "428.4", "0.0"),
+    }
+
+    expect run_command("layout riders -o other") == result and files_in("other") == files_in("out")
+  })
+}
+
+test "a margin that's too wide, or isn't a whole number, stops the run" with scenarios {
+  with_tool(() => {
+    text = "card 100 40\nbox 0 0 100 40 #ff0000\n"
+    expect run_layout(text, "name\nAl\n", "--margin 20")
+      == refused("a margin of 20 leaves nothing of the card, which is 100 by 40 dots")
+    for value in ["2.5", "-1", "six", "319", "4097", "99999999999999999999", ""] {
+      result = run_layout("box 0 0 1012 40 #ff0000\n", "name\nAl\n", "--margin {value}")
+      expect result.exit_code == 2 and result.stdout.is_empty()
+      expect result.stderr.lines()[0].contains("margin")
+    }
+
+    expect files_in("out").is_empty()
+  })
+}
+
+test "only the rider whose name runs into the margin is refused, on either side" with scenarios {
+  with_tool(() => {
+    text = "{each("#", "back")}\ntext 0 100 1012 60 black center \{name}\ntext 0 0 300 60 black left Riverline"
+    result =
+      run_layout(text, "name\nMaximiliana Featherstonehaugh-Cholmondeley\nAl\n", "--margin 30")
+    expect result.exit_code == 1
+    expect result.stderr
+      == "farecards: card 0001 (riders line 2) wasn't made: the margin hides part of layout line 2\n"
+    expect files_in("out/0001").is_empty() and has_card("0002")
+  })
+}
+
 // The model's card is 12 dots by 3. Its inks are yellow, magenta, cyan, black and coat.
 type Inks = [u8; 5]
 type Column = Int where 0 <= it <= 8
 type Extent = Int where 1 <= it <= 4
 type PanelLength = Int where 1 <= it <= 12
 data Patch { left: Column, width: Extent, is_low: Bool }
+type Margin = Int where 0 <= it <= 1
 type Paint = keep_clear | hole | fixed(Tint) | personal
 type Script = List<(Patch, Paint)> where it.size <= 6
 type Tints = List<Tint?> where it.size <= 3
@@ -553,12 +661,23 @@ fn model_inks(script: Script, riders_tint: Tint, x: Int, y: Int) -> Inks {
 }
 
 // The inks of each dot of a side, a row at a time. `other` is what's on the other side.
-fn model_side(script: Script, other: Script, tumbles: Bool, tint: Tint) -> List<Inks> {
+fn model_side(
+  script: Script,
+  other: Script,
+  tumbles: Bool,
+  tint: Tint,
+  margin: Margin,
+) -> List<Inks> {
   List.filled_by(12 * 3, at => {
     (x, y) = (at % 12, at / 12)
     (other_x, other_y) = if tumbles { (x, 2 - y) } else { (11 - x, y) }
     is_cut_out = other.any(((patch, paint)) => paint is :hole and patch.has(other_x, other_y))
-    if is_cut_out { [0; 5] } else { model_inks(script, tint, x, y) }
+    inks: Inks = if is_cut_out { [0; 5] } else { model_inks(script, tint, x, y) }
+    if margin <= x < 12 - margin and margin <= y < 3 - margin {
+      inks
+    } else {
+      [0, 0, 0, 0, inks[4]]
+    }
   })
 }
 
@@ -611,11 +730,12 @@ fn check_side(name: Str, wanted: [Inks], short_length: Int?, row: [Str]) -> Int 
 }
 
 // A rider whose tint is none has a color that doesn't exist.
-fn run_model(text: Str, riders: Tints, short_panel: PanelLength?) -> CommandResult {
+fn run_model(text: Str, riders: Tints, short_panel: PanelLength?, margin: Margin) -> CommandResult {
   write_file("layout", "card 12 3\n{text}")
   write_file("riders", "tint\n" + riders.map(tint => "{tint?.spelling else "teal"}\n").join(""))
   option = if short_panel is some(length) { " --short-panel {length}" } else { "" }
-  run_command("layout riders -o out{option}")
+  margin_option = if margin > 0 { " --margin {margin}" } else { "" }
+  run_command("layout riders -o out{option}{margin_option}")
 }
 
 fn in_mm(dots: Int) -> Text { ((F64(dots) * 254.0 / 300.0).round() / 10.0).to_fixed(1) }
@@ -624,15 +744,16 @@ test "the saved planes and the report agree with a plain model" (
   script: Script,
   riders: Tints,
   short_panel: PanelLength?,
+  margin: Margin,
 ) with scenarios {
   with_tool(() => {
-    result = run_model(statements(script), riders, short_panel)
+    result = run_model(statements(script), riders, short_panel, margin)
     report_text = read_file("out/ribbon.csv") else panic("it's saved")
     rows = report_text.lines()[1..].map(line => line.split(',').list())
     var made = 0, total = 0
     for at, tint in riders {
       if tint is none and script.any(((_, paint)) => paint is :personal) { continue }
-      wanted = model_side(script, [], false, tint else :white)
+      wanted = model_side(script, [], false, tint else :white, margin)
       ribbon = check_side(rows[made][0], wanted, short_panel else 6, rows[made])
       expect rows[made].size == 6
         and rows[made][0] == "000{at + 1}"
@@ -656,8 +777,10 @@ fn model_card(
   back: Script,
   tumbles: Bool,
   tint: Tint,
+  margin: Margin,
 ) -> List<(Text, List<Inks>, Bool)> {
-  (ahead, behind) = (model_side(front, back, tumbles, tint), model_side(back, front, tumbles, tint))
+  ahead = model_side(front, back, tumbles, tint, margin)
+  behind = model_side(back, front, tumbles, tint, margin)
   var printed: List<(Text, List<Inks>, Bool)> = [
     ("front", ahead, has_dye(ahead) or not has_dye(behind)),
   ]
@@ -674,17 +797,24 @@ test "both sides' planes and the report agree with a plain model" (
   tumbles: Bool,
   riders: Tints,
   short_panel: PanelLength?,
+  margin: Margin,
 ) with scenarios {
   with_tool(() => {
     turn = if tumbles { "back tumble" } else { "back" }
-    result = run_model("{statements(front)}{turn}\n{statements(back)}", riders, short_panel)
+    result = run_model("{statements(front)}{turn}\n{statements(back)}", riders, short_panel, margin)
     report_text = read_file("out/ribbon.csv") else panic("it's saved")
     rows = report_text.lines()[1..].map(line => line.split(',').list())
     var made = 0, printed = 0, files = 1, total = 0
     for at, tint in riders {
       if tint is none and (front + back).any(((_, paint)) => paint is :personal) { continue }
       made += 1
-      for (side, wanted, takes_color) in model_card(front, back, tumbles, tint else :white) {
+      for (side, wanted, takes_color) in model_card(
+        front,
+        back,
+        tumbles,
+        tint else :white,
+        margin,
+      ) {
         name = "000{at + 1}"
         folder = if side == "back" { "{name}/back" } else { name }
         short_length: Int? = if takes_color { short_panel else 6 } else { none }
