@@ -40,13 +40,20 @@ pub fn check_next(edit details: List<List<Mark>>, face: Face, marks: [Mark]) {
     if detail.any(mark => mark.reaches(clear.area)) { fail hidden(element, clear.line) }
   }
 
-  // The top mark is the lettering, or a code's bars. Its white ground loses nothing in the margin.
-  strips = margin_strips(face.margin, face.width, face.height)
-  if detail.last() is some(top) and strips.any(strip => top.reaches(strip)) {
+  if is_cut_by_margin(detail, face) {
     fail Problem { message: "the margin hides part of layout line {element.line}" }
   }
 
   details.push(detail)
+}
+
+// The top mark is the lettering, or a code's bars. A code's white ground loses nothing in the
+// margin.
+fn is_cut_by_margin(detail: [Mark], face: Face) -> Bool {
+  claim result == not clears_margin(detail, face)
+
+  top = detail.last() else return false
+  margin_strips(face.margin, face.width, face.height).any(strip => top.reaches(strip))
 }
 
 fn share_a_dot(below: [Mark], above: [Mark]) -> Bool {
@@ -63,11 +70,16 @@ spec fn protected_marks(element: Element, marks: [Mark]) -> [Mark] {
   if is_detail(element.content) { marks } else { [] }
 }
 
+spec fn clears_margin(detail: [Mark], face: Face) -> Bool {
+  top = detail.last() else return true
+  every x: Int, y: Int { not (top.has(x, y) and rules.is_in_margin(face, x, y)) }
+}
+
 // Whether the next element covers no earlier detail, and loses none to a keep-clear area or the
 // margin.
 spec fn fits_next(details: [List<Mark>], face: Face, marks: [Mark]) -> Bool {
   element = face.elements.get(details.size) else return false
-  rules.stays_out_of_margin(face, element, marks) and every x: Int, y: Int {
+  clears_margin(protected_marks(element, marks), face) and every x: Int, y: Int {
     if rules.covers(marks, x, y) {
       not (is_detail(element.content) and rules.is_kept_clear(face, x, y))
         and every at, detail in details {
