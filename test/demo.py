@@ -96,6 +96,30 @@ def check_two_sided_demo():
         assert Path(f"both/{card}/back/black.png").read_bytes() == Path(f"alone/{card}/black.png").read_bytes()
 
 
+def whole_planes(folder, report):
+    """Returns each of a side's planes, widened to the card."""
+    start = int(report["color_start"])
+    planes = {name: read_rows(f"{folder}/{name}.png") for name in ["black", "coat"]}
+    for name in DYES if report["panels"] != "none" else []:
+        planes[name] = [(bytes(start) + row).ljust(1012, b"\0") for row in read_rows(f"{folder}/{name}.png")]
+    return planes
+
+
+def check_margin():
+    """The margin is blank but coated, and all else is as it is without the option."""
+    Path("edge.layout").write_text((DEMO / "two-sided.layout").read_text() + "box 0 600 1012 38 black\n")
+    sides = []
+    for out, options in [("plain", []), ("framed", ["--margin", "12"])]:
+        run("edge.layout", DEMO / "riders.csv", "--pictures", DEMO / "pictures", "--out", out, *options)
+        front, back = list(csv.DictReader(Path(f"{out}/ribbon.csv").read_text().splitlines()))[:2]
+        sides.append([whole_planes(f"{out}/0001", front), whole_planes(f"{out}/0001/back", back)])
+    for plain, framed in zip(*sides):
+        assert plain != framed and plain.keys() == framed.keys() and plain.pop("coat") == framed["coat"]
+        for name, rows in plain.items():
+            inside = [bytes(12) + row[12:-12] + bytes(12) for row in rows[12:-12]]
+            assert framed[name] == [bytes(1012)] * 12 + inside + [bytes(1012)] * 12
+
+
 def check_picture_survives():
     """A picture that zlib compressed, with far matches and several blocks, comes out pixel for pixel."""
     rng = random.Random(1)
@@ -117,4 +141,5 @@ def check_picture_survives():
 
 check_demo()
 check_two_sided_demo()
+check_margin()
 check_picture_survives()

@@ -22,6 +22,14 @@ grep -qx '0001,short,2048,2048,14336,1213.8' huge/ribbon.csv
 grep -qx '0001,front,short,2048,2048,14336,1213.8' huge-both/ribbon.csv
 grep -qx '0001,back,short,2048,2048,14336,1213.8' huge-both/ribbon.csv
 
+# The widest margin leaves two dots by two of each side, and would cut the name and the code.
+printf 'card 4096 4096\nbox 0 0 4096 4096 #204080\nback\nbox 0 0 4096 2047 black\n' > flooded
+"$PROGRAM" flooded one --margin 2047 --short-panel 2 --out speck
+test "$(tail -n +2 speck/ribbon.csv)" = '0001,front,short,2047,2,8198,694.1'
+if "$PROGRAM" both one --pictures "$demo/pictures" --margin 2047 --out cut 2> messages; then exit 1; fi
+grep -q 'the margin hides part of layout line 6' messages
+test "$(ls cut)" = ribbon.csv
+
 # Hiding just the code's last dot, in the card's far corner, is enough to refuse it.
 echo 'box 4095 4095 1 1 white' >> layout
 if "$PROGRAM" layout one --pictures "$demo/pictures" --out spoiled 2> messages; then exit 1; fi
