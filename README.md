@@ -56,6 +56,18 @@ The front is always printed, and the back is if it has any black or color for th
 printed side takes a black panel and a coat panel, and each side with color takes its own color
 panels. If neither side has color, the front takes blank short ones.
 
+## A white margin
+For a printer that smears ink at a card's edge, `--margin DOTS` leaves the outermost DOTS rows and
+columns white, along all four edges of each side. With `--margin 6` on the default card, ink can go
+in columns 6 to 1005 and rows 6 to 631. DOTS is a whole number, and the default is 0. Twice DOTS has
+to be less than both the card's width and its height, or the run doesn't start.
+
+Color and black that the layout draws in the margin are left off, and nothing is moved or shrunk. The
+clear coat still goes to the edge. Only the ink that's left decides a side's color panels, and whether
+a back is printed. Panels are as long as ever, and a short one may lie over the margin.
+
+A code or a rider's details are never cut, so a card that would lose part of one is refused.
+
 ## Cards that are refused
 A refused rider gets a message, takes no ribbon, and doesn't hold up the others. If either side is
 refused, so is the whole card.
@@ -72,6 +84,11 @@ A box covers its rounded shape, a code its whole box, and a picture the dots whe
 opaque. Lettering's dots, whatever its color, are those that it would print in black. So boxes that
 merely overlap refuse nobody. To allow for shadows, lettering may cover earlier lettering whose WORDS
 are written the same.
+
+A card is also refused if protected lettering, or any of a code's bars, reaches into the margin. The
+white at each end of a code may lie there, since it comes out the same.
+
+    farecards: card 0002 (riders line 3) wasn't made: the margin hides part of layout line 1
 
 ## Output
 The `--out` folder has to be new or empty. Each rider gets a numbered folder in it, which holds:
@@ -110,19 +127,22 @@ They're about the planes as they're handed to the PNG writer. src/rules.stet has
 - Lettering is drawn in solid black exactly when its color is `black` or `#000000`. No dot has both
   black and dye.
 - A code's box has black just where its bars are, and no dye, whatever is behind it. That's
-  wherever no keep-clear area or later element lies over it.
+  wherever no keep-clear area, margin or later element lies over it.
 - Dye appears only inside the box of a color picture, or of a box or lettering that's neither black
   nor white. So black lettering and codes never count as color.
 
-**Keep-clear areas and panels**
+**Keep-clear areas, the margin and panels**
 - A side's keep-clear areas are just those on its own `keep-clear` and `hole` lines, and the other
   side's holes, turned as the `back` line says. Every plane, the clear coat too, is empty over them.
+- The margin that the operator asked for has no color or black. It's coated wherever it isn't kept
+  clear.
 - A side with color takes short panels exactly when all its colored dots fit within the operator's
   length, or half the card's if none is given, and otherwise full ones. The panels stay on the card.
 - A side without color takes no color panels, except that the front takes short ones if neither side
   has color. So a card takes a second set only if both sides have color.
-- Every other dot is printed as the elements draw it, in their order and in the colors that they
-  name. Drawing changes nothing outside an element's box, and leaves the clear coat alone.
+- Every dot outside the keep-clear areas and the margin is printed as the elements draw it, in their
+  order and in the colors that they name. Drawing changes nothing outside an element's box, and
+  leaves the clear coat alone.
 
 **Two sides**
 - No element from before the `back` line is drawn on the back, and none from after it on the front.
@@ -136,8 +156,8 @@ They're about the planes as they're handed to the PNG writer. src/rules.stet has
 - A code has every bar of a Code 128 that reads as its whole text, with its check symbol and quiet
   zones, or the card is refused.
 - No protected dot lies in a keep-clear area, or is half covered by a later element, shadows aside.
-  The check that sees to it refuses no other card. Which dots a picture or a rounded corner covers
-  is only tested.
+  No bar of a code, and no protected lettering, reaches into the margin. The check that sees to all
+  this refuses no other card. Which dots a picture or a rounded corner covers is only tested.
 - So the black plane has just a code's bars all over its box. It has every dot of a rider's details
   in black too, unless the same WORDS are written over them later.
 - If a keep-clear area or a later element overlaps the box of any lettering or code on its side, the
@@ -164,6 +184,8 @@ Stet's own libraries, such as csv and unicode.
 - Reading the rest of the layout: the card's size, and each element's kind, box and operands. So is
   refusing a box that runs off the card, a second `back`, or a wrong word after one.
 - That the input files' text is what gets parsed, that warnings are printed, and the exit code.
+- Which values of `--margin` stop the run, and that the dots inside a margin are the very same as in
+  a run without one.
 - That nothing but a hole causes a warning on the other side.
 - That a rider with nothing wrong gets a card. The proofs would allow anyone to be refused. Generated
   layouts and sheets are compared with plain models of who's refused, and of the lines and the
@@ -174,8 +196,8 @@ Stet's own libraries, such as csv and unicode.
   memory, and no code has been tried on a real scanner.
 - Rounded corners, which dots a picture becomes, and that an opaque picture hides what's behind it.
 - Reading and writing PNG files, the names of files and folders, the preview, and the summary's
-  counts of cards and sides. Generated layouts of boxes and holes, with one side and with two, are
-  run through the command, and its files compared with a plain model.
+  counts of cards and sides. Generated layouts of boxes and holes, with one side and with two, and
+  with and without a margin, are run through the command, and its files compared with a plain model.
 - That the folder's lock keeps two runs from mixing their cards, and that a folder with a ribbon.csv
   is complete, even after a crash or a power cut.
 
