@@ -121,13 +121,14 @@ On four cores it makes about 300 of the first demo's cards a second.
 
 ## What's proved
 These hold for each side of every card that the command saves, whatever the layout and the riders.
-They're about the planes as they're handed to the PNG writer. src/rules.stet has the main definitions.
+They're about the planes before they're written as PNG files. Which dots a picture or a rounded box
+covers is only tested, wherever a rule depends on it. src/rules.stet has the main definitions.
 
 **Black**
 - Lettering is drawn in solid black exactly when its color is `black` or `#000000`. No dot has both
   black and dye.
-- A code's box has black just where its bars are, and no dye, whatever is behind it. That's
-  wherever no keep-clear area, margin or later element lies over it.
+- A code's box has black just where its bars are, whatever is behind it. It has no dye either, except
+  where a later element overlaps it. A picture that's less than half opaque can tint it there.
 - Dye appears only inside the box of a color picture, or of a box or lettering that's neither black
   nor white. So black lettering and codes never count as color.
 
@@ -147,7 +148,7 @@ They're about the planes as they're handed to the PNG writer. src/rules.stet has
 **Two sides**
 - No element from before the `back` line is drawn on the back, and none from after it on the front.
 - Both sides are drawn from the same rider's cells. The back is saved exactly when it has black or
-  color, and one that's left out hides no code or detail either.
+  color. The rules for names and codes, below, also hold for a back that's left out.
 
 **Names and codes**
 - A rider's cells are read from the CSV, and put in the fields that name their columns, unchanged.
@@ -155,11 +156,12 @@ They're about the planes as they're handed to the PNG writer. src/rules.stet has
   refused. No stroke passes the edge of its box by more than a twentieth of a dot.
 - A code has every bar of a Code 128 that reads as its whole text, with its check symbol and quiet
   zones, or the card is refused.
-- No protected dot lies in a keep-clear area, or is half covered by a later element, shadows aside.
-  No bar of a code, and no protected lettering, reaches into the margin. The check that sees to all
-  this refuses no other card. Which dots a picture or a rounded corner covers is only tested.
-- So the black plane has just a code's bars all over its box. It has every dot of a rider's details
-  in black too, unless the same WORDS are written over them later.
+- No dot of a code's box or of a rider's details lies in a keep-clear area, or is half covered by a
+  later element. Neither the bars nor the details reach into the margin. The check that sees to all
+  this refuses no other card.
+- So details that are written in black have every dot on the black plane.
+- Those two rules make an exception for shadows. Later lettering with the same WORDS may cover a
+  rider's details, and can wipe them out altogether.
 - If a keep-clear area or a later element overlaps the box of any lettering or code on its side, the
   layout gets a warning. The exception is lettering that's drawn over other lettering.
 
@@ -172,17 +174,23 @@ They're about the planes as they're handed to the PNG writer. src/rules.stet has
 - ribbon.csv has one row for each side that was saved, front first, with that side's panels and the
   total length of its planes, in dots and in millimeters. A plane is saved just if it takes a panel,
   and its file gives its size.
-- The ribbon used, as printed at the end, is the total of those rows.
+- The ribbon used, as printed at the end, is the total of those rows' dots, in millimeters. It's
+  rounded just once, so the rows' own millimeters may add up a little differently.
 - No two cards have the same number, and a refused rider leaves nothing in the folder.
 - Nothing is saved until the output folder has been found empty. The report is only saved after all
   of the cards have been saved and synced.
 
-The proofs are about calls that return. They don't rule out a panic, and they rely on the claims of
-Stet's own libraries, such as csv and unicode.
+Nothing checks that lettering stands out from what's behind it. A white name on a white ground, or a
+black one on black, can't be seen, and the card is still made.
+
+The proofs don't rule out a crash, and they rely on the claims of Stet's own libraries, such as csv
+and unicode.
 
 ## What's only tested
-- Reading the rest of the layout: the card's size, and each element's kind, box and operands. So is
-  refusing a box that runs off the card, a second `back`, or a wrong word after one.
+- Reading the rest of the layout: the card's size, each element's kind, box and operands, and that
+  no element is dropped or put out of order. So is refusing a box that runs off the card, a second
+  `back`, or a wrong word after one.
+- That short panels are centered on the color.
 - That the input files' text is what gets parsed, that warnings are printed, and the exit code.
 - Which values of `--margin` stop the run, and that the dots inside a margin are the very same as in
   a run without one.
@@ -194,7 +202,8 @@ Stet's own libraries, such as csv and unicode.
   pen's formula with the code, so a test checks its shape.
 - The table of Code 128 patterns. It's compared with a second copy, but both were written from
   memory, and no code has been tried on a real scanner.
-- Rounded corners, which dots a picture becomes, and that an opaque picture hides what's behind it.
+- The shape of a rounded box, which dots a picture becomes, and that an opaque picture hides what's
+  behind it.
 - Reading and writing PNG files, the names of files and folders, the preview, and the summary's
   counts of cards and sides. Generated layouts of boxes and holes, with one side and with two, and
   with and without a margin, are run through the command, and its files compared with a plain model.
