@@ -1,4 +1,6 @@
 // These tests run the real main on a simulated machine.
+import file_details
+import sim
 import server/scenarios { CommandResult, check_concurrent, read_file, read_file_bytes, run_command }
 import server/scenarios { main_host, write_file }
 import ./barcode
@@ -125,6 +127,88 @@ test "a file that's already in the folder is kept, and gets no cards beside it" 
     write_file("out/{name}", "mine")
     expect run_command("layout one -o out") == refused("out: the folder isn't empty")
     expect files_in("out").keys() == [name] and read_file("out/{name}") == "mine"
+  })
+}
+
+// What someone may do to the folder `first` while a run is writing to it through the link `out`.
+type Meddling = move | replace | repoint | remove | empty | refill
+
+// Another batch may end up in `first` or in `second`. `first` may be moved to `moved`.
+fn meddle(meddling: Meddling) {
+  main_host()
+    .run_function(
+      () => {
+        match meddling {
+          :move | :replace => io.rename("first", "moved")
+          :repoint => {
+            io.remove("out")
+            file_details.make_symlink("second", "out")
+          }
+          :remove => io.remove_tree("first")
+          :empty | :refill => for name in io.list_names("first") { io.remove_tree("first/{name}") }
+        }
+      } catch e {
+        panic("{e}")
+      }
+    )
+
+  if meddling is :replace | :refill {
+    for name, contents in files_in("second") { write_file("first/{name}", contents) }
+  }
+}
+
+test "whenever its folder is taken away, a run finishes there or writes no report" with scenarios {
+  set_time_limit(120s)
+  with_tool(() => {
+    write_file("layout", "card 4 1\nback\nbox 0 0 4 1 \{tint}\n")
+    write_file("riders", "tint\nblack\n")
+    write_file("others", "tint\n#00ff00\nwhite\n")
+    expect run_command("layout riders -o quiet").exit_code == 0
+    expect run_command("layout others -o second").exit_code == 0
+    (quiet, other) = (files_in("quiet"), files_in("second"))
+    main_host()
+      .run_function(
+        () => {
+          io.make_folders("first")
+          file_details.make_symlink("first", "out")
+        } catch e {
+          panic("{e}")
+        }
+      )
+
+    (meddling, operation) = (each(Meddling.all), each(1..=300))
+    (result, meddled) = sim.pause_at_file_operation(
+      operation,
+      1m,
+      () => run_command("layout riders -o out"),
+      _ => {
+        had = files_in("first")
+        meddle(meddling)
+        had
+      },
+    )
+
+    if operation == 300 { expect meddled is none }  // So no operation was left out.
+    had = meddled else return
+
+    // No batch that was finished is changed.
+    expect files_in("second") == other
+    if meddling is :replace { expect files_in("first") == other }
+    if meddling is :refill {
+      expect other.all((name, file) => files_in("first").get(name) == file)
+    }
+
+    // The run wasn't reported as done unless it was, and any report that it leaves is true.
+    mine = files_in(if meddling is :move | :replace { "moved" } else { "first" })
+    if result.exit_code == 0 {
+      expect mine == quiet or had == quiet
+    } else {
+      expect result.exit_code == 3 or (result.exit_code == 2 and had.is_empty())
+    }
+
+    if mine.get("ribbon.csv") == quiet.get("ribbon.csv") {
+      expect mine == quiet and result.exit_code == 0
+    }
   })
 }
 
