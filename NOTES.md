@@ -24,6 +24,8 @@
 8. A card is made whole or not at all. Every side that needs printing comes from the same rider, and
    a refused rider leaves neither side in the folder, and takes no ribbon.
 9. No color or black is printed in the margin of either side.
+10. A run writes only in the folder that it found empty, and its report lists only cards that are
+    there.
 
 ## Other rules
 - A side with no color takes no color panels, unless neither side has any. Then the front takes short
@@ -67,3 +69,5 @@
 - Cards are numbered by their rider's position, so a refused rider leaves a gap. If an element that
   has no fields can't be drawn, or the CSV is malformed, the run doesn't start. A code with no fields
   that's hidden, or cut by the margin, refuses each card in turn.
+- The report is written as ribbon.draft, and renamed once the cards have been found. A run that's
+  killed just then leaves the draft behind.

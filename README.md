@@ -108,6 +108,9 @@ a row for each printed side, and the summary's "all full" is five full panels fo
     0001,front,short,506,506,3542,299.9
     0001,back,none,0,0,2024,171.4
 
+If the folder is moved during a run, or a link to it is repointed, the run finishes in the folder
+where it began. If the folder or any card's file is removed, the run exits with 3 and writes no report.
+
 The exit code is 0 if every card was made, 1 if some riders were refused and the rest were made, 2 if
 the run couldn't start, and 3 if the output is incomplete.
 
@@ -177,8 +180,9 @@ covers is only tested, wherever a rule depends on it. src/rules.stet has the mai
 - The ribbon used, as printed at the end, is the total of those rows' dots, in millimeters. It's
   rounded just once, so the rows' own millimeters may add up a little differently.
 - No two cards have the same number, and a refused rider leaves nothing in the folder.
-- Nothing is saved until the output folder has been found empty. The report is only saved after all
-  of the cards have been saved and synced.
+- Files are only saved in the output folder that was opened and found empty, and never over another.
+- The report only gets its name after all of the cards have been saved and synced, and each file of
+  each side that it lists has been found again. They're found by name, and aren't read back.
 
 Nothing checks that lettering stands out from what's behind it. A white name on a white ground, or a
 black one on black, can't be seen, and the card is still made.
@@ -208,6 +212,7 @@ and unicode.
   counts of cards and sides. Generated layouts of boxes and holes, with one side and with two, and
   with and without a margin, are run through the command, and its files compared with a plain model.
 - That the folder's lock keeps two runs from mixing their cards, and that a folder with a ribbon.csv
-  is complete, even after a crash or a power cut.
+  is complete, even after a crash or a power cut. The folder is also moved, replaced, relinked,
+  removed and emptied before each of a run's file operations.
 
 Indexes and arithmetic that aren't proved safe are checked at run time.

@@ -8,7 +8,7 @@ import io
 import system
 import ./blanks
 import ./design { Design }
-import ./geometry { Length, Offset }
+import ./geometry { Length, Offset, Side }
 import ./layout
 import ./output
 import ./passes { Passes, Plane }
@@ -46,7 +46,7 @@ type Outcome = made(List<Usage>) | refused(Text)
 
 // Every card that's saved follows the layout that was read, and the operator's short panel and
 // margin.
-claim before save_card(card, _) {
+claim before save_card(card, _, _) {
   any cli.read<Options>(_, _, _, _, _) returned options {
     any layout.parse(_, _) returned parsed {
       rules.is_card_for(
@@ -73,9 +73,15 @@ claim before make_cards(batch, _) {
   any cli.read<Options>(_, _, _, _, _) returned options { batch.design.margin == options.margin }
 }
 
-// Nothing is saved until the folder has been reserved, and nothing else is written.
-claim before io.save(_, _, _) { reserve_folder returned _ }
-claim before make_cards(_, out) { reserve_folder(out) returned _ and not make_cards called }
+// Files are only saved in the very folder that was reserved, and nothing else is written.
+claim before io.Folder.save_new(out, _, _, _, _) {
+  any reserve_folder(_) returned reserved { identical(reserved.0, out) }
+}
+
+claim before make_cards(_, out) {
+  not make_cards called and any reserve_folder(_) returned reserved { identical(reserved.0, out) }
+}
+
 claim never uses files except [files.read, reserve_folder, save_card, save_report]
 claim never uses save_card except [make_cards]
 claim never uses save_report except [make_cards]
@@ -127,81 +133,87 @@ fn read_batch(options: Options) -> Batch {
 
 // Insisting on an empty folder means that nothing is overwritten, and that no card from an earlier
 // batch can be taken for one of this batch's. The lock keeps out a run that starts at the same
-// time.
-fn reserve_folder(out: Path) -> io.Lock {
-  claim before io.list_names(_) { io.lock returned _ }
+// time. The folder is held open, since its path may come to lead somewhere else during the run.
+fn reserve_folder(path: Path) -> (io.Folder, io.Lock) {
+  claim before io.Folder.list_names(_, _) { io.Folder.lock returned _ }
   claim if succeeds {
-    any io.list_names(folder) returned names { folder == out and names.is_empty() }
+    any io.Folder.list_names(folder, below) returned names {
+      identical(folder, result.0) and below == "" and names.is_empty()
+    }
   }
 
-  claim never uses files except [files.read, io.make_folders, io.lock]
+  claim never uses files except [files.read, io.Folder.open_or_create, io.Folder.lock]
 
-  io.make_folders(out)
-  lock = io.lock("{out}/")
-  if not io.list_names(out).is_empty() { fail io.error(out, :not_empty) }
-  lock
+  out = io.Folder.open_or_create(path)
+  lock = out.lock()
+  if not out.list_names().is_empty() { fail io.error(path, :not_empty) }
+  (out, lock)
 }
 
-fn card_folder(out: Path, card: Int) -> Path { "{out}/{report.card_name(card)}" }
-fn back_folder(folder: Path) -> Path { "{folder}/back" }
-fn preview_file(folder: Path) -> Path { "{folder}/preview.png" }
-fn plane_file(folder: Path, plane: Plane) -> Path { "{folder}/{plane.name}.png" }
-fn report_file(out: Path) -> Path { "{out}/ribbon.csv" }
+// These paths start at the output folder.
+fn side_folder(card: Int, side: Side) -> Text {
+  if side is :front { report.card_name(card) } else { "{report.card_name(card)}/back" }
+}
 
-fn save_side(side: Passes, folder: Path) {
+fn preview_file(folder: Str) -> Text { "{folder}/preview.png" }
+fn plane_file(folder: Str, plane: Plane) -> Text { "{folder}/{plane.name}.png" }
+const report_file = "ribbon.csv"
+const draft_file = "ribbon.draft"
+
+fn save_side(side: Passes, out: io.Folder, folder: Str) {
   claim if succeeds {
     every plane: Plane {
-      not side.takes(plane) or any io.save(path, contents, _) returned _ {
+      not side.takes(plane) or any io.Folder.save_new(_, path, contents, _, _) returned _ {
         path == plane_file(folder, plane) and contents == output.plane_png(side, plane)
       }
     }
   }
 
   // No plane is saved that the side takes no panel for.
-  claim before io.save(path, _, _) {
+  claim before io.Folder.save_new(_, path, _, _, _) {
     path == preview_file(folder)
       or any plane: Plane { side.takes(plane) and path == plane_file(folder, plane) }
   }
 
-  claim io.save.calls.size <= 6
-  claim never uses files except [io.make_folders, io.save]
+  claim io.Folder.save_new.calls.size <= 6
+  claim never uses files except [io.Folder.make_folders, io.Folder.save_new]
 
-  io.make_folders(folder, durable: false)
+  out.make_folders(folder, durable: false)
   for plane in Plane.all {
     if side.takes(plane) {
-      io.save(plane_file(folder, plane), output.plane_png(side, plane), durable: false)
+      out.save_new(plane_file(folder, plane), output.plane_png(side, plane), durable: false)
     }
   }
 
-  io.save(preview_file(folder), output.preview_png(side), durable: false)
+  out.save_new(preview_file(folder), output.preview_png(side), durable: false)
 }
 
-fn save_card(card: Card, folder: Path) {
+fn save_card(card: Card, out: io.Folder, number: Int) {
   claim if succeeds {
-    save_side(card.front, folder) returned _
-      and if card.back is some(back) { save_side(back, back_folder(folder)) returned _ }
+    save_side(card.front, _, side_folder(number, :front)) returned _
+      and if card.back is some(back) { save_side(back, _, side_folder(number, :back)) returned _ }
   }
 
   claim save_side.calls.size <= if card.back is none { 1 } else { 2 }
   claim never uses files except [save_side]
 
-  save_side(card.front, folder)
-  if card.back is some(back) { save_side(back, back_folder(folder)) }
+  save_side(card.front, out, side_folder(number, :front))
+  if card.back is some(back) { save_side(back, out, side_folder(number, :back)) }
 }
 
-fn make_card(batch: Batch, rider: Rider, out: Path) -> Outcome {
-  claim before save_card(card, folder) {
+fn make_card(batch: Batch, rider: Rider, out: io.Folder) -> Outcome {
+  claim before save_card(card, _, number) {
     rules.shows_the_rider(card, batch.design.layout, batch.design.margin, rider.cells)
-      and folder == card_folder(out, rider.card)
+      and number == rider.card
   }
 
-  claim before save_card(_, _) { rules.is_somebody(batch.design.layout, rider.cells) }
+  claim before save_card(_, _, _) { rules.is_somebody(batch.design.layout, rider.cells) }
 
   // A card that's saved is counted as it is, and a refused rider leaves nothing in the folder.
   claim if succeeds {
     match result {
       :made(usages) => save_card.calls.size == 1
-        and any save_card(card, _) returned _ { report.are_usages_of(usages, rider.card, card) }
+        and any save_card(card, _, _) returned _ { report.are_usages_of(usages, rider.card, card) }
       :refused(_) => save_card never called
     }
   }
@@ -214,11 +226,11 @@ fn make_card(batch: Batch, rider: Rider, out: Path) -> Outcome {
     return :refused("card {name} (riders line {rider.line}) wasn't made: {problem.message}")
   }
 
-  save_card(card, card_folder(out, rider.card))
+  save_card(card, out, rider.card)
   :made(report.usages_of(rider.card, card))
 }
 
-fn make_each_card(batch: Batch, out: Path) -> List<Outcome> {
+fn make_each_card(batch: Batch, out: io.Folder) -> List<Outcome> {
   claim never uses save_card except [make_card]
   claim if succeeds {
     result.size == batch.riders.size and make_card.calls.size == result.size
@@ -227,7 +239,7 @@ fn make_each_card(batch: Batch, out: Path) -> List<Outcome> {
   claim if succeeds {
     every at, rider in batch.riders {
       any make_card(from, asked, into) returned outcome {
-        identical(from, batch) and asked == rider and into == out and outcome == result[at]
+        identical(from, batch) and asked == rider and identical(into, out) and outcome == result[at]
       }
     }
   }
@@ -239,35 +251,83 @@ spec fn usages_in(outcome: Outcome) -> [Usage] {
   if outcome is :made(usages) { usages } else { [] }
 }
 
-// The report comes last, so a folder that has one is complete, even after a power cut.
-fn save_report(usages: [Usage], has_back: Bool, out: Path) {
-  claim before io.save(path, contents, _) {
-    io.sync_tree(out) returned _
-      and path == report_file(out)
-      and contents == report.ribbon_csv(usages, has_back).bytes
+// Fails if a file has been removed since it was saved.
+fn find_file(out: io.Folder, path: Str) {
+  claim if succeeds { io.Folder.exists(_, path) returned true }
+
+  if not out.exists(path) { fail out.error(path, :missing) }
+}
+
+fn find_side(usage: Usage, out: io.Folder) {
+  spec folder_of_side = side_folder(usage.card, usage.side)
+  claim if succeeds {
+    find_file(_, preview_file(folder_of_side)) returned _ and every plane: Plane {
+      not plane.is_taken(usage.panels) or find_file(_, plane_file(folder_of_side, plane)) returned _
+    }
   }
 
-  claim if succeeds { io.save returned _ }
-  claim never uses files except [io.sync_tree, io.save]
+  folder = side_folder(usage.card, usage.side)
+  for plane in Plane.all {
+    if plane.is_taken(usage.panels) { find_file(out, plane_file(folder, plane)) }
+  }
 
-  io.sync_tree(out)
-  io.save(report_file(out), report.ribbon_csv(usages, has_back))
+  find_file(out, preview_file(folder))
+}
+
+// The report comes last, so a folder that has one is complete, even after a power cut. It waits as
+// a draft while the cards are looked for, so that emptying the folder after that takes it away too.
+fn save_report(usages: [Usage], has_back: Bool, out: io.Folder) {
+  claim before io.Folder.save_new(_, path, contents, _, _) {
+    path == draft_file
+      and contents == report.ribbon_csv(usages, has_back).bytes
+      and io.Folder.sync_tree never called
+      and find_side never called
+  }
+
+  claim before io.Folder.rename_new(folder, from, to, _, _) {
+    identical(folder, out)
+      and from == draft_file
+      and to == report_file
+      and io.Folder.save_new returned _
+      and io.Folder.sync_tree(_, "") returned _
+      and every usage in usages { find_side(usage, _) returned _ }
+  }
+
+  claim before io.Folder.remove(_, path, _) { path == draft_file }
+  claim if succeeds { io.Folder.rename_new returned _ }
+  claim never uses files except [
+    files.read,
+    io.Folder.save_new,
+    io.Folder.sync_tree,
+    io.Folder.rename_new,
+    io.Folder.remove,
+  ]
+
+  out.save_new(draft_file, report.ribbon_csv(usages, has_back), durable: false)
+  {
+    out.sync_tree()
+    for usage in usages { find_side(usage, out) }
+    out.rename_new(draft_file, report_file)
+  } catch e {
+    out.remove(draft_file)
+    fail e
+  }
 }
 
 // Returns whether every rider got a card.
-fn make_cards(batch: Batch, out: Path) -> Bool {
-  claim before save_card(card, _) {
+fn make_cards(batch: Batch, out: io.Folder) -> Bool {
+  claim before save_card(card, _, _) {
     rules.is_card_for(card, batch.design.layout, batch.design.short_length, batch.design.margin)
       and save_report never called
   }
 
   // The report has a row for each side that was saved, in order, and the summary adds up the same.
   claim before save_report(usages, has_back, folder) {
-    folder == out
+    identical(folder, out)
       and has_back == batch.design.layout.has_back()
       and any make_each_card(asked, into) returned made {
         identical(asked, batch)
-          and into == out
+          and identical(into, out)
           and usages == made.flat_map(outcome => usages_in(outcome))
       }
   }
@@ -313,8 +373,7 @@ fn main() -> u8 {
     }
   }
 
-  out = options.out.path()
-  _lock = reserve_folder(out) catch e { return stop(bad_input, e.unquoted()) }
+  (out, _lock) = reserve_folder(options.out.path()) catch e { return stop(bad_input, e.unquoted()) }
   is_whole = make_cards(batch, out) catch e {
     return stop(output_incomplete, "the output is incomplete: {e.unquoted()}")
   }

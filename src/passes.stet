@@ -6,6 +6,9 @@ import ./row { Dot, Dye, bare, blanked, no_dye }
 
 pub type Plane = yellow | magenta | cyan | black | coat
 
+// Whether it's printed on a side that has these color panels.
+pub fn Plane.is_taken(self, panels: Panels) -> Bool { self is :black | :coat or panels.length > 0 }
+
 // The canvas is private, so nothing can be drawn once the keep-clear areas and margin are cleared.
 pub type Passes { pub readonly panels: Panels, canvas: Canvas }
   claim @panels.end() <= @canvas.width
@@ -31,7 +34,7 @@ pub fn Passes.line(self, plane: Plane, y: Int) -> [u8] {
 pub fn Passes.takes(self, plane: Plane) -> Bool {
   claim every y in 0..@height() { result == (@line(plane, y).size > 0) }
 
-  plane is :black | :coat or @panels.length > 0
+  plane.is_taken(@panels)
 }
 
 fn Passes.has_ink_on(self, plane: Plane) -> Bool {

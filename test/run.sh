@@ -23,6 +23,9 @@ printf 'tint\n#ff8000\n' > riders
 expect_exit 0 "$PROGRAM" layout riders --out new/cards
 expect_text new/cards/ribbon.csv '0001,short,506,506,3542,299.9'
 
+expect_exit 0 "$PROGRAM" layout riders --out dotted/.
+cmp new/cards/ribbon.csv dotted/ribbon.csv
+
 expect_exit 2 "$PROGRAM" layout riders --out .
 expect_text err 'empty'
 
