@@ -352,6 +352,70 @@ test "hidden fixed lettering, a shadow and boxes that only overlap refuse nobody
   })
 }
 
+fn unseen(card: Int, line: Int) -> Text {
+  "card 000{card} (riders line {card + 1}) wasn't made: layout line {line} can't be seen"
+}
+
+test "a white name on a white ground is refused, but a faint one or none isn't" with scenarios {
+  with_tool(() => {
+    text = "box 0 0 700 100 \{color}\ntext 20 20 600 60 white left \{name}\n"
+    riders = "name,color\nAl,white\nBo,#0b5d8c\n,white\nCy,#fffffe\n"
+    expect run_layout(text, riders) == CommandResult {
+      exit_code: 1,
+      stdout: totals("3 cards: 1 on short color panels, 2 on full ones", "1156.7", "128.5"),
+      stderr: "farecards: {unseen(1, 2)}\n",
+    }
+
+    expect files_in("out/0001").is_empty()
+  })
+}
+
+test "a name in the very black or color of its ground is refused" with scenarios {
+  with_tool(() => {
+    text = "box 0 0 500 100 \{ground}\ntext 20 20 460 60 \{ink} left \{name}\n"
+    riders =
+      "name,ground,ink\nAl,black,#000000\nBo,#0b5d8c,#0b5d8c\nCy,black,white\nI,#0b5d8c,black\n"
+    (made, refusals) = made_and_refused(text, riders)
+    expect made == ["0003", "0004"] and refusals == [unseen(1, 2), unseen(2, 2)]
+  })
+}
+
+test "a name that its white copy wipes out is refused, by its first line" with scenarios {
+  with_tool(() => {
+    text = "text 20 20 600 60 black left \{name}\ntext 20 20 600 60 \{ink} left \{name}\n"
+    (made, refusals) = made_and_refused(text, "name,ink\nAl,white\nBo,black\n")
+    expect made == ["0002"] and refusals == [unseen(1, 1)]
+  })
+}
+
+test "a white shadow, and fixed lettering that can't be seen, refuse nobody" with scenarios {
+  with_tool(() => {
+    text = """
+      text 22 22 600 60 white left \{name}
+      text 20 20 600 60 black left \{name}
+      text 20 200 600 60 white left Riverline
+      """
+    (made, refusals) = made_and_refused(text, "name\nAmara Okafor\n")
+    expect made == ["0001"] and refusals.is_empty()
+  })
+}
+
+test "a detail that can't be seen is refused on a back that wouldn't be printed" with scenarios {
+  with_tool(() => {
+    text = "text 20 20 600 60 black left \{name}\nback\ntext 20 20 600 60 white left \{note}\n"
+    (made, refusals) = made_and_refused(text, "name,note\nAl,\nBo,Carer\n")
+    expect made == ["0001"] and refusals == [unseen(2, 3)]
+  })
+}
+
+test "a name that a white box covers is said to be hidden" with scenarios {
+  with_tool(() => {
+    text = "text 20 20 600 60 black left \{name}\nbox 0 0 700 100 white\n"
+    expect made_and_refused(text, "name\nAl\n").1
+      == ["card 0001 (riders line 2) wasn't made: layout line 2 hides part of layout line 1"]
+  })
+}
+
 test "a row of blank cells gets no card" with scenarios {
   with_tool(() => {
     (made, refusals) =
