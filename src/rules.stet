@@ -201,10 +201,44 @@ pub spec fn hides_no_detail(face: Face, layers: [List<Mark>]) -> Bool {
   }
 }
 
-// Whether the card prints what the face draws, with each code and the rider's details whole.
+spec fn is_on(card: Passes, x: Int, y: Int) -> Bool {
+  0 <= x < card.width() and 0 <= y < card.height()
+}
+
+// Whether the card has both dots, and they differ in dye or black. Clear coat isn't ink.
+pub spec fn differ_in_ink(card: Passes, x: Int, y: Int, other_x: Int, other_y: Int) -> Bool {
+  if not is_on(card, x, y) or not is_on(card, other_x, other_y) { return false }
+  (dot, other) = (card.printed(x, y), card.printed(other_x, other_y))
+  dot.dye != other.dye or dot.black != other.black
+}
+
+pub spec fn stands_out(card: Passes, x: Int, y: Int) -> Bool {
+  differ_in_ink(card, x, y, x, y - 1)
+    or differ_in_ink(card, x, y, x, y + 1)
+    or differ_in_ink(card, x, y, x - 1, y)
+    or differ_in_ink(card, x, y, x + 1, y)
+}
+
+// Whether it's lettering whose words have a field, and it has dots, of which none stands out.
+pub spec fn is_unseen(card: Passes, element: Element, marks: [Mark]) -> Bool {
+  element.content is :text(_, _, words)
+    and not words.is_fixed()
+    and (any x: Int, y: Int { covers(marks, x, y) })
+    and every x: Int, y: Int { not (covers(marks, x, y) and stands_out(card, x, y)) }
+}
+
+pub spec fn shows_every_detail(card: Passes, face: Face, layers: [List<Mark>]) -> Bool {
+  layers.size <= face.elements.size
+    and every at, marks in layers { not is_unseen(card, face.elements[at], marks) }
+}
+
+// Whether the card prints what the face draws, with each code and the rider's details whole, and
+// with none that can't be seen.
 pub spec fn prints_as_drawn(card: Passes, face: Face, rider: [Text]) -> Bool {
   any layers: List<List<Mark>> {
-    prints_layers(card, face, rider, layers) and hides_no_detail(face, layers)
+    prints_layers(card, face, rider, layers)
+      and hides_no_detail(face, layers)
+      and shows_every_detail(card, face, layers)
   }
 }
 
@@ -368,4 +402,20 @@ pub proof fn a_black_name_keeps_every_dot(
     prove is_protected(face.elements[at], layers[at], x, y)
     later_layers_keep_black(layers, at + 1, x, y)
   }
+}
+
+// A side that had a detail to print is never blank, so no detail is lost with a back that's left
+// out.
+pub proof fn a_side_with_a_detail_has_ink(
+  card: Passes,
+  face: Face,
+  layers: [List<Mark>],
+  at: Int,
+  x: Int,
+  y: Int,
+) {
+  require shows_every_detail(card, face, layers), 0 <= at < layers.size
+  require face.elements[at].content is :text(_, _, words) and not words.is_fixed()
+  require covers(layers[at], x, y)
+  claim card.prints_ink()
 }
