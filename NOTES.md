@@ -1,11 +1,7 @@
 # Notes
 
 ## Open questions about the spec
-- **Should a card be made if the margin would cut a code or a rider's details?** The margin's ticket
-  says that whatever is drawn there is left off, but rules 5 and 7 say that those are never cut. The
-  rules win, so that card is refused. Fixed lettering, boxes and pictures are trimmed.
-- **May a code's quiet zone lie in the margin?** It may, since it's white and coated either way, so
-  the code loses nothing. In a keep-clear area, or under a later element, it's still refused.
+None.
 
 ## Rules that must always hold
 1. Black lettering and codes go only on the solid black plane.
@@ -26,6 +22,7 @@
 9. No color or black is printed in the margin of either side.
 10. A run writes only in the folder that it found empty, and its report lists only cards that are
     there.
+11. No card is made with a rider's detail that can't be seen.
 
 ## Other rules
 - A side with no color takes no color panels, unless neither side has any. Then the front takes short
@@ -51,6 +48,7 @@
   does running into the margin.
 - A warning about running into a hole names only the element's line. A refusal names the hole's too.
 - A shadow whose WORDS have a field is protected too, from all but lettering with the same WORDS.
+- Clear coat isn't ink, so a white name can't be seen just because it borders a keep-clear area.
 - A rider's details in white are refused in the margin too, since the color behind them is gone.
 - The font has ASCII and most accented Latin letters. A character that it lacks is refused. So is an
   accent that starts a line or follows a space, and a line whose capitals would be under about 11

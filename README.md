@@ -90,6 +90,13 @@ white at each end of a code may lie there, since it comes out the same.
 
     farecards: card 0002 (riders line 3) wasn't made: the margin hides part of layout line 1
 
+Lettering whose WORDS have a field also has to be seen. It can't be if it has dots, and on the finished
+side each of them has exactly the ink of the dots above, below, left and right of it, where the card
+has those. That catches white on white, black on black, and a name that its shadow wipes out, even on
+a back that wouldn't be printed. A side's other reasons come first, and the first such line is named:
+
+    farecards: card 0002 (riders line 3) wasn't made: layout line 2 can't be seen
+
 ## Output
 The `--out` folder has to be new or empty. Each rider gets a numbered folder in it, which holds:
 - yellow.png, magenta.png, cyan.png, black.png and coat.png. A pixel's palette index is its amount of
@@ -120,6 +127,8 @@ On four cores it makes about 300 of the first demo's cards a second.
 - **Scan a first card before you print a batch.** No code has been tried on a real scanner.
 - A code's bars aren't always the shortest that Code 128 allows, so it may need a wider box than
   another program's would.
+- Lettering that's faint, or only partly lost in what's around it, isn't caught. White on `#fffffe` is
+  made, and so is a white name with just one letter over color. Fixed lettering may be invisible.
 - A picture's EXIF rotation and color profile are ignored. Save it upright, and in sRGB.
 
 ## What's proved
@@ -164,7 +173,10 @@ covers is only tested, wherever a rule depends on it. src/rules.stet has the mai
   this refuses no other card.
 - So details that are written in black have every dot on the black plane.
 - Those two rules make an exception for shadows. Later lettering with the same WORDS may cover a
-  rider's details, and can wipe them out altogether.
+  rider's details.
+- Shadows or not, each line of a rider's details that has dots has one whose ink differs from the dot
+  above, below or beside it. So a back with such a line is never left out. The check that sees to
+  this refuses no other card.
 - If a keep-clear area or a later element overlaps the box of any lettering or code on its side, the
   layout gets a warning. The exception is lettering that's drawn over other lettering.
 
@@ -183,9 +195,6 @@ covers is only tested, wherever a rule depends on it. src/rules.stet has the mai
 - Files are only saved in the output folder that was opened and found empty, and never over another.
 - The report only gets its name after all of the cards have been saved and synced, and each file of
   each side that it lists has been found again. They're found by name, and aren't read back.
-
-Nothing checks that lettering stands out from what's behind it. A white name on a white ground, or a
-black one on black, can't be seen, and the card is still made.
 
 The proofs don't rule out a crash, and they rely on the claims of Stet's own libraries, such as csv
 and unicode.

@@ -27,7 +27,7 @@ pub fn Mark.has(self, x: Int, y: Int) -> Bool {
 }
 
 // Whether it has a dot in the area for which `is_wanted` is true.
-fn Mark.has_dot_in(self, area: Area, is_wanted: fn(Int, Int) -> Bool) -> Bool {
+pub fn Mark.has_dot_in(self, area: Area, is_wanted: fn(Int, Int) -> Bool) -> Bool {
   claim result == any x: Int, y: Int { @has(x, y) and area.has(x, y) and is_wanted(x, y) }
 
   if not @area.overlaps(area) { return false }

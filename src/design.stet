@@ -83,7 +83,12 @@ pub fn Design.card_for(self, rider: [Text], load: fn(Str) -> List<u8> fails Prob
 
   front = @front.passes_for(rider, @short_length, load)
   some(back) = @back else return Card.new(front, none)
-  Card.new(front, back.passes_for(rider, @short_length, load))
+  reverse_side = back.passes_for(rider, @short_length, load)
+
+  // Either side may lose its color panels, which changes none of its dots.
+  proof rules.the_same_dots_are_as_drawn(front, @front.face, rider)
+  proof rules.the_same_dots_are_as_drawn(reverse_side, back.face, rider)
+  Card.new(front, reverse_side)
 }
 
 fn Artwork.new(take face: Face, load: fn(Str) -> List<u8> fails Problem) -> Artwork {
@@ -139,6 +144,7 @@ fn Artwork.passes_for(
   }
 
   card = passes.separate(drawn, @face.clear_areas(), short_length, @face.margin)
+  hiding.check_seen(details, @face, card)
   card
 }
 

@@ -220,7 +220,7 @@ fn half_covered(area: Area, amounts: [u8]) -> Set<(Int, Int)> {
 }
 
 // Returns each message that would be a true reason to refuse the card.
-fn model_refusals(sketch: [Placed], first_line: Int = 2, margin: Int = 0) -> List<Text> {
+fn model_refusals(sketch: [Placed], first_line: Int = 2, margin: Offset = 0) -> List<Text> {
   var messages = List<Text>()
   for at, hidden in sketch {
     if hidden.kind is not :name | :gray_name | :longer_name | :fixed_code { continue }
@@ -240,7 +240,30 @@ fn model_refusals(sketch: [Placed], first_line: Int = 2, margin: Int = 0) -> Lis
     }
   }
 
-  messages
+  if not messages.is_empty() { return messages }
+  at = first_unseen(sketch, margin) else return []
+  ["layout line {first_line + at} can't be seen"]
+}
+
+// Fixed lettering may be invisible, so writing the cell out shows what the side would have been.
+fn first_unseen(sketch: [Placed], margin: Offset) -> Int? {
+  parsed = layout.parse("card 180 56\n{statements(sketch).replace(`{cell}`, "Al")}", [])
+  side = Design.new(parsed, none, load_white, margin).card_for([], load_white).front
+  sketch.find_where(placed => {
+    placed.kind is :name | :gray_name | :longer_name
+      and placed.dots().all(((x, y)) => is_like_its_neighbors(side, x, y))
+  })
+}
+
+fn is_like_its_neighbors(side: Passes, x: Int, y: Int) -> Bool {
+  for near_y in max(y - 1, 0)..min(y + 2, side.height()) {
+    for near_x in max(x - 1, 0)..min(x + 2, side.width()) {
+      near = row.Dot { ..side.printed(near_x, near_y), coat: full }
+      if (near_x == x or near_y == y) and near != side.printed(x, y) { return false }
+    }
+  }
+
+  true
 }
 
 fn load_white(opacity: Str) -> List<u8> {
@@ -281,11 +304,12 @@ test "any kind of statement, over any other, is judged as the model says" {
 
 test "lettering in any color is protected on just the dots that it would print in black" {
   (color, hider) = (each("black", "white"), each(("box", "white"), ("keep-clear", "")))
+  otherwise = if color == "white" { "layout line 2 can't be seen" } else { "it was accepted" }
   for at, is_black in black_plane(card("card 14 20\ntext 0 0 14 20 black left \{cell}", "é")) {
     text = "card 14 20\ntext 0 0 14 20 {color} left \{cell}\n"
       + "{hider.0} {at % 14} {at / 14} 1 1 {hider.1}"
     expect refusal(text, "é")
-      == if is_black { "layout line 3 hides part of layout line 2" } else { "it was accepted" }
+      == if is_black { "layout line 3 hides part of layout line 2" } else { otherwise }
   }
 }
 
@@ -325,11 +349,11 @@ test "the margin refuses just the cards that would lose part of a detail" (
 test "any kind of statement is refused as the model says, or else is only trimmed" {
   placed = Placed { kind: each(Kind.all), left: each(0, 8), top: each(0..=2) }
   parsed = layout.parse("card 180 56\n{placed.statement()}", ["cell"])
-  whole = Design.new(parsed, none, load_white).card_for(["Al"], load_white).front
   for margin in [1, 5, 18, 19] {
     reasons = model_refusals([placed], 2, margin)
     check_refusal(placed.statement(), reasons, margin)
     if not reasons.is_empty() { continue }
+    whole = Design.new(parsed, none, load_white).card_for(["Al"], load_white).front
     trimmed = Design.new(parsed, none, load_white, margin).card_for(["Al"], load_white).front
     for y in 0..56 {
       for x in 0..180 {
@@ -350,4 +374,52 @@ test "a code's quiet zone may lie in the margin, but no dot of a bar" {
     } else {
       "the margin hides part of layout line 2"
     }
+}
+
+test "one dot of other ink shows lettering, just if it's above, below or beside one of its dots" {
+  (ink, speck) = each(("white", "black"), ("black", "white"), ("#204080", "black"))
+  dots = half_covered(
+    Area { left: 1, top: 1, width: 14, height: 20 },
+    lettering.cover("é", 14, 20, :left),
+  )
+
+  for at in 0..16 * 22 {
+    (x, y) = (at % 16, at / 16)
+    text =
+      "card 16 22\nbox 0 0 16 22 {ink}\nbox {x} {y} 1 1 {speck}\ntext 1 1 14 20 {ink} left \{cell}"
+    is_beside = [(x, y - 1), (x, y + 1), (x - 1, y), (x + 1, y)].any(near => dots.has(near))
+    expect refusal(text, "é")
+      == if is_beside and not dots.has((x, y)) {
+        "it was accepted"
+      } else {
+        "layout line 4 can't be seen"
+      }
+  }
+}
+
+// The letter's dots reach the card's first column, and no other edge.
+test "lettering shows against the margin or a keep-clear area, but not the card's edge" {
+  dots = half_covered(
+    Area { left: 0, top: 0, width: 14, height: 20 },
+    lettering.cover("W", 14, 20, :left),
+  )
+  expect dots.any(((x, _)) => x == 0)
+  expect refusal("card 14 20\nbox 0 0 14 20 black\ntext 0 0 14 20 black left \{cell}", "W")
+    == "layout line 3 can't be seen"
+
+  inset = "card 16 22\nbox 0 0 16 22 black\ntext 1 1 14 20 black left \{cell}"
+  expect refusal(inset, "W") == "layout line 3 can't be seen"
+  expect refusal(inset, "W", margin: 1) == "it was accepted"
+  expect refusal(inset + "\nkeep-clear 0 0 1 22", "W") == "it was accepted"
+}
+
+test "a side's other reasons come before a detail that can't be seen, but the back's come after" {
+  unseen = "text 0 0 60 20 white left \{cell}\n"
+  (other, reason) = each(
+    ("box 0 30 9 9 \{cell}", "expected black, white or #rrggbb"),
+    ("code 0 30 200 9 A\nbox 0 30 9 9 white", "hides part of"),
+  )
+
+  expect refusal(unseen + other, "Al").contains(reason)
+  expect refusal("{unseen}back\n{other}", "Al") == "layout line 1 can't be seen"
 }

@@ -104,6 +104,13 @@ pub fn Passes.printed(self, x: Int, y: Int) -> Dot {
   Dot { dye, black: @line(:black, y)[x], coat: @line(:coat, y)[x] }
 }
 
+// Returns a dot's dye and black, or none if it's off the card.
+pub fn Passes.ink_at(self, x: Int, y: Int) -> (Dye, u8)? {
+  if not (0 <= x < @width() and 0 <= y < @height()) { return none }
+  dot = @printed(x, y)
+  (dot.dye, dot.black)
+}
+
 // What a dot of the finished card should hold.
 spec fn wanted(drawn: Canvas, keep_clear: [Area], margin: Int, x: Int, y: Int) -> Dot {
   if x < 0 or x >= drawn.width or y < 0 or y >= drawn.height() { return bare }

@@ -274,6 +274,14 @@ pub proof fn fixed_marks_suit_anyone(marks: [Mark], element: Element, rider: [Te
   }
 }
 
+// Leaving out blank color panels changes no dot, and so loses no detail.
+pub proof fn the_same_dots_are_as_drawn(drawn: Passes, face: Face, rider: [Text]) {
+  require prints_as_drawn(drawn, face, rider)
+  claim every card: Passes {
+    if card.prints_the_same_as(drawn) { prints_as_drawn(card, face, rider) }
+  }
+}
+
 // The rest says from the rider's side what can't happen to a card that prints its layers.
 
 spec fn may_take_dye(element: Element, rider: [Text]) -> Bool {
