@@ -273,6 +273,26 @@ test "a name or a code that won't fit costs the rider's card, and not its end" w
   })
 }
 
+test "a comment after a code stops the run" with scenarios {
+  with_tool(() => {
+    expect run_layout("code 24 478 572 84 \{number} # pass number\n", "number\n402718550193\n")
+      == refused("layout line 1: a comment needs a line of its own, or it would go into the code")
+    expect files_in("out").is_empty()
+  })
+}
+
+test "a # may start a code, and be in a cell, a column's name or lettering" with scenarios {
+  with_tool(() => {
+    text = "code 0 0 1000 60 #\{Pass #}\ntext 0 100 600 60 black left Bus #5\n"
+    expect run_layout(text, "Pass #\n12 #3\n") == CommandResult {
+      stdout: totals("1 card: 1 on short color panels, 0 on full ones", "299.9", "128.5"),
+    }
+
+    expect black_dots("0001")[..1000]
+      == barcode.cover("#12 #3", 1000, 1).map(amount => amount >= 128)
+  })
+}
+
 test "a warning doesn't stop a card" with scenarios {
   with_tool(() => {
     write_file("layout", "card 20 20\nkeep-clear 0 0 5 5\ntext 0 0 20 20 black left A")
