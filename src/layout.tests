@@ -148,6 +148,37 @@ test "a field can name any column, in any operand that takes one" (bits: List<Bi
   }
 }
 
+// `outside` is what's left if each field is replaced with a letter.
+table Part   | written: Str | outside: Str {
+  letter     | "é"          | "é"
+  space      | " "          | " "
+  tab        | "\t"         | "\t"
+  hash       | "#"          | "#"
+  comment    | " # x"       | " # x"
+  opening    | `{{`         | `{`
+  closing    | `}`          | `}`
+  field      | `{a #}`      | "f"
+  open_ended | `{#b }`      | "f"
+}
+
+test "a code is refused just if it has a space and a # outside its fields" (parts: List<Part>) {
+  written = parts.map(each => each.written).join("").trim() + "Z"
+  has_comment = parts.map(each => each.outside).join("").trim().contains(" #")
+  start = each("code 0 0 9 9", "back\ncode 0 0 9 9", "text 0 0 9 9 black left", "picture 0 0 9 9")
+  _ = parse("{start} {written}", ["a #", "#b "]) catch problem {
+    expect has_comment and start.contains("code")
+    expect problem.message.starts_with("layout line {start.lines().size}: a comment needs a line")
+    return
+  }
+
+  expect not (has_comment and start.contains("code"))
+}
+
+test "a comment after a code is called one, whatever braces it has" {
+  expect refusal(`code 0 0 9 9 {name} # ` + each(`was {number}`, `a { opens a field`))
+    == "layout line 1: a comment needs a line of its own, or it would go into the code"
+}
+
 test "require takes the rest of its line as a column's name" {
   text = "require  Pass  holder \nbox 0 0 1 1 black\nrequire\tname"
   expect parse(text, ["name", "Pass holder", "Pass  holder"]).required == [
