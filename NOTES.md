@@ -56,6 +56,7 @@ None.
 - A code is printable ASCII and isn't empty. Its box has to allow two dots for the thinnest bar, and
   a quiet zone of ten such bars on each side. The bars aren't always the shortest that Code 128
   allows, so `12345A` needs 242 dots where 220 could do.
+- A tab and then `#` in a code's VALUE isn't called a comment. It's refused as any tab in a code is.
 - A picture is at most 16,384 pixels on a side, and its name can't lead out of the pictures folder.
   Its color profile and any EXIF rotation are ignored.
 - A blank cell's spaces are Unicode's space separators, so a no-break space is one. A tab, a line

@@ -45,6 +45,9 @@ Each element covers those before it, except where a picture is transparent. A CO
 `white` or `#rrggbb`. In a COLOR, WORDS, VALUE or FILE, `{name}` stands for the rider's cell in that
 column, and `{{` for a brace.
 
+A comment needs a line of its own. If a code's VALUE has a space and then `#`, outside a field's braces,
+the run doesn't start. Cells, column names and lettering may hold `#`, and a VALUE may start with it.
+
 ## Two sides
 The back is measured from its top left corner as you look at it, and is never mirrored. The card is
 turned left to right, like a book's page, so on the other side a hole's X becomes the card's width −
@@ -127,6 +130,8 @@ On four cores it makes about 300 of the first demo's cards a second.
 - **Scan a first card before you print a batch.** No code has been tried on a real scanner.
 - A code's bars aren't always the shortest that Code 128 allows, so it may need a wider box than
   another program's would.
+- A code can't have a space and then `#` written in the layout, so put that text in a cell. Only that
+  form of comment is caught: `{number}# note` goes into the bars, and a comment after WORDS is printed.
 - Lettering that's faint, or only partly lost in what's around it, isn't caught. White on `#fffffe` is
   made, and so is a white name with just one letter over color. Fixed lettering may be invisible.
 - A picture's EXIF rotation and color profile are ignored. Save it upright, and in sRGB.
@@ -202,7 +207,7 @@ and unicode.
 ## What's only tested
 - Reading the rest of the layout: the card's size, each element's kind, box and operands, and that
   no element is dropped or put out of order. So is refusing a box that runs off the card, a second
-  `back`, or a wrong word after one.
+  `back`, a wrong word after one, or a comment after a code.
 - That short panels are centered on the color.
 - That the input files' text is what gets parsed, that warnings are printed, and the exit code.
 - Which values of `--margin` stop the run, and that the dots inside a margin are the very same as in

@@ -350,7 +350,14 @@ fn Operands.content(edit self, columns: [Text]) -> Content {
       align = Align.from_name(@word()) else fail @usage()
       :text(color, align, template.parse(@remainder(), columns))
     }
-    :code => :code(template.parse(@remainder(), columns))
+    :code => {
+      value = @remainder()
+      if template.has_comment(value) {
+        fail Problem { message: "a comment needs a line of its own, or it would go into the code" }
+      }
+
+      :code(template.parse(value, columns))
+    }
     :picture => :picture(template.parse(@remainder(), columns), false)
     :black_picture => :picture(template.parse(@remainder(), columns), true)
   }

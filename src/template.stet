@@ -51,10 +51,11 @@ pub fn find_column(name: Str, columns: [Text]) -> Int {
     else fail Problem { message: "the riders have no column named '{name}'" }
 }
 
-// Returns the text up to its first space that isn't in a column's name.
-pub fn first_word(text: Str) -> Str {
+// Returns the text up to the first place, outside a column's name, where `is_end` is true of the
+// rest.
+fn up_to(text: Str, is_end: fn([u8]) -> Bool) -> Str {
   var end = 0
-  while end < text.size and not text[end].is_space() {
+  while end < text.size and not is_end(text.bytes[end..]) {
     end += match text.bytes[end..] {
       ['{', '{', ..] => 2
       ['{', ..] => text.bytes[end..].find_or_end('}')
@@ -64,6 +65,10 @@ pub fn first_word(text: Str) -> Str {
 
   text[..end]
 }
+
+pub fn first_word(text: Str) -> Str { up_to(text, rest => rest[0].is_space()) }
+
+pub fn has_comment(text: Str) -> Bool { up_to(text, rest => rest.starts_with(" #")) != text }
 
 // Whether it's the same for every rider.
 pub fn Template.is_fixed(self) -> Bool { @pieces.all(piece => piece is :literal(_)) }
