@@ -1,3 +1,5 @@
+import ./png/decode
+
 fn area_of(width: Int, height: Int) -> Area { Area { left: 0, top: 0, width, height } }
 
 fn gray_row(levels: [u8]) -> Image {
@@ -55,4 +57,33 @@ test "in black, a darker shade has more dots" {
 test "in black, a soft edge isn't turned into a pattern" {
   image = Image { width: 1, height: 1, pixels: [[0, 0, 0, 140]] }
   expect in_black(image, area_of(4, 4)).1.cover.all(amount => amount == 140)
+}
+
+const black_pixel: Pixel = [0, 0, 0, 255]
+const white_pixel: Pixel = [255; 4]
+
+fn grid(width: decode.Side, height: decode.Side, is_black: fn(Int, Int) -> Bool) -> Image {
+  pixels = List.filled_by(width * height, at => {
+    if is_black(at % width, at / width) { black_pixel } else { white_pixel }
+  })
+
+  Image { width, height, pixels }
+}
+
+fn wrong_dots(image: Image, side: Int, is_black: fn(Int, Int) -> Bool) -> Int {
+  cover = in_black(image, area_of(side, side)).1.cover
+  List
+    .filled_by(cover.size, at => (cover[at] >= half) != is_black(at % side, at / side))
+    .count(is_wrong => is_wrong)
+}
+
+fn is_dark_square(x: Int, y: Int) -> Bool { (x * x + 3 * y + x * y) % 5 < 2 }
+
+test "in black, a QR code's pixels become sharp squares" {
+  expect wrong_dots(grid(29, 29, is_dark_square), 290, (x, y) => is_dark_square(x / 10, y / 10))
+    == 0
+}
+
+test "in black, stripes that are cropped by one pixel stay stripes" {
+  expect wrong_dots(grid(101, 100, (x, _) => x % 2 == 0), 100, (x, _) => x % 2 == 1) == 0
 }
