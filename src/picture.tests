@@ -87,3 +87,61 @@ test "in black, a QR code's pixels become sharp squares" {
 test "in black, stripes that are cropped by one pixel stay stripes" {
   expect wrong_dots(grid(101, 100, (x, _) => x % 2 == 0), 100, (x, _) => x % 2 == 1) == 0
 }
+
+table Plain | pixel: Pixel {
+  black     | [0, 0, 0, 255]
+  white     | [255, 255, 255, 255]
+  clear     | [0, 0, 0, 0]
+  clear_red | [255, 0, 0, 0]
+}
+
+type Few = Int where 1 <= it <= 5
+
+// The picture is centered on the box, and a pixel is `over` / `under` dots across. Returns the last
+// pixel that starts at or before the dot's center.
+fn pixel_under(dot: Int, dots: Int, pixels: Int, over: Int, under: Int) -> Int {
+  List
+      .filled_by(pixels, pixel => dots * under + (2 * pixel - pixels) * over)
+      .find_last_where(start => start <= (2 * dot + 1) * under)
+    else panic("the picture fills the box")
+}
+
+test "in black, a plain picture that isn't shrunk gives each dot the pixel under its center" (
+  drawn: [Plain; 25],
+  width: Few,
+  height: Few,
+) {
+  image = Image { width, height, pixels: drawn[..width * height].map(plain => plain.pixel) }
+  for across in 1..=12 {
+    for down in 1..=12 {
+      (over, under) = if across * height > down * width { (across, width) } else { (down, height) }
+      if over < under { continue }
+      (ground, dots) = in_black(image, area_of(across, down))
+      for at in 0..across * down {
+        x = pixel_under(at % across, across, width, over, under)
+        y = pixel_under(at / across, down, height, over, under)
+        expect (ground.cover[at], dots.cover[at]) == match drawn[y * width + x] {
+          :black => (full, full)
+          :white => (full, u8(0))
+          :clear | :clear_red => (u8(0), u8(0))
+        }
+      }
+    }
+  }
+}
+
+test "in black, stripes are still averaged if they're shrunk" {
+  cover = in_black(grid(16, 16, (x, _) => x % 2 == 0), area_of(8, 8)).1.cover
+  expect 24 <= cover.count(amount => amount >= half) <= 40
+}
+
+test "in black, one pixel that isn't plain keeps a picture smooth, even if it's cropped off" {
+  var image = grid(4, 1, (x, _) => x >= 2)
+  image.pixels[0] = each([0, 0, 1, 255], [254, 255, 255, 255], [0, 0, 0, 254], [255, 255, 255, 1])
+  cover = in_black(image, area_of(32, 16)).1.cover
+  expect cover[..16].has(full) and cover[32 + 16..64].has(0)
+}
+
+test "in color, a black and white picture is still smooth" {
+  expect cyans(gray_row([255, 0]), 4, 2)[..4] == [0, 64, 191, 255]
+}
