@@ -36,6 +36,8 @@ None.
 - Any dye at all counts as color, even that of `#fffffe`. White is bare card, and takes no dye.
 - `#000000` is the same as `black`. Grays, and the blacks in a `picture`, are mixed from dyes.
 - A `black-picture` is black dots on white wherever it's at least half opaque, and clear elsewhere.
+- A `black-picture` is shrunk only if it's both wider and taller than its box. Whether it stays sharp
+  goes by all of its pixels, even those that are cropped off, once they're rounded to 8 bits.
 - Short panels are centered on the color, as far as the card's ends allow. With no color, they start
   at its left edge. Half of an odd length is rounded up.
 - The black and clear-coat panels are as long as the card, and no gaps between panels are counted.

@@ -45,6 +45,10 @@ Each element covers those before it, except where a picture is transparent. A CO
 `white` or `#rrggbb`. In a COLOR, WORDS, VALUE or FILE, `{name}` stands for the rider's cell in that
 column, and `{{` for a brace.
 
+A `black-picture` of a QR code stays sharp. If it isn't being shrunk, and each of its pixels is opaque
+black, opaque white or wholly clear, each dot takes the pixel under its center. On a boundary, that's
+the right or lower one. Other pictures are smoothed as they're scaled.
+
 A comment needs a line of its own. If a code's VALUE has a space and then `#`, outside a field's braces,
 the run doesn't start. Cells, column names and lettering may hold `#`, and a VALUE may start with it.
 

@@ -24,6 +24,28 @@ fn taps_for(dots: Int, pixels: Int, pixels_per_dot: F64) -> List<Taps> {
   })
 }
 
+// Returns the taps across the area, and those down it.
+fn smooth_taps(image: Image, area: Area) -> (List<Taps>, List<Taps>) {
+  pixels_per_dot = min(F64(image.width) / F64(area.width), F64(image.height) / F64(area.height))
+  across = taps_for(area.width, image.width, pixels_per_dot)
+  (across, taps_for(area.height, image.height, pixels_per_dot))
+}
+
+// Each dot takes the pixel under its center. There are `over` / `under` pixels to a dot, in whole
+// numbers, so that a center that's on a boundary always gets the later pixel.
+fn nearest_taps(dots: Int, pixels: Int, over: Int, under: Int) -> List<Taps> {
+  List.filled_by(dots, dot => {
+    Taps { first: ((2 * dot + 1 - dots) * over + pixels * under) / (2 * under), weights: [1.0] }
+  })
+}
+
+fn sharp_taps(image: Image, area: Area) -> (List<Taps>, List<Taps>) {
+  is_tall = image.width * area.height <= image.height * area.width
+  (over, under) = if is_tall { (image.width, area.width) } else { (image.height, area.height) }
+  across = nearest_taps(area.width, image.width, over, under)
+  (across, nearest_taps(area.height, image.height, over, under))
+}
+
 // Cyan, magenta and yellow, each times the opacity, and then the opacity.
 type Sum = [F32; 4]
 
@@ -62,12 +84,11 @@ simd fn finish_row(sums: [Sum], across: [Taps], edit cover: [u8], edit dyes: [Dy
 }
 
 // Returns each dot's cover and dye.
-fn scale(image: Image, area: Area) -> (List<u8>, List<Dye>) {
-  pixels_per_dot = min(F64(image.width) / F64(area.width), F64(image.height) / F64(area.height))
-  across = taps_for(area.width, image.width, pixels_per_dot)
+fn scale(image: Image, area: Area, is_sharp: Bool = false) -> (List<u8>, List<Dye>) {
+  (across, down) = if is_sharp { sharp_taps(image, area) } else { smooth_taps(image, area) }
   var cover = List.filled(area.width * area.height, u8(0)), dyes = List.filled(cover.size, no_dye)
   var sums = List.filled(image.width, [F32(0); 4])
-  for y, taps in taps_for(area.height, image.height, pixels_per_dot) {
+  for y, taps in down {
     sums.fill([0.0; 4])
     for i, weight in taps.weights {
       start = (taps.first + i) * image.width
@@ -90,10 +111,17 @@ pub fn in_color(image: Image, area: Area) -> Mark {
 // The order in which the dots of a 4 by 4 cell turn black as a shade gets darker.
 const bayer: [u8; 16] = [0, 8, 2, 10, 12, 4, 14, 6, 3, 11, 1, 9, 15, 7, 13, 5]
 
+// Whether it's opaque black, opaque white or wholly clear.
+fn is_plain(pixel: Pixel) -> Bool {
+  pixel is [0, 0, 0, 255] | [255, 255, 255, 255] | [_, _, _, 0]
+}
+
 // Shades become patterns of solid black dots, so the picture takes no color panel. Opacity is kept
 // out of the pattern, which would fray a logo's edges. Returns a white ground, and the dots on it.
 pub fn in_black(image: Image, area: Area) -> (Mark, Mark) {
-  (opacities, dyes) = scale(image, area)
+  // Smoothing would give a picture of a code shades, and so smudge it.
+  is_shrunk = image.width > area.width and image.height > area.height
+  (opacities, dyes) = scale(image, area, is_sharp: not is_shrunk and image.pixels.all(is_plain))
   var cover = List<u8>()
   for y in 0..area.height {
     for x in 0..area.width {
