@@ -234,6 +234,72 @@ test "a rider's photo comes from the pictures folder, and nowhere else" with sce
   })
 }
 
+// The last two can't be drawn.
+type Art = red | green | blue | damaged | missing
+type Choices = List<(Art, Art)> where it.size <= 6
+
+fn write_art() {
+  for at, art in [Art.red, :green, :blue] {
+    write_file("art/{art.name}.png", encode.encode(3, 1, :rgb, (_, edit pixels) => {
+      pixels.copy_from(List.filled_by(9, i => if i % 3 == at { u8(120 * (i / 3)) } else { 40 }))
+    }))
+  }
+
+  write_file("art/damaged.png", encode.signature)
+}
+
+// The same names go in boxes of different sizes, in color and in black, and on both sides.
+fn art_layout(one: Str, other: Str) -> Text {
+  """
+    card 8 4
+    picture 0 0 6 2 {one}.png
+    picture 2 2 3 1 {other}.png
+    back
+    black-picture 0 0 8 4 {one}.png
+    """
+}
+
+fn run_art(riders: Choices) -> CommandResult {
+  rows = riders.map(((one, other)) => "{one.name},{other.name}\n").join("")
+  run_layout(art_layout(`{one}`, `{other}`), "one,other\n{rows}", "-p art")
+}
+
+test "each element reads a picture just once, however many riders have it, in any order" (
+  drawn: Choices,
+) with scenarios {
+  with_tool(() => {
+    write_art()
+    riders =
+      drawn.filter(((one, other)) => Int(one) <= Int(Art.blue) and Int(other) <= Int(Art.blue))
+    reads_before = Fs.read.calls.size
+    expect run_art(riders).exit_code == 0
+
+    // The layout and the riders are read too.
+    (ones, others) = (Set.of(riders.map(pair => pair.0)), Set.of(riders.map(pair => pair.1)))
+    expect Fs.read.calls.size - reads_before == 2 + 2 * ones.size + others.size
+  })
+}
+
+test "each rider gets the files, or the reason, that writing their pictures out would give" (
+  riders: Choices,
+) with scenarios {
+  with_tool(() => {
+    write_art()
+    result = run_art(riders)
+    write_file("riders", "name\nAl\n")
+    var reasons = ""
+    for at, (one, other) in riders {
+      write_file("layout", art_layout(one.name, other.name))
+      alone = run_command("layout riders -p art -o alone{at}")
+      expect files_in("out/000{at + 1}") == files_in("alone{at}/0001")
+      start = "farecards: card 000{at + 1} (riders line {at + 2}) wasn't made: "
+      reasons.add(alone.stderr.replace("farecards: ", start))
+    }
+
+    expect result.stderr == reasons
+  })
+}
+
 fn black_dots(card: Str) -> List<Bool> {
   file = read_file_bytes("out/{card}/black.png") else panic("the card was made")
   decode.decode(file).pixels.map(pixel => pixel[0] == 0)
