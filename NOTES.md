@@ -61,6 +61,8 @@ None.
 - A tab and then `#` in a code's VALUE isn't called a comment. It's refused as any tab in a code is.
 - A picture is at most 16,384 pixels on a side, and its name can't lead out of the pictures folder.
   Its color profile and any EXIF rotation are ignored.
+- Pictures that riders share are read before the first card is made, so changing one during a run
+  doesn't change its cards.
 - A blank cell's spaces are Unicode's space separators, so a no-break space is one. A tab, a line
   break and a zero-width character aren't.
 - A refusal gives one reason. It's the first required cell that's blank, if there is one, and the

@@ -128,7 +128,9 @@ where it began. If the folder or any card's file is removed, the run exits with 
 The exit code is 0 if every card was made, 1 if some riders were refused and the rest were made, 2 if
 the run couldn't start, and 3 if the output is incomplete.
 
-On four cores it makes about 300 of the first demo's cards a second.
+On four cores it makes about 300 of the first demo's cards a second. A picture that several riders
+share, such as `{fare}.png`, is read and scaled just once for its line of the layout. Each line keeps up
+to 32 of them, the commonest first. Any others, and a rider's own photo, are read for each card.
 
 ## Limits
 - **Scan a first card before you print a batch.** No code has been tried on a real scanner.
@@ -220,12 +222,14 @@ and unicode.
 - That a rider with nothing wrong gets a card. The proofs would allow anyone to be refused. Generated
   layouts and sheets are compared with plain models of who's refused, and of the lines and the
   column that the message names.
+- That the message about lettering that can't be seen names the first such line.
 - The font's shapes, the spacing and alignment of letters, and where accents go. The proof shares the
   pen's formula with the code, so a test checks its shape.
 - The table of Code 128 patterns. It's compared with a second copy, but both were written from
   memory, and no code has been tried on a real scanner.
 - The shape of a rounded box, which dots a picture becomes, and that an opaque picture hides what's
   behind it.
+- That a shared picture is read once, and goes to just the riders who name it.
 - Reading and writing PNG files, the names of files and folders, the preview, and the summary's
   counts of cards and sides. Generated layouts of boxes and holes, with one side and with two, and
   with and without a margin, are run through the command, and its files compared with a plain model.

@@ -1,4 +1,5 @@
 // Turns a layout and a rider's record into that rider's card.
+import cores
 import ./barcode
 import ./canvas { Canvas, Ink, Mark }
 import ./geometry { Area, Length, Offset }
@@ -13,9 +14,14 @@ import ./row { Dye, full, no_dye }
 import ./rules
 import ./shapes
 import ./sides { Card }
+import ./template { Template }
 
-// An element that's the same for everyone is worked out once for the whole batch.
-type Layer = fixed(List<Mark>) | personal
+// An element that's the same for everyone is worked out once for the whole batch. So is a picture
+// that several riders have, which is kept by its name.
+type Layer = fixed(List<Mark>) | personal(shared: Map<Text, List<Mark>>)
+
+// The most pictures that are kept for one element, so that memory doesn't grow with the batch.
+const most_shared = 32
 
 // One side of the card, with a layer for each of its elements.
 type Artwork { face: Face, layers: List<Layer> }
@@ -23,12 +29,15 @@ type Artwork { face: Face, layers: List<Layer> }
 
   // The marks that are kept for the whole batch are right for any rider.
   claim every at, layer in @layers {
-    if layer is :fixed(marks) {
-      @face.elements.get(at) is some(element)
-        and element.content.is_fixed()
-        and rules.are_marks_for(marks, element, [])
-    }
+    @face.elements.get(at) is some(element) and layer.suits(element)
   }
+
+spec fn Layer.suits(self, element: Element) -> Bool {
+  match self {
+    :fixed(marks) => element.content.is_fixed() and rules.are_marks_for(marks, element, [])
+    :personal(shared) => every _, marks in shared { rules.are_marks_for(marks, element, []) }
+  }
+}
 
 pub type Design {
   pub readonly layout: Layout,
@@ -42,12 +51,14 @@ pub type Design {
   claim (@back is not none) == @layout.has_back()
 
 // A short panel is half as long as the card, unless `short_panel` gives its length. Here and
-// below, `load` returns the contents of the picture file with a given name.
+// below, `load` returns the contents of the picture file with a given name. `riders` only says
+// which pictures are worth keeping, and a card can be made for anyone.
 pub fn Design.new(
   layout: Layout,
   short_panel: Length?,
-  load: fn(Str) -> List<u8> fails Problem,
+  load: concurrent fn(Str) -> List<u8> fails Problem,
   margin: Offset = 0,
+  riders: [[Text]] = [],
 ) -> Design {
   claim if succeeds {
     result.layout == layout and result.short_length == (short_panel else (layout.width + 1) / 2)
@@ -67,9 +78,9 @@ pub fn Design.new(
     fail Problem { message: "a margin of {margin} leaves nothing of the card, which is {size}" }
   }
 
-  front = Artwork.new(layout.face(:front, margin), load)
+  front = Artwork.new(layout.face(:front, margin), riders, load)
   back: Artwork? = if layout.has_back() {
-    Artwork.new(layout.face(:back, margin), load)
+    Artwork.new(layout.face(:back, margin), riders, load)
   } else {
     none
   }
@@ -91,12 +102,83 @@ pub fn Design.card_for(self, rider: [Text], load: fn(Str) -> List<u8> fails Prob
   Card.new(front, reverse_side)
 }
 
-fn Artwork.new(take face: Face, load: fn(Str) -> List<u8> fails Problem) -> Artwork {
+fn Artwork.new(
+  take face: Face,
+  riders: [[Text]],
+  load: concurrent fn(Str) -> List<u8> fails Problem,
+) -> Artwork {
   layers: List<Layer> = face.elements.map(element => {
-    if element.content.is_fixed() { Layer.fixed(marks(element, [], load)) } else { :personal }
+    if element.content.is_fixed() {
+      Layer.fixed(marks(element, [], load))
+    } else {
+      :personal(shared_pictures(element, riders, load))
+    }
   })
 
   Artwork { face, layers }
+}
+
+// Returns the names that more than one rider has, or as many of the commonest as are kept.
+fn shared_names(file: Template, riders: [[Text]]) -> List<Text> {
+  claim result.size <= most_shared
+
+  var counts = Map<Text, Int>()
+  for rider in riders { counts.increment(file.fill(rider)) }
+
+  counts.retain((_, count) => count > 1)
+  counts.entry_list()
+    .sorted_by(entry => -entry.value)
+    .first_items(most_shared)
+    .map(entry => entry.key)
+}
+
+// A picture that can't be drawn isn't kept. It's tried again for each rider, who gets the reason.
+fn marks_to_keep(
+  element: Element,
+  name: Str,
+  load: fn(Str) -> List<u8> fails Problem,
+) -> List<Mark>? {
+  claim if result is some(marks) { rules.are_marks_for(marks, element, []) }
+
+  :picture(_, is_black) = element.content else return none
+  picture_marks(name, is_black, element.area, load) catch _ { return none }
+}
+
+fn shared_pictures(
+  element: Element,
+  riders: [[Text]],
+  load: concurrent fn(Str) -> List<u8> fails Problem,
+) -> Map<Text, List<Mark>> {
+  claim every _, marks in result { rules.are_marks_for(marks, element, []) }
+
+  var shared = Map<Text, List<Mark>>()
+  :picture(file, _) = element.content else return shared
+  names = shared_names(file, riders)
+  drawn = cores.map(names, name => marks_to_keep(element, name, load))
+  for at, each in take drawn {
+    invariant every _, marks in shared { rules.are_marks_for(marks, element, []) }
+
+    if take each is some(marks) { shared[names[at]] = marks }
+  }
+
+  shared
+}
+
+// Returns the marks that were kept for this rider, if there are any.
+fn Layer.kept_for(self, element: Element, rider: [Text]) -> read List<Mark>? {
+  proved require @suits(element)
+  claim if result is some(marks) { rules.are_marks_for(marks, element, rider) }
+
+  match self {
+    :fixed(marks) => {
+      proof rules.fixed_marks_suit_anyone(marks, element, rider)
+      marks
+    }
+    :personal(shared) => {
+      :picture(file, _) = element.content else return none
+      shared.get(file.fill(rider))
+    }
+  }
 }
 
 fn Artwork.passes_for(
@@ -121,25 +203,20 @@ fn Artwork.passes_for(
       every x in 0..drawn.width { drawn.dot(x, y) == rules.painted(done, x, y) }
     }
 
-    match @layers[at] {
-      :fixed(fixed) => {
-        proof rules.fixed_marks_suit_anyone(fixed, element, rider)
+    if @layers[at].kept_for(element, rider) is some(kept) {
+      // If these marks pass the check, the card so far still hides no detail.
+      proof hiding.one_more_layer(details, @face, rider, done, kept)
+      hiding.check_next(edit details, @face, kept)
+      draw_marks(edit drawn, kept)
+      spec done = done + [kept]
+    } else {
+      personal = marks(element, rider, load)
 
-        // If these marks pass the check, the card so far still hides no detail.
-        proof hiding.one_more_layer(details, @face, rider, done, fixed)
-        hiding.check_next(edit details, @face, fixed)
-        draw_marks(edit drawn, fixed)
-        spec done = done + [fixed]
-      }
-      :personal => {
-        personal = marks(element, rider, load)
-
-        // The same goes for a rider's own marks.
-        proof hiding.one_more_layer(details, @face, rider, done, personal)
-        hiding.check_next(edit details, @face, personal)
-        draw_marks(edit drawn, personal)
-        spec done = done + [personal]
-      }
+      // The same goes for a rider's own marks.
+      proof hiding.one_more_layer(details, @face, rider, done, personal)
+      hiding.check_next(edit details, @face, personal)
+      draw_marks(edit drawn, personal)
+      spec done = done + [personal]
     }
   }
 
@@ -192,18 +269,24 @@ fn content_marks(
       Mark { area, cover: shapes.rounded_box(area.width, area.height, 0), ink: :dye(no_dye) },
       Mark { area, cover: barcode.cover(value.fill(rider), area.width, area.height), ink: :black },
     ]
-    :picture(file, is_black) => {
-      name = file.fill(rider)
-      contents = load(name)
-      image = decode.decode(contents) catch reason {
-        fail Problem { message: "the picture '{name}' {reason.message}" }
-      }
-
-      if not is_black { return [picture.in_color(image, area)] }
-      (ground, dots) = picture.in_black(image, area)
-      [ground, dots]
-    }
+    :picture(file, is_black) => picture_marks(file.fill(rider), is_black, area, load)
   }
+}
+
+fn picture_marks(
+  name: Str,
+  is_black: Bool,
+  area: Area,
+  load: fn(Str) -> List<u8> fails Problem,
+) -> List<Mark> {
+  contents = load(name)
+  image = decode.decode(contents) catch reason {
+    fail Problem { message: "the picture '{name}' {reason.message}" }
+  }
+
+  if not is_black { return [picture.in_color(image, area)] }
+  (ground, dots) = picture.in_black(image, area)
+  [ground, dots]
 }
 
 // Black goes to the black plane however it's spelled, and is never mixed from dyes.

@@ -126,8 +126,13 @@ fn read_batch(options: Options) -> Batch {
   pictures = options.pictures?.path()
   parsed = layout.parse(layout_text, columns)
   for warning in parsed.warnings() { complain("warning: {warning}") }
-  plan =
-    Design.new(parsed, options.short_panel, file => load_picture(pictures, file), options.margin)
+  plan = Design.new(
+    parsed,
+    options.short_panel,
+    file => load_picture(pictures, file),
+    options.margin,
+    riders.map(rider => rider.cells[..]),
+  )
   Batch { design: plan, riders, pictures }
 }
 
