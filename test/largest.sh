@@ -36,6 +36,20 @@ if "$PROGRAM" layout one --pictures "$demo/pictures" --out spoiled 2> messages; 
 grep -q 'layout line 8 hides part of layout line 7' messages
 test "$(ls spoiled)" = ribbon.csv
 
+# Two riders share the largest picture, and just one has a name that can be seen on the back.
+cat > tinted <<'END'
+card 4096 4096
+picture 0 0 4096 4096 {photo}
+back
+box 0 0 4096 4096 black
+text 0 0 4096 4096 {ink} center {name}
+END
+printf 'name,ink,photo\nW,black,amara.png\nW,white,amara.png\n' > two
+if "$PROGRAM" tinted two --pictures "$demo/pictures" --out dark 2> messages; then exit 1; fi
+grep -q "card 0001 .* layout line 5 can't be seen" messages
+test -f dark/0002/back/black.png
+test ! -e dark/0001
+
 head -n 1 "$demo/riders.csv" > many
 for _ in $(seq 100); do tail -n +2 "$demo/riders.csv" >> many; done
 "$PROGRAM" "$demo/pass.layout" many --pictures "$demo/pictures" --out batch > summary
