@@ -294,11 +294,14 @@ fn save_report(usages: [Usage], has_back: Bool, out: io.Folder) {
       and from == draft_file
       and to == report_file
       and io.Folder.save_new returned _
-      and io.Folder.sync_tree(_, "") returned _
+      and (any io.Folder.sync_tree(synced, below) returned _ {
+        identical(synced, out) and below == ""
+      })
       and every usage in usages { find_side(usage, _) returned _ }
   }
 
-  claim before io.Folder.remove(_, path, _) { path == draft_file }
+  claim before io.Folder.exists(folder, _) { identical(folder, out) }
+  claim before io.Folder.remove(folder, path, _) { identical(folder, out) and path == draft_file }
   claim if succeeds { io.Folder.rename_new returned _ }
   claim never uses files except [
     files.read,
