@@ -140,6 +140,8 @@ to 32 of them, the commonest first. Any others, and a rider's own photo, are rea
   form of comment is caught: `{number}# note` goes into the bars, and a comment after WORDS is printed.
 - Lettering that's faint, or only partly lost in what's around it, isn't caught. White on `#fffffe` is
   made, and so is a white name with just one letter over color. Fixed lettering may be invisible.
+- Before it writes the report, a run looks for each card's files by name. It doesn't notice one that
+  was altered, or one that's removed by itself after it has been found.
 - A picture's EXIF rotation and color profile are ignored. Save it upright, and in sRGB.
 
 ## What's proved
@@ -205,7 +207,7 @@ covers is only tested, wherever a rule depends on it. src/rules.stet has the mai
 - No two cards have the same number, and a refused rider leaves nothing in the folder.
 - Files are only saved in the output folder that was opened and found empty, and never over another.
 - The report only gets its name after all of the cards have been saved and synced, and each file of
-  each side that it lists has been found again. They're found by name, and aren't read back.
+  each side that it lists has been found again.
 
 The proofs don't rule out a crash, and they rely on the claims of Stet's own libraries, such as csv
 and unicode.
