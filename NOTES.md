@@ -50,7 +50,7 @@ None.
   does running into the margin.
 - A warning about running into a hole names only the element's line. A refusal names the hole's too.
 - A shadow whose WORDS have a field is protected too, from all but lettering with the same WORDS.
-- Clear coat isn't ink, so a white name can't be seen just because it borders a keep-clear area.
+- Clear coat isn't ink, so bordering a keep-clear area doesn't save a white name on a white ground.
 - A rider's details in white are refused in the margin too, since the color behind them is gone.
 - The font has ASCII and most accented Latin letters. A character that it lacks is refused. So is an
   accent that starts a line or follows a space, and a line whose capitals would be under about 11
@@ -61,8 +61,8 @@ None.
 - A tab and then `#` in a code's VALUE isn't called a comment. It's refused as any tab in a code is.
 - A picture is at most 16,384 pixels on a side, and its name can't lead out of the pictures folder.
   Its color profile and any EXIF rotation are ignored.
-- Pictures that riders share are read before the first card is made, so changing one during a run
-  doesn't change its cards.
+- The shared pictures that are kept are read before the first card is made, so changing one during a
+  run doesn't change its cards.
 - A blank cell's spaces are Unicode's space separators, so a no-break space is one. A tab, a line
   break and a zero-width character aren't.
 - A refusal gives one reason. It's the first required cell that's blank, if there is one, and the
