@@ -42,8 +42,8 @@ starts with `#` is a comment. Sizes are in dots, at 300 to the inch, from the to
 | `black-picture X Y WIDTH HEIGHT FILE` | Does the same in patterns of black dots, which take no color panel. |
 
 Each element covers those before it, except where a picture is transparent. A COLOR is `black`,
-`white` or `#rrggbb`. In a COLOR, WORDS, VALUE or FILE, `{name}` stands for the rider's cell in that
-column, and `{{` for a brace.
+`white` or `#rrggbb`, and `#000000` is the same as `black`. In a COLOR, WORDS, VALUE or FILE, `{name}`
+is a field, which stands for the rider's cell in that column. Write `{{` for a brace.
 
 A `black-picture` of a QR code stays sharp. If it isn't being shrunk, and each of its pixels is opaque
 black, opaque white or wholly clear, each dot takes the pixel under its center. On a boundary, that's
@@ -60,8 +60,8 @@ Y − HEIGHT instead. Nothing else on one side affects what's drawn on the other
 short panel's length and every `require` apply to the whole card.
 
 The front is always printed, and the back is if it has any black or color for this rider. Each
-printed side takes a black panel and a coat panel, and each side with color takes its own color
-panels. If neither side has color, the front takes blank short ones.
+printed side takes a black panel, and a coat panel that coats every dot that isn't kept clear. Each side
+with color takes its own color panels. If neither side has color, the front takes blank short ones.
 
 ## A white margin
 For a printer that smears ink at a card's edge, `--margin DOTS` leaves the outermost DOTS rows and
@@ -104,6 +104,9 @@ a back that wouldn't be printed. A side's other reasons come first, and the firs
 
     farecards: card 0002 (riders line 3) wasn't made: layout line 2 can't be seen
 
+The run gives a warning if the box of any lettering or code runs into a keep-clear area, or a later
+element overlaps it, whether or not a card is refused. Lettering over lettering gets no warning.
+
 ## Output
 The `--out` folder has to be new or empty. Each rider gets a numbered folder in it, which holds:
 - yellow.png, magenta.png, cyan.png, black.png and coat.png. A pixel's palette index is its amount of
@@ -135,7 +138,7 @@ to 32 of them, the commonest first. Any others, and a rider's own photo, are rea
 ## Limits
 - **Scan a first card before you print a batch.** No code has been tried on a real scanner.
 - A code's bars aren't always the shortest that Code 128 allows, so it may need a wider box than
-  another program's would.
+  another program's would. For example, `12345A` needs 242 dots where 220 could do.
 - A code can't have a space and then `#` written in the layout, so put that text in a cell. Only that
   form of comment is caught: `{number}# note` goes into the bars, and a comment after WORDS is printed.
 - Lettering that's faint, or only partly lost in what's around it, isn't caught. White on `#fffffe` is
