@@ -123,7 +123,7 @@ test "whatever fails, a folder that has a report is the same as after a quiet ru
 
 test "a file that's already in the folder is kept, and gets no cards beside it" with scenarios {
   with_tool(() => {
-    name = each("ribbon.csv", "0001/black.png", "0007/cyan.png", ".hidden")
+    name = each("ribbon.csv", "0001/black.png", "0007/cyan.png", ".hidden", "notes.txt")
     write_file("out/{name}", "mine")
     expect run_command("layout one -o out") == refused("out: the folder isn't empty")
     expect files_in("out").keys() == [name] and read_file("out/{name}") == "mine"
@@ -328,14 +328,17 @@ test "a name and a code get from the riders' file to the black plane unchanged" 
 test "a name or a code that won't fit costs the rider's card, and not its end" with scenarios {
   with_tool(() => {
     write_file("layout", "card 132 21\ntext 0 0 132 20 black left \{name}\ncode 0 20 132 1 \{id}")
-    write_file("riders", "name,id\nWolfeschlegelsteinhausen,A\nAl,AB\nAl,A\n")
+    write_file("riders", "name,id\nWolfeschlegelsteinhausen,A\nAl,AB\nAl,é\nAl,A\n")
     result = run_command("layout riders -o out")
     expect result.exit_code == 1
+    expect result.stdout
+      == totals("1 card: 1 on short color panels, 0 on full ones", "39.1", "16.8")
     expect result.stderr.lines().map(line => line.cut_text("wasn't made: ").1 else line) == [
       "layout line 2: 'Wolfeschlegelsteinhausen' would be too small to read in 132 by 20 dots",
       "layout line 3: the code 'AB' needs a box 154 dots wide",
+      "layout line 3: a code has to be printable ASCII, but found 'é'",
     ]
-    expect has_card("0003") and files_in("out").size == 7
+    expect has_card("0004") and files_in("out").size == 7
   })
 }
 
@@ -841,6 +844,65 @@ test "only the rider whose name runs into the margin is refused, on either side"
     expect result.stderr
       == "farecards: card 0001 (riders line 2) wasn't made: the margin hides part of layout line 2\n"
     expect files_in("out/0001").is_empty() and has_card("0002")
+  })
+}
+
+test "half of an odd length is rounded up, and the faintest dye is color" with scenarios {
+  with_tool(() => {
+    text = "card 101 10\nbox 0 0 51 10 #ff0000\nbox 51 0 1 10 \{edge}\n"
+    expect run_layout(text, "edge\nwhite\n#fffffe\n#000000\n#000001\n") == CommandResult {
+      stdout: totals("4 cards: 2 on short color panels, 2 on full ones", "145.6", "25.4"),
+    }
+  })
+}
+
+test "color that's under solid black or is kept clear costs no ribbon" with scenarios {
+  with_tool(() => {
+    text = "box 0 0 1012 40 #ff0000\nbox 0 0 300 40 \{cover}\nkeep-clear 806 0 206 40\n"
+    expect run_layout(text, "cover\nblack\n#010101\nwhite\n") == CommandResult {
+      stdout: totals("3 cards: 2 on short color panels, 1 on full ones", "1028.2", "257.0"),
+    }
+  })
+}
+
+test "files may have CR LF, a byte-order mark, empty lines and quoted cells" with scenarios {
+  with_tool(() => {
+    text = "# A season pass\r\n\r\ntext 20 20 600 60 black left \{name}\r\n"
+    riders = "\u{feff}name,note\r\n\"Okafor, Amara\",\r\n\r\nAl,\"two\r\nlines\"\r\n"
+    expect run_layout(text, riders) == CommandResult {
+      stdout: totals("2 cards: 2 on short color panels, 0 on full ones", "599.8", "257.0"),
+    }
+  })
+}
+
+test "a bad row stops the run, even after a good one" with scenarios {
+  with_tool(() => {
+    expect run_layout("text 20 20 600 60 black left \{name}\n", "name,number\nAl,1\nBo,2,3\n")
+      == refused("riders line 3: a row has a different number of cells than the header")
+    expect files_in("out").is_empty()
+  })
+}
+
+test "a short panel that's longer than the default card stops the run" with scenarios {
+  with_tool(() => {
+    expect run_layout("text 20 20 600 60 black left \{name}\n", "name\nAl\n", "--short-panel 1013")
+      == refused("a short panel can't be longer than the card's 1012 dots")
+    expect files_in("out").is_empty()
+  })
+}
+
+test "each rider who shares a picture that can't be drawn gets the reason" with scenarios {
+  with_tool(() => {
+    write_file("art/notes.png", "not a picture\n")
+    riders = "photo\nnotes.png\n../riders\nnotes.png\n"
+    result = run_layout("picture 0 0 100 100 \{photo}\n", riders, "--pictures art")
+    expect result.exit_code == 1
+    expect result.stdout == totals("0 cards: 0 on short color panels, 0 on full ones", "0.0", "0.0")
+    expect result.stderr.lines().map(line => line.trim_prefix("farecards: ")) == [
+      "card 0001 (riders line 2) wasn't made: layout line 1: the picture 'notes.png' isn't a PNG file",
+      "card 0002 (riders line 3) wasn't made: layout line 1: the picture '../riders' isn't inside the pictures folder",
+      "card 0003 (riders line 4) wasn't made: layout line 1: the picture 'notes.png' isn't a PNG file",
+    ]
   })
 }
 
