@@ -1,4 +1,4 @@
-// A card as it's being drawn. Each mark covers those before it.
+// A side of a card as it's being drawn. Each mark covers those before it.
 import ./geometry { Area, Length, Span, no_columns }
 import ./row { Dot, Dye, Row, bare, blanked, full, half, under_black, under_dye }
 

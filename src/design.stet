@@ -6,7 +6,7 @@ import ./geometry { Area, Length, Offset }
 import ./hiding
 import ./layout { Content, Element, Face, Layout }
 import ./lettering
-import ./passes { Passes }
+import ./passes { Passes, separate }
 import ./picture
 import ./png/decode
 import ./problem { Problem }
@@ -93,13 +93,13 @@ pub fn Design.card_for(self, rider: [Text], load: fn(Str) -> List<u8> fails Prob
   claim if succeeds { rules.shows_the_rider(result, @layout, @margin, rider) }
 
   front = @front.passes_for(rider, @short_length, load)
-  some(back) = @back else return Card.new(front, none)
-  reverse_side = back.passes_for(rider, @short_length, load)
+  some(back_artwork) = @back else return Card.new(front, none)
+  back = back_artwork.passes_for(rider, @short_length, load)
 
   // Either side may lose its color panels, which changes none of its dots.
   proof rules.the_same_dots_are_as_drawn(front, @front.face, rider)
-  proof rules.the_same_dots_are_as_drawn(reverse_side, back.face, rider)
-  Card.new(front, reverse_side)
+  proof rules.the_same_dots_are_as_drawn(back, back_artwork.face, rider)
+  Card.new(front, back)
 }
 
 fn Artwork.new(
@@ -204,7 +204,7 @@ fn Artwork.passes_for(
     }
 
     if @layers[at].kept_for(element, rider) is some(kept) {
-      // If these marks pass the check, the card so far still hides no detail.
+      // If these marks pass the check, the side so far still hides no detail.
       proof hiding.one_more_layer(details, @face, rider, done, kept)
       hiding.check_next(edit details, @face, kept)
       draw_marks(edit drawn, kept)
@@ -220,9 +220,9 @@ fn Artwork.passes_for(
     }
   }
 
-  card = passes.separate(drawn, @face.clear_areas(), short_length, @face.margin)
-  hiding.check_seen(details, @face, card)
-  card
+  passes = separate(drawn, @face.clear_areas(), short_length, @face.margin)
+  hiding.check_seen(details, @face, passes)
+  passes
 }
 
 fn draw_marks(edit drawn: Canvas, layer: [Mark]) {

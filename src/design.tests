@@ -1,3 +1,4 @@
+import ./passes { Plane }
 import ./png/encode
 import ./ribbon
 
@@ -8,12 +9,12 @@ fn load(name: Str) -> List<u8> {
 }
 
 // The riders have one column, named `cell`.
-fn card(layout_text: Str, cell: Str = "", margin: Offset = 0) -> Passes {
+fn front_of(layout_text: Str, cell: Str = "", margin: Offset = 0) -> Passes {
   Design.new(layout.parse(layout_text, ["cell"]), none, load, margin).card_for([cell], load).front
 }
 
 fn refusal(layout_text: Str, cell: Str = "", margin: Offset = 0) -> Text {
-  _ = card(layout_text, cell, margin) catch problem { return problem.message }
+  _ = front_of(layout_text, cell, margin) catch problem { return problem.message }
   "it was accepted"
 }
 
@@ -26,70 +27,70 @@ test "each dye takes away its own part of the light" {
 
 test "the ribbon depends on the rider" {
   text = "card 9 1\nbox 0 0 2 1 #ff0000\nbox 7 0 2 1 \{cell}"
-  expect card(text, "#00ff00").panels.kind is :full
-  expect card(text, "black").panels.kind is :short
-  expect card(text, "white").panels.length == 5
+  expect front_of(text, "#00ff00").panels.kind is :full
+  expect front_of(text, "black").panels.kind is :short
+  expect front_of(text, "white").panels.length == 5
   expect refusal(text, "teal")
     == "layout line 3: expected black, white or #rrggbb, but found 'teal'"
 }
 
 test "later elements cover earlier ones, but never a keep-clear area" {
-  made = card("card 4 1\nkeep-clear 3 0 1 1\nbox 0 0 4 1 \{cell}\nbox 1 0 1 1 white", "black")
-  expect made.line(:black, 0) == [255, 0, 255, 0]
+  passes = front_of("card 4 1\nkeep-clear 3 0 1 1\nbox 0 0 4 1 \{cell}\nbox 1 0 1 1 white", "black")
+  expect passes.line(:black, 0) == [255, 0, 255, 0]
 }
 
 test "a short panel can't be longer than the card" {
   expect Design.new(layout.parse("card 4 1", []), 5, load) fails Problem { .. }
 }
 
-fn ink_count(made: Passes, plane: passes.Plane) -> Int {
+fn ink_count(passes: Passes, plane: Plane) -> Int {
   var count = 0
-  for y in 0..made.height() { count += made.line(plane, y).count(ink => ink > 0) }
+  for y in 0..passes.height() { count += passes.line(plane, y).count(ink => ink > 0) }
   count
 }
 
 test "black lettering goes only on the black plane, and other lettering never does" {
   text = "card 40 20\ntext 0 0 40 20 \{cell} left Zoë"
-  black = card(text, each("black", "#000000"))
+  black = front_of(text, each("black", "#000000"))
   expect ink_count(black, :black) > 50
   expect ink_count(black, :yellow) + ink_count(black, :magenta) + ink_count(black, :cyan) == 0
 
-  gray = card(text, "#010101")
+  gray = front_of(text, "#010101")
   expect ink_count(gray, :black) == 0 and ink_count(gray, :cyan) > 50
 }
 
 test "color is measured by its dots, and not by its box" {
   text = "card 80 20\ntext 0 0 80 20 #ff0000 right \{cell}"
-  expect card(text, "Al").panels == ribbon.Panels { kind: :short, start: 40, length: 40 }
-  expect card(text, "Alexandra").panels.kind is :full
+  expect front_of(text, "Al").panels == ribbon.Panels { kind: :short, start: 40, length: 40 }
+  expect front_of(text, "Alexandra").panels.kind is :full
 }
 
 test "a code is black on bare card, whatever is behind it" {
-  made = card("card 132 1\nbox 0 0 132 1 \{cell}\ncode 0 0 132 1 A", each("black", "#123456"))
-  expect made.line(:black, 0) == barcode.cover("A", 132, 1)
-  expect ink_count(made, :yellow) + ink_count(made, :magenta) + ink_count(made, :cyan) == 0
-  expect made.panels.kind is :short
+  passes = front_of("card 132 1\nbox 0 0 132 1 \{cell}\ncode 0 0 132 1 A", each("black", "#123456"))
+  expect passes.line(:black, 0) == barcode.cover("A", 132, 1)
+  expect ink_count(passes, :yellow) + ink_count(passes, :magenta) + ink_count(passes, :cyan) == 0
+  expect passes.panels.kind is :short
 }
 
 test "a picture goes on the color planes, unless it's asked for in black" {
-  in_color = card("card 2 1\npicture 0 0 2 1 \{cell}.png", "logo")
+  in_color = front_of("card 2 1\npicture 0 0 2 1 \{cell}.png", "logo")
   expect in_color.line(:cyan, 0) == [255] and in_color.line(:black, 0) == [0, 0]
 
-  in_black = card("card 2 1\nblack-picture 0 0 2 1 logo.png")
+  in_black = front_of("card 2 1\nblack-picture 0 0 2 1 logo.png")
   expect in_black.line(:cyan, 0) == [0] and in_black.line(:black, 0) == [255, 0]
 
   expect refusal("picture 0 0 2 1 my notes")
     == "layout line 1: the picture 'my notes' isn't a PNG file"
 }
 
-fn black_plane(made: Passes) -> List<Bool> {
-  List.filled_by(made.height(), y => made.line(:black, y).map(ink => ink == 255)).join([])
+fn black_plane(passes: Passes) -> List<Bool> {
+  List.filled_by(passes.height(), y => passes.line(:black, y).map(ink => ink == 255)).join([])
 }
 
 test "lettering is aligned, and a box is rounded, as the layout says" (align: lettering.Align) {
-  expect black_plane(card("card 40 20\ntext 0 0 40 20 black {align.name} L"))
+  expect black_plane(front_of("card 40 20\ntext 0 0 40 20 black {align.name} L"))
     == lettering.cover("L", 40, 20, align).map(amount => amount >= 128)
-  expect black_plane(card("card 40 20\nbox 0 0 40 20 black 7"))
+  expect black_plane(front_of("card 40 20\nbox 0 0 40 20 black 7"))
     == shapes.rounded_box(40, 20, 7).map(amount => amount >= 128)
 }
 
@@ -105,10 +106,10 @@ test "an element with no fields is refused before any rider's card is made" {
 }
 
 test "a picture in black shows on a black box, and color that it hides costs no ribbon" {
-  on_black = card("card 2 1\nbox 0 0 2 1 black\nblack-picture 0 0 2 1 logo.png")
+  on_black = front_of("card 2 1\nbox 0 0 2 1 black\nblack-picture 0 0 2 1 logo.png")
   expect on_black.line(:black, 0) == [255, 0]
 
-  on_red = card("card 4 1\nbox 0 0 4 1 #ff0000\nblack-picture 0 0 2 1 logo.png")
+  on_red = front_of("card 4 1\nbox 0 0 4 1 #ff0000\nblack-picture 0 0 2 1 logo.png")
   expect on_red.panels == ribbon.Panels { kind: :short, start: 2, length: 2 }
 }
 
@@ -123,8 +124,8 @@ fn swatch(color: [u8; 3], opacity: u8) -> List<u8> {
 // Every dot of a card that's as small as a code allows, and whose pictures are all `file`.
 fn dots_of(elements: Str, file: [u8]) -> List<row.Dot> {
   parsed = layout.parse("card 132 2\n{elements}", [])
-  made = Design.new(parsed, none, _ => copy file).card_for([], _ => copy file).front
-  List.filled_by(132 * 2, at => made.printed(at % 132, at / 132))
+  passes = Design.new(parsed, none, _ => copy file).card_for([], _ => copy file).front
+  List.filled_by(132 * 2, at => passes.printed(at % 132, at / 132))
 }
 
 fn backdrop() -> Text { "box 0 0 132 2 {each("black", "#204080")}\n" }
@@ -248,18 +249,18 @@ fn model_refusals(sketch: [Placed], first_line: Int = 2, margin: Offset = 0) -> 
 // Fixed lettering may be invisible, so writing the cell out shows what the side would have been.
 fn first_unseen(sketch: [Placed], margin: Offset) -> Int? {
   parsed = layout.parse("card 180 56\n{statements(sketch).replace(`{cell}`, "Al")}", [])
-  side = Design.new(parsed, none, load_white, margin).card_for([], load_white).front
+  passes = Design.new(parsed, none, load_white, margin).card_for([], load_white).front
   sketch.find_where(placed => {
     placed.kind is :name | :gray_name | :longer_name
-      and placed.dots().all(((x, y)) => is_like_its_neighbors(side, x, y))
+      and placed.dots().all(((x, y)) => is_like_its_neighbors(passes, x, y))
   })
 }
 
-fn is_like_its_neighbors(side: Passes, x: Int, y: Int) -> Bool {
-  for near_y in max(y - 1, 0)..min(y + 2, side.height()) {
-    for near_x in max(x - 1, 0)..min(x + 2, side.width()) {
-      near = row.Dot { ..side.printed(near_x, near_y), coat: full }
-      if (near_x == x or near_y == y) and near != side.printed(x, y) { return false }
+fn is_like_its_neighbors(passes: Passes, x: Int, y: Int) -> Bool {
+  for near_y in max(y - 1, 0)..min(y + 2, passes.height()) {
+    for near_x in max(x - 1, 0)..min(x + 2, passes.width()) {
+      near = row.Dot { ..passes.printed(near_x, near_y), coat: full }
+      if (near_x == x or near_y == y) and near != passes.printed(x, y) { return false }
     }
   }
 
@@ -305,7 +306,7 @@ test "any kind of statement, over any other, is judged as the model says" {
 test "lettering in any color is protected on just the dots that it would print in black" {
   (color, hider) = (each("black", "white"), each(("box", "white"), ("keep-clear", "")))
   otherwise = if color == "white" { "layout line 2 can't be seen" } else { "it was accepted" }
-  for at, is_black in black_plane(card("card 14 20\ntext 0 0 14 20 black left \{cell}", "é")) {
+  for at, is_black in black_plane(front_of("card 14 20\ntext 0 0 14 20 black left \{cell}", "é")) {
     text = "card 14 20\ntext 0 0 14 20 {color} left \{cell}\n"
       + "{hider.0} {at % 14} {at / 14} 1 1 {hider.1}"
     expect refusal(text, "é")

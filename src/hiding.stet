@@ -69,37 +69,37 @@ fn hidden(element: Element, by_line: Int) -> Problem {
 }
 
 // Checks the finished side, once `details` has an entry for each of the face's elements.
-pub fn check_seen(details: [List<Mark>], face: Face, side: Passes) {
+pub fn check_seen(details: [List<Mark>], face: Face, passes: Passes) {
   require details.size == face.elements.size
   claim succeeds
-    == every at, detail in details { not rules.is_unseen(side, face.elements[at], detail) }
+    == every at, detail in details { not rules.is_unseen(passes, face.elements[at], detail) }
 
   for at, element in face.elements {
     if element.content is :text(_, _, _)
         and is_detail(element.content)
-        and blends_in(details[at], side) {
+        and blends_in(details[at], passes) {
       fail Problem { message: "layout line {element.line} can't be seen" }
     }
   }
 }
 
-fn blends_in(detail: [Mark], side: Passes) -> Bool {
+fn blends_in(detail: [Mark], passes: Passes) -> Bool {
   claim result
     == ((any x: Int, y: Int { rules.covers(detail, x, y) }) and every x: Int, y: Int {
-      not (rules.covers(detail, x, y) and rules.stands_out(side, x, y))
+      not (rules.covers(detail, x, y) and rules.stands_out(passes, x, y))
     })
 
   detail.any(mark => mark.reaches(mark.area))
-    and not detail.any(mark => mark.has_dot_in(mark.area, (x, y) => is_at_an_edge(side, x, y)))
+    and not detail.any(mark => mark.has_dot_in(mark.area, (x, y) => is_at_an_edge(passes, x, y)))
 }
 
 // Whether a dot's ink differs from that of a dot above, below or beside it.
-fn is_at_an_edge(side: Passes, x: Int, y: Int) -> Bool {
-  claim result == rules.stands_out(side, x, y)
+fn is_at_an_edge(passes: Passes, x: Int, y: Int) -> Bool {
+  claim result == rules.stands_out(passes, x, y)
 
-  ink = side.ink_at(x, y) else return false
+  ink = passes.ink_at(x, y) else return false
   [(x, y - 1), (x, y + 1), (x - 1, y), (x + 1, y)].any(((near_x, near_y)) => {
-    side.ink_at(near_x, near_y) is some(near) and near != ink
+    passes.ink_at(near_x, near_y) is some(near) and near != ink
   })
 }
 

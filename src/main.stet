@@ -40,7 +40,8 @@ const some_riders_refused: u8 = 1
 const bad_input: u8 = 2
 const output_incomplete: u8 = 3
 
-data Rider { card: Int, line: Int, cells: List<Text> }
+// `number` is that of the rider's card, and `line` is in the riders' file.
+data Rider { number: Int, line: Int, cells: List<Text> }
 data Batch { design: Design, riders: List<Rider>, pictures: Path? }
 type Outcome = made(List<Usage>) | refused(Text)
 
@@ -89,7 +90,7 @@ claim never uses save_report except [make_cards]
 // Returns the names of the columns, and the riders.
 fn parse_riders(text: Str) -> (List<Text>, List<Rider>) {
   claim if succeeds {
-    every at, rider in result.1 { rider.card == at + 1 }
+    every at, rider in result.1 { rider.number == at + 1 }
   }
 
   // Each rider has the cells of the next row, whole and unchanged.
@@ -102,7 +103,7 @@ fn parse_riders(text: Str) -> (List<Text>, List<Rider>) {
 
   var reader = csv.named_reader(text, ','), riders = List<Rider>()
   while reader.next() {
-    riders.push(Rider { card: riders.size + 1, line: reader.line, cells: reader.row })
+    riders.push(Rider { number: riders.size + 1, line: reader.line, cells: reader.row })
   }
 
   (reader.names, riders)
@@ -156,8 +157,8 @@ fn reserve_folder(path: Path) -> (io.Folder, io.Lock) {
 }
 
 // These paths start at the output folder.
-fn side_folder(card: Int, side: Side) -> Text {
-  if side is :front { report.card_name(card) } else { "{report.card_name(card)}/back" }
+fn side_folder(number: Int, side: Side) -> Text {
+  if side is :front { report.card_name(number) } else { "{report.card_name(number)}/back" }
 }
 
 fn preview_file(folder: Str) -> Text { "{folder}/preview.png" }
@@ -165,11 +166,11 @@ fn plane_file(folder: Str, plane: Plane) -> Text { "{folder}/{plane.name}.png" }
 const report_file = "ribbon.csv"
 const draft_file = "ribbon.draft"
 
-fn save_side(side: Passes, out: io.Folder, folder: Str) {
+fn save_side(passes: Passes, out: io.Folder, folder: Str) {
   claim if succeeds {
     every plane: Plane {
-      not side.takes(plane) or any io.Folder.save_new(_, path, contents, _, _) returned _ {
-        path == plane_file(folder, plane) and contents == output.plane_png(side, plane)
+      not passes.takes(plane) or any io.Folder.save_new(_, path, contents, _, _) returned _ {
+        path == plane_file(folder, plane) and contents == output.plane_png(passes, plane)
       }
     }
   }
@@ -177,7 +178,7 @@ fn save_side(side: Passes, out: io.Folder, folder: Str) {
   // No plane is saved that the side takes no panel for.
   claim before io.Folder.save_new(_, path, _, _, _) {
     path == preview_file(folder)
-      or any plane: Plane { side.takes(plane) and path == plane_file(folder, plane) }
+      or any plane: Plane { passes.takes(plane) and path == plane_file(folder, plane) }
   }
 
   claim io.Folder.save_new.calls.size <= 6
@@ -185,12 +186,12 @@ fn save_side(side: Passes, out: io.Folder, folder: Str) {
 
   out.make_folders(folder, durable: false)
   for plane in Plane.all {
-    if side.takes(plane) {
-      out.save_new(plane_file(folder, plane), output.plane_png(side, plane), durable: false)
+    if passes.takes(plane) {
+      out.save_new(plane_file(folder, plane), output.plane_png(passes, plane), durable: false)
     }
   }
 
-  out.save_new(preview_file(folder), output.preview_png(side), durable: false)
+  out.save_new(preview_file(folder), output.preview_png(passes), durable: false)
 }
 
 fn save_card(card: Card, out: io.Folder, number: Int) {
@@ -209,7 +210,7 @@ fn save_card(card: Card, out: io.Folder, number: Int) {
 fn make_card(batch: Batch, rider: Rider, out: io.Folder) -> Outcome {
   claim before save_card(card, _, number) {
     rules.shows_the_rider(card, batch.design.layout, batch.design.margin, rider.cells)
-      and number == rider.card
+      and number == rider.number
   }
 
   claim before save_card(_, _, _) { rules.is_somebody(batch.design.layout, rider.cells) }
@@ -217,13 +218,14 @@ fn make_card(batch: Batch, rider: Rider, out: io.Folder) -> Outcome {
   // A card that's saved is counted as it is, and a refused rider leaves nothing in the folder.
   claim if succeeds {
     match result {
-      :made(usages) => save_card.calls.size == 1
-        and any save_card(card, _, _) returned _ { report.are_usages_of(usages, rider.card, card) }
+      :made(usages) => save_card.calls.size == 1 and any save_card(card, _, _) returned _ {
+        report.are_usages_of(usages, rider.number, card)
+      }
       :refused(_) => save_card never called
     }
   }
 
-  name = report.card_name(rider.card)
+  name = report.card_name(rider.number)
   card = {
     blanks.check(batch.design.layout, rider.cells)
     batch.design.card_for(rider.cells, file => load_picture(batch.pictures, file))
@@ -231,8 +233,8 @@ fn make_card(batch: Batch, rider: Rider, out: io.Folder) -> Outcome {
     return :refused("card {name} (riders line {rider.line}) wasn't made: {problem.message}")
   }
 
-  save_card(card, out, rider.card)
-  :made(report.usages_of(rider.card, card))
+  save_card(card, out, rider.number)
+  :made(report.usages_of(rider.number, card))
 }
 
 fn make_each_card(batch: Batch, out: io.Folder) -> List<Outcome> {
@@ -264,14 +266,14 @@ fn find_file(out: io.Folder, path: Str) {
 }
 
 fn find_side(usage: Usage, out: io.Folder) {
-  spec folder_of_side = side_folder(usage.card, usage.side)
+  spec folder_of_side = side_folder(usage.number, usage.side)
   claim if succeeds {
     find_file(_, preview_file(folder_of_side)) returned _ and every plane: Plane {
       not plane.is_taken(usage.panels) or find_file(_, plane_file(folder_of_side, plane)) returned _
     }
   }
 
-  folder = side_folder(usage.card, usage.side)
+  folder = side_folder(usage.number, usage.side)
   for plane in Plane.all {
     if plane.is_taken(usage.panels) { find_file(out, plane_file(folder, plane)) }
   }

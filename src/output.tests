@@ -20,9 +20,9 @@ test "the gauge shows where the panels lie" {
 
 test "the gauge has no stripes if there are no color panels" {
   text = "card 6 1\nbox 0 0 1 1 black"
-  side = Design.new(layout.parse(text, []), none, _ => []).card_for([], _ => []).front
+  passes = Design.new(layout.parse(text, []), none, _ => []).card_for([], _ => []).front
   var pixels = List.filled(18, u8(1))
-  draw_gauge_row(side.without_color_panels(), each(0..5) * stripe_height, edit pixels)
+  draw_gauge_row(passes.without_color_panels(), each(0..5) * stripe_height, edit pixels)
   expect pixels.all(level => level == gauge_gray)
 }
 

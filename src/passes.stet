@@ -9,6 +9,7 @@ pub type Plane = yellow | magenta | cyan | black | coat
 // Whether it's printed on a side that has these color panels.
 pub fn Plane.is_taken(self, panels: Panels) -> Bool { self is :black | :coat or panels.length > 0 }
 
+// One side of a card, ready to print.
 // The canvas is private, so nothing can be drawn once the keep-clear areas and margin are cleared.
 pub type Passes { pub readonly panels: Panels, canvas: Canvas }
   claim @panels.end() <= @canvas.width
@@ -111,7 +112,7 @@ pub fn Passes.ink_at(self, x: Int, y: Int) -> (Dye, u8)? {
   (dot.dye, dot.black)
 }
 
-// What a dot of the finished card should hold.
+// What a dot of the finished side should hold.
 spec fn wanted(drawn: Canvas, keep_clear: [Area], margin: Int, x: Int, y: Int) -> Dot {
   if x < 0 or x >= drawn.width or y < 0 or y >= drawn.height() { return bare }
   if any area in keep_clear { area.has(x, y) } { return bare }
@@ -141,10 +142,10 @@ pub spec fn Passes.is_bare_over(self, area: Area) -> Bool {
   }
 }
 
-pub spec fn is_bare_in_every_plane(card: Passes, x: Int, y: Int) -> Bool {
-  0 <= y < card.height() and every plane: Plane {
-    start = if plane is :black | :coat { 0 } else { card.panels.start }
-    (card.line(plane, y).get(x - start) else 0) == 0
+pub spec fn is_bare_in_every_plane(passes: Passes, x: Int, y: Int) -> Bool {
+  0 <= y < passes.height() and every plane: Plane {
+    start = if plane is :black | :coat { 0 } else { passes.panels.start }
+    (passes.line(plane, y).get(x - start) else 0) == 0
   }
 }
 
@@ -202,7 +203,7 @@ pub fn separate(
     }
   }
 
-  // Said from the contacts' side: no plane that's handed to the printer has any ink over them.
+  // No plane that's handed to the printer has any ink over a keep-clear area.
   claim every area in keep_clear { result.is_bare_over(area) }
 
   claim (result.panels.kind is :short) == color_fits(old drawn, keep_clear, margin, short_length)

@@ -13,7 +13,7 @@ fn drawing(marks: [(Area, Ink)]) -> Canvas {
   canvas
 }
 
-test "a card with no color takes short panels" {
+test "a side with no color takes short panels" {
   expect separate(drawing([(columns(0, 10), :black)]), [], 5).panels.kind is :short
 }
 

@@ -6,14 +6,14 @@ import ./sides { Card }
 
 const dots_per_inch = 300
 
-// What one printed side takes. `card` counts the riders from 1, and `ribbon` is in dots.
-pub data Usage { card: Int, side: Side, panels: Panels, ribbon: Int }
+// What one printed side takes. `number` is its card's, counted from 1, and `ribbon` is in dots.
+pub data Usage { number: Int, side: Side, panels: Panels, ribbon: Int }
 
-spec fn is_usage_of(usage: Usage, number: Int, side: Side, printed: Passes) -> Bool {
-  usage.card == number
+spec fn is_usage_of(usage: Usage, number: Int, side: Side, passes: Passes) -> Bool {
+  usage.number == number
     and usage.side == side
-    and usage.panels == printed.panels
-    and usage.ribbon == printed.ribbon_length()
+    and usage.panels == passes.panels
+    and usage.ribbon == passes.ribbon_length()
 }
 
 // Whether there's one for each printed side, front first.
@@ -27,8 +27,8 @@ pub spec fn are_usages_of(usages: [Usage], number: Int, card: Card) -> Bool {
   }
 }
 
-fn Usage.new(card: Int, side: Side, printed: Passes) -> Usage {
-  Usage { card, side, panels: printed.panels, ribbon: printed.ribbon_length() }
+fn Usage.new(number: Int, side: Side, passes: Passes) -> Usage {
+  Usage { number, side, panels: passes.panels, ribbon: passes.ribbon_length() }
 }
 
 pub fn usages_of(number: Int, card: Card) -> List<Usage> {
@@ -37,11 +37,11 @@ pub fn usages_of(number: Int, card: Card) -> List<Usage> {
 }
 
 // A card's folder has this name too.
-pub fn card_name(card: Int) -> Text { card.zero_pad(4) }
+pub fn card_name(number: Int) -> Text { number.zero_pad(4) }
 
-pub proof fn cards_have_different_names(card: Int, other: Int) {
-  require card != other
-  claim card_name(card) != card_name(other)
+pub proof fn cards_have_different_names(number: Int, other: Int) {
+  require number != other
+  claim card_name(number) != card_name(other)
 }
 
 // An inch is 300 dots, or 25.4 mm. This is to the nearest tenth.
@@ -70,7 +70,7 @@ spec fn panels_cell(kind: PanelKind) -> [u8] {
 }
 
 spec fn csv_row(usage: Usage, has_back: Bool) -> [u8] {
-  zero_padded(usage.card, 4)
+  zero_padded(usage.number, 4)
     + (if has_back { side_cell(usage.side) } else { [] })
     + panels_cell(usage.panels.kind)
     + signed_decimal(usage.panels.start)
@@ -94,7 +94,7 @@ pub fn ribbon_csv(usages: [Usage], has_back: Bool) -> Text {
   text.add(",panels,color_start,color_length,ribbon_dots,ribbon_mm\n")
   for usage in usages {
     panels = usage.panels
-    text.add(card_name(usage.card))
+    text.add(card_name(usage.number))
     if has_back { text.add(",{usage.side.name}") }
     text.add(",{panels.kind.label},{panels.start},{panels.length},")
     text.add("{usage.ribbon},{millimeters(usage.ribbon)}\n")
@@ -133,8 +133,8 @@ expect millimeters(0) == "0.0" and millimeters(300) == "25.4" and millimeters(10
 test "a layout with a back is reported a side at a time" {
   panels = Panels { kind: :short, start: 506, length: 506 }
   usages = [
-    Usage { card: 1, side: :front, panels, ribbon: 3542 },
-    Usage { card: 1, side: :back, panels: ribbon.no_panels, ribbon: 2024 },
+    Usage { number: 1, side: :front, panels, ribbon: 3542 },
+    Usage { number: 1, side: :back, panels: ribbon.no_panels, ribbon: 2024 },
   ]
 
   expect ribbon_csv(usages, true).lines() == [

@@ -6,24 +6,24 @@ import ./canvas { Ink, Mark }
 import ./geometry { Area, Offset, is_near_edge }
 import ./layout { Element, Face, Layout }
 import ./lettering
-import ./passes { Passes }
+import ./passes { Passes, is_bare_in_every_plane }
 import ./ribbon { no_panels }
 import ./row { Dot, bare, no_dye }
 import ./sides { Card }
 import ./template
 
-pub spec fn is_side_for(card: Passes, face: Face) -> Bool {
-  card.width() == face.width
-    and card.height() == face.height
-    and (every clear in face.keep_clear { card.is_bare_over(clear.area) })
+pub spec fn is_side_for(passes: Passes, face: Face) -> Bool {
+  passes.width() == face.width
+    and passes.height() == face.height
+    and (every clear in face.keep_clear { passes.is_bare_over(clear.area) })
 }
 
-// Said from the printer's side: no plane gives it any color or black to smear near an edge.
-pub spec fn has_white_margin(side: Passes, margin: Int) -> Bool {
-  every y in 0..side.height() {
-    every x in 0..side.width() {
-      (margin <= x < side.width() - margin and margin <= y < side.height() - margin)
-        or (side.printed(x, y).dye == no_dye and side.printed(x, y).black == 0)
+// As the printer sees it, no plane gives it any color or black to smear near an edge.
+pub spec fn has_white_margin(passes: Passes, margin: Int) -> Bool {
+  every y in 0..passes.height() {
+    every x in 0..passes.width() {
+      (margin <= x < passes.width() - margin and margin <= y < passes.height() - margin)
+        or (passes.printed(x, y).dye == no_dye and passes.printed(x, y).black == 0)
     }
   }
 }
@@ -44,12 +44,12 @@ pub spec fn has_right_panels(card: Card, short_length: Int) -> Bool {
     }
 }
 
-// Said from the punch's side: it meets no ink and no coat on either side of the card.
+// A punch meets no ink and no coat on either side of the card.
 pub spec fn keeps_both_sides_clear(card: Card, layout: Layout) -> Bool {
   every x: Int, y: Int {
-    (if layout.keeps_clear(:front, x, y) { passes.is_bare_in_every_plane(card.front, x, y) })
+    (if layout.keeps_clear(:front, x, y) { is_bare_in_every_plane(card.front, x, y) })
       and if card.back is some(back) and layout.keeps_clear(:back, x, y) {
-        passes.is_bare_in_every_plane(back, x, y)
+        is_bare_in_every_plane(back, x, y)
       }
   }
 }
@@ -125,7 +125,7 @@ pub spec fn under_marks(dot: Dot, marks: [Mark], x: Int, y: Int) -> Dot {
   mark.over(under_marks(dot, marks[..marks.size - 1], x, y), x, y)
 }
 
-// A dot of a blank, coated card, once each layer of marks has been drawn.
+// A dot of a blank, coated side, once each layer of marks has been drawn.
 pub spec fn painted(layers: [List<Mark>], x: Int, y: Int) -> Dot {
   marks = layers.last() else return Dot { dye: no_dye, black: 0, coat: 255 }
   under_marks(painted(layers[..layers.size - 1], x, y), marks, x, y)
@@ -148,12 +148,12 @@ spec fn wanted(face: Face, layers: [List<Mark>], x: Int, y: Int) -> Dot {
   }
 }
 
-// Whether there's a layer of marks for each element, and the card prints just what they draw.
-pub spec fn prints_layers(card: Passes, face: Face, rider: [Text], layers: [List<Mark>]) -> Bool {
+// Whether there's a layer of marks for each element, and the passes print just what they draw.
+pub spec fn prints_layers(passes: Passes, face: Face, rider: [Text], layers: [List<Mark>]) -> Bool {
   layers.size == face.elements.size
     and (every at, element in face.elements { are_marks_for(layers[at], element, rider) })
-    and every y in 0..card.height() {
-      every x in 0..card.width() { card.printed(x, y) == wanted(face, layers, x, y) }
+    and every y in 0..passes.height() {
+      every x in 0..passes.width() { passes.printed(x, y) == wanted(face, layers, x, y) }
     }
 }
 
@@ -201,44 +201,44 @@ pub spec fn hides_no_detail(face: Face, layers: [List<Mark>]) -> Bool {
   }
 }
 
-spec fn is_on(card: Passes, x: Int, y: Int) -> Bool {
-  0 <= x < card.width() and 0 <= y < card.height()
+spec fn is_on(passes: Passes, x: Int, y: Int) -> Bool {
+  0 <= x < passes.width() and 0 <= y < passes.height()
 }
 
-// Whether the card has both dots, and they differ in dye or black. Clear coat isn't ink.
-pub spec fn differ_in_ink(card: Passes, x: Int, y: Int, other_x: Int, other_y: Int) -> Bool {
-  if not is_on(card, x, y) or not is_on(card, other_x, other_y) { return false }
-  (dot, other) = (card.printed(x, y), card.printed(other_x, other_y))
+// Whether the side has both dots, and they differ in dye or black. Clear coat isn't ink.
+pub spec fn differ_in_ink(passes: Passes, x: Int, y: Int, other_x: Int, other_y: Int) -> Bool {
+  if not is_on(passes, x, y) or not is_on(passes, other_x, other_y) { return false }
+  (dot, other) = (passes.printed(x, y), passes.printed(other_x, other_y))
   dot.dye != other.dye or dot.black != other.black
 }
 
-pub spec fn stands_out(card: Passes, x: Int, y: Int) -> Bool {
-  differ_in_ink(card, x, y, x, y - 1)
-    or differ_in_ink(card, x, y, x, y + 1)
-    or differ_in_ink(card, x, y, x - 1, y)
-    or differ_in_ink(card, x, y, x + 1, y)
+pub spec fn stands_out(passes: Passes, x: Int, y: Int) -> Bool {
+  differ_in_ink(passes, x, y, x, y - 1)
+    or differ_in_ink(passes, x, y, x, y + 1)
+    or differ_in_ink(passes, x, y, x - 1, y)
+    or differ_in_ink(passes, x, y, x + 1, y)
 }
 
 // Whether it's lettering whose words have a field, and it has dots, of which none stands out.
-pub spec fn is_unseen(card: Passes, element: Element, marks: [Mark]) -> Bool {
+pub spec fn is_unseen(passes: Passes, element: Element, marks: [Mark]) -> Bool {
   element.content is :text(_, _, words)
     and not words.is_fixed()
     and (any x: Int, y: Int { covers(marks, x, y) })
-    and every x: Int, y: Int { not (covers(marks, x, y) and stands_out(card, x, y)) }
+    and every x: Int, y: Int { not (covers(marks, x, y) and stands_out(passes, x, y)) }
 }
 
-pub spec fn shows_every_detail(card: Passes, face: Face, layers: [List<Mark>]) -> Bool {
+pub spec fn shows_every_detail(passes: Passes, face: Face, layers: [List<Mark>]) -> Bool {
   layers.size <= face.elements.size
-    and every at, marks in layers { not is_unseen(card, face.elements[at], marks) }
+    and every at, marks in layers { not is_unseen(passes, face.elements[at], marks) }
 }
 
-// Whether the card prints what the face draws, with each code and the rider's details whole, and
+// Whether the passes print what the face draws, with each code and the rider's details whole, and
 // with none that can't be seen.
-pub spec fn prints_as_drawn(card: Passes, face: Face, rider: [Text]) -> Bool {
+pub spec fn prints_as_drawn(passes: Passes, face: Face, rider: [Text]) -> Bool {
   any layers: List<List<Mark>> {
-    prints_layers(card, face, rider, layers)
+    prints_layers(passes, face, rider, layers)
       and hides_no_detail(face, layers)
-      and shows_every_detail(card, face, layers)
+      and shows_every_detail(passes, face, layers)
   }
 }
 
@@ -277,12 +277,12 @@ pub proof fn fixed_marks_suit_anyone(marks: [Mark], element: Element, rider: [Te
 // Leaving out blank color panels changes no dot, and so loses no detail.
 pub proof fn the_same_dots_are_as_drawn(drawn: Passes, face: Face, rider: [Text]) {
   require prints_as_drawn(drawn, face, rider)
-  claim every card: Passes {
-    if card.prints_the_same_as(drawn) { prints_as_drawn(card, face, rider) }
+  claim every passes: Passes {
+    if passes.prints_the_same_as(drawn) { prints_as_drawn(passes, face, rider) }
   }
 }
 
-// The rest says from the rider's side what can't happen to a card that prints its layers.
+// The rest says what can't happen to a side that prints its layers.
 
 spec fn may_take_dye(element: Element, rider: [Text]) -> Bool {
   match element.content {
@@ -295,27 +295,29 @@ spec fn may_take_dye(element: Element, rider: [Text]) -> Bool {
 
 // Black lettering and codes never put dye on a card, and so never cost a color panel.
 pub proof fn dye_is_only_in_colored_elements(
-  card: Passes,
+  passes: Passes,
   face: Face,
   rider: [Text],
   layers: [List<Mark>],
   x: Int,
   y: Int,
 ) {
-  require prints_layers(card, face, rider, layers), 0 <= x < card.width(), 0 <= y < card.height()
+  require prints_layers(passes, face, rider, layers),
+    0 <= x < passes.width(),
+    0 <= y < passes.height()
   require every element in face.elements {
     not (element.area.has(x, y) and may_take_dye(element, rider))
   }
 
-  claim card.printed(x, y).dye == no_dye
+  claim passes.printed(x, y).dye == no_dye
 
   stays_without_dye(layers, x, y)
 }
 
 // Whether no keep-clear area, margin or later element lies over a dot of the element at `at`.
-spec fn is_on_top(card: Passes, face: Face, at: Int, x: Int, y: Int) -> Bool {
-  0 <= x < card.width()
-    and 0 <= y < card.height()
+spec fn is_on_top(passes: Passes, face: Face, at: Int, x: Int, y: Int) -> Bool {
+  0 <= x < passes.width()
+    and 0 <= y < passes.height()
     and 0 <= at < face.elements.size
     and face.elements[at].area.has(x, y)
     and not is_kept_clear(face, x, y)
@@ -325,7 +327,7 @@ spec fn is_on_top(card: Passes, face: Face, at: Int, x: Int, y: Int) -> Bool {
 
 // Whatever is behind it, black lettering is solid black, with no dye, where it half covers a dot.
 pub proof fn black_lettering_is_solid(
-  card: Passes,
+  passes: Passes,
   face: Face,
   rider: [Text],
   layers: [List<Mark>],
@@ -333,19 +335,19 @@ pub proof fn black_lettering_is_solid(
   x: Int,
   y: Int,
 ) {
-  require prints_layers(card, face, rider, layers), is_on_top(card, face, at, x, y)
+  require prints_layers(passes, face, rider, layers), is_on_top(passes, face, at, x, y)
   require face.elements[at].content is :text(color, _, _) and is_black(color.filled(rider))
   claim layers[at] is [letters]
     and if letters.cover[letters.area.position(x, y)] >= 128 {
-      card.printed(x, y).black == 255 and card.printed(x, y).dye == no_dye
+      passes.printed(x, y).black == 255 and passes.printed(x, y).dye == no_dye
     }
 
-  top_layer_decides(card, face, rider, layers, at, x, y)
+  top_layer_decides(passes, face, rider, layers, at, x, y)
 }
 
 // Whatever is behind it, a code's box has no dye, and has black just where the bars are.
 pub proof fn a_code_is_black_on_white(
-  card: Passes,
+  passes: Passes,
   face: Face,
   rider: [Text],
   layers: [List<Mark>],
@@ -353,19 +355,19 @@ pub proof fn a_code_is_black_on_white(
   x: Int,
   y: Int,
 ) {
-  require prints_layers(card, face, rider, layers), is_on_top(card, face, at, x, y)
+  require prints_layers(passes, face, rider, layers), is_on_top(passes, face, at, x, y)
   require face.elements[at].content is :code(_)
-  claim card.printed(x, y).dye == no_dye
+  claim passes.printed(x, y).dye == no_dye
   claim layers[at] is [_, bars]
-    and card.printed(x, y).black
+    and passes.printed(x, y).black
       == if bars.cover[bars.area.position(x, y)] >= 128 { 255 } else { 0 }
 
-  top_layer_decides(card, face, rider, layers, at, x, y)
+  top_layer_decides(passes, face, rider, layers, at, x, y)
 }
 
 // Whatever comes later, a scanner finds a code's bars, and no other black, all over its box.
 pub proof fn a_code_keeps_every_bar(
-  card: Passes,
+  passes: Passes,
   face: Face,
   rider: [Text],
   layers: [List<Mark>],
@@ -373,11 +375,11 @@ pub proof fn a_code_keeps_every_bar(
   x: Int,
   y: Int,
 ) {
-  require prints_layers(card, face, rider, layers), hides_no_detail(face, layers)
-  require 0 <= x < card.width(), 0 <= y < card.height(), 0 <= at < layers.size
+  require prints_layers(passes, face, rider, layers), hides_no_detail(face, layers)
+  require 0 <= x < passes.width(), 0 <= y < passes.height(), 0 <= at < layers.size
   require face.elements[at].content is :code(_), face.elements[at].area.has(x, y)
   claim layers[at] is [_, bars]
-    and card.printed(x, y).black
+    and passes.printed(x, y).black
       == if bars.cover[bars.area.position(x, y)] >= 128 { 255 } else { 0 }
 
   prove is_protected(face.elements[at], layers[at], x, y)
@@ -387,7 +389,7 @@ pub proof fn a_code_keeps_every_bar(
 
 // A name in black loses none of its dots, unless the same words are written over it.
 pub proof fn a_black_name_keeps_every_dot(
-  card: Passes,
+  passes: Passes,
   face: Face,
   rider: [Text],
   layers: [List<Mark>],
@@ -395,8 +397,8 @@ pub proof fn a_black_name_keeps_every_dot(
   x: Int,
   y: Int,
 ) {
-  require prints_layers(card, face, rider, layers), hides_no_detail(face, layers)
-  require 0 <= x < card.width(), 0 <= y < card.height(), 0 <= at < layers.size
+  require prints_layers(passes, face, rider, layers), hides_no_detail(face, layers)
+  require 0 <= x < passes.width(), 0 <= y < passes.height(), 0 <= at < layers.size
   require face.elements[at].content is :text(color, _, words)
     and is_black(color.filled(rider))
     and not words.is_fixed()
@@ -404,7 +406,7 @@ pub proof fn a_black_name_keeps_every_dot(
     not is_shadow_of(face.elements[at], face.elements[later])
   }
 
-  claim if covers(layers[at], x, y) { card.printed(x, y).black == 255 }
+  claim if covers(layers[at], x, y) { passes.printed(x, y).black == 255 }
 
   if covers(layers[at], x, y) {
     prove is_protected(face.elements[at], layers[at], x, y)
@@ -415,15 +417,15 @@ pub proof fn a_black_name_keeps_every_dot(
 // A side that had a detail to print is never blank, so no detail is lost with a back that's left
 // out.
 pub proof fn a_side_with_a_detail_has_ink(
-  card: Passes,
+  passes: Passes,
   face: Face,
   layers: [List<Mark>],
   at: Int,
   x: Int,
   y: Int,
 ) {
-  require shows_every_detail(card, face, layers), 0 <= at < layers.size
+  require shows_every_detail(passes, face, layers), 0 <= at < layers.size
   require face.elements[at].content is :text(_, _, words) and not words.is_fixed()
   require covers(layers[at], x, y)
-  claim card.prints_ink()
+  claim passes.prints_ink()
 }

@@ -12,8 +12,8 @@ pub type Card { pub readonly front: Passes, pub readonly back: Passes? }
   }
 
 // Each side comes with color panels, which are blank short ones if it has no color.
-pub fn Card.new(take front: Passes, take reverse_side: Passes?) -> Card {
-  some(back) = take reverse_side else return Card { front, back: none }
+pub fn Card.new(take front: Passes, take drawn_back: Passes?) -> Card {
+  some(back) = take drawn_back else return Card { front, back: none }
   if not back.has_ink() { return Card { front, back: none } }
   if not back.has_color() { return Card { front, back: back.without_color_panels() } }
   if not front.has_color() { return Card { front: front.without_color_panels(), back } }

@@ -1,25 +1,26 @@
 import ./canvas { Canvas, Ink, Mark }
 import ./geometry { Area }
+import ./passes { Plane, separate }
 import ./row { Dye }
 
 const last_dot = Area { left: 9, top: 1, width: 1, height: 1 }
 
 // A side of 10 dots by 2, with ink on its last dot. A short panel is 4 dots long.
-fn side_with(ink: Ink, keep_clear: [Area] = []) -> Passes {
+fn passes_with(ink: Ink, keep_clear: [Area] = []) -> Passes {
   var canvas = Canvas.new(10, 2)
   canvas.draw(Mark { area: last_dot, cover: [255], ink })
-  passes.separate(canvas, keep_clear, 4)
+  separate(canvas, keep_clear, 4)
 }
 
-fn white() -> Passes { side_with(:dye(row.no_dye)) }
-fn black() -> Passes { side_with(:black) }
+fn white() -> Passes { passes_with(:dye(row.no_dye)) }
+fn black() -> Passes { passes_with(:black) }
 
 fn faintest_dye() -> Ink {
   dye = each(0..3)
   :dye(Dye { yellow: u8(dye == 0), magenta: u8(dye == 1), cyan: u8(dye == 2) })
 }
 
-fn colored() -> Passes { side_with(faintest_dye()) }
+fn colored() -> Passes { passes_with(faintest_dye()) }
 
 // Returns the ribbon that each printed side takes. That's 32 dots with short panels, and 20 with
 // none.
@@ -31,7 +32,8 @@ fn ribbon_for(front: Passes, back: Passes?) -> (Int, Int?) {
 test "a back with no ink isn't printed, but a front is" {
   expect ribbon_for(white(), white()) == (32, none)
   expect ribbon_for(black(), none) == (32, none)
-  expect ribbon_for(colored(), side_with(each(Ink.black, faintest_dye()), [last_dot])) == (32, none)
+  expect ribbon_for(colored(), passes_with(each(Ink.black, faintest_dye()), [last_dot]))
+    == (32, none)
 }
 
 test "only a side with color takes color panels" {
@@ -41,13 +43,13 @@ test "only a side with color takes color panels" {
 
 test "a front with no color takes blank panels unless the back has color" {
   front =
-    each(white(), black(), side_with(:dye(Dye { yellow: 9, magenta: 9, cyan: 9 }), [last_dot]))
+    each(white(), black(), passes_with(:dye(Dye { yellow: 9, magenta: 9, cyan: 9 }), [last_dot]))
   expect ribbon_for(front, colored()) == (20, 32)
   expect ribbon_for(front, black()) == (32, 20)
 }
 
 test "a side without color panels has only its black and its coat" {
-  side = black().without_color_panels()
-  expect passes.Plane.all.filter(plane => side.takes(plane)) == [:black, :coat]
-  expect side.printed(9, 1) == black().printed(9, 1)
+  passes = black().without_color_panels()
+  expect Plane.all.filter(plane => passes.takes(plane)) == [:black, :coat]
+  expect passes.printed(9, 1) == black().printed(9, 1)
 }

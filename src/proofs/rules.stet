@@ -1,4 +1,4 @@
-// Follows one dot through the layers of a card.
+// Follows one dot through the layers of a side.
 part of rules
 
 spec fn keeps_dye_off(marks: [Mark], x: Int, y: Int) -> Bool {
@@ -43,7 +43,7 @@ proof fn later_layers_miss(layers: [List<Mark>], count: Int, x: Int, y: Int) {
 }
 
 proof fn top_layer_decides(
-  card: Passes,
+  passes: Passes,
   face: Face,
   rider: [Text],
   layers: [List<Mark>],
@@ -51,8 +51,8 @@ proof fn top_layer_decides(
   x: Int,
   y: Int,
 ) {
-  require prints_layers(card, face, rider, layers), is_on_top(card, face, at, x, y)
-  claim card.printed(x, y) == under_marks(painted(layers[..at], x, y), layers[at], x, y)
+  require prints_layers(passes, face, rider, layers), is_on_top(passes, face, at, x, y)
+  claim passes.printed(x, y) == under_marks(painted(layers[..at], x, y), layers[at], x, y)
 
   later_layers_miss(layers, at + 1, x, y)
 }
