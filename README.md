@@ -82,8 +82,9 @@ refused, so is the whole card.
 A cell is blank if it's empty or holds only spaces. A row whose cells are all blank is refused, and
 so is one with a blank cell in a column that the layout requires. Other cells may be blank.
 
-Every dot of a code's box is protected, and so is lettering whose WORDS have a field. A card is
-refused if a protected dot lies in a keep-clear area, or a later element covers at least half of it:
+Lettering whose WORDS have a field is one of the rider's *details*. Its dots are protected, and so is
+every dot of a code's box. A card is refused if a protected dot lies in a keep-clear area, or a later
+element covers at least half of it:
 
     farecards: card 0002 (riders line 3) wasn't made: layout line 2 hides part of layout line 1
 
@@ -92,12 +93,12 @@ opaque. Lettering's dots, whatever its color, are those that it would print in b
 merely overlap refuse nobody. To allow for shadows, lettering may cover earlier lettering whose WORDS
 are written the same.
 
-A card is also refused if protected lettering, or any of a code's bars, reaches into the margin. The
+A card is also refused if a detail, or any of a code's bars, reaches into the margin. The
 white at each end of a code may lie there, since it comes out the same.
 
     farecards: card 0002 (riders line 3) wasn't made: the margin hides part of layout line 1
 
-Lettering whose WORDS have a field also has to be seen. It can't be if it has dots, and on the finished
+A detail also has to be seen. It can't be if it has dots, and on the finished
 side each of them has exactly the ink of the dots above, below, left and right of it, where the card
 has those. That catches white on white, black on black, and a name that its shadow wipes out, even on
 a back that wouldn't be printed. A side's other reasons come first, and the first such line is named:

@@ -193,35 +193,36 @@ fn Artwork.passes_for(
 
   claim if succeeds { rules.prints_as_drawn(result, @face, rider) }
 
-  var drawn = Canvas.new(@face.width, @face.height), details = List<List<Mark>>()
+  var drawn = Canvas.new(@face.width, @face.height), protected = List<List<Mark>>()
   spec var done = List<List<Mark>>()
   for at, element in @face.elements {
     invariant done.size == at
-    invariant hiding.are_details_of(details, @face, done) and rules.hides_no_detail(@face, done)
+    invariant hiding.are_protected_marks_of(protected, @face, done)
+      and rules.hides_nothing_protected(@face, done)
     invariant every i in 0..at { rules.are_marks_for(done[i], @face.elements[i], rider) }
     invariant every y in 0..drawn.height() {
       every x in 0..drawn.width { drawn.dot(x, y) == rules.painted(done, x, y) }
     }
 
     if @layers[at].kept_for(element, rider) is some(kept) {
-      // If these marks pass the check, the side so far still hides no detail.
-      proof hiding.one_more_layer(details, @face, rider, done, kept)
-      hiding.check_next(edit details, @face, kept)
+      // If these marks pass the check, the side so far still hides no protected dot.
+      proof hiding.one_more_layer(protected, @face, rider, done, kept)
+      hiding.check_next(edit protected, @face, kept)
       draw_marks(edit drawn, kept)
       spec done = done + [kept]
     } else {
       personal = marks(element, rider, load)
 
       // The same goes for a rider's own marks.
-      proof hiding.one_more_layer(details, @face, rider, done, personal)
-      hiding.check_next(edit details, @face, personal)
+      proof hiding.one_more_layer(protected, @face, rider, done, personal)
+      hiding.check_next(edit protected, @face, personal)
       draw_marks(edit drawn, personal)
       spec done = done + [personal]
     }
   }
 
   passes = separate(drawn, @face.clear_areas(), short_length, @face.margin)
-  hiding.check_seen(details, @face, passes)
+  hiding.check_seen(protected, @face, passes)
   passes
 }
 

@@ -154,8 +154,8 @@ test "the soft edge of a logo in black leaves no pale rim" (opacity: u8) {
   expect dots == dots_of(if opacity >= 128 { "box 0 0 132 2 black" } else { behind }, file)
 }
 
-// The rest is a plain model of which cards hide a detail. Its card is 180 dots by 56, its rider's
-// cell is "Al", and each picture is white, with the opacity that's its name.
+// The rest is a plain model of which cards hide a code or a detail. Its card is 180 dots by 56, its
+// rider's cell is "Al", and each picture is white, with the opacity that's its name.
 table Kind    | statement: Str  | width: Length | operands: Str {
   keep_clear  | "keep-clear"    | 9             | ""
   white_box   | "box"           | 9             | "white"
@@ -287,7 +287,9 @@ fn check_refusal(text: Str, reasons: [Text], margin: Offset = 0) {
   expect reasons.is_empty()
 }
 
-test "a card is refused just when a detail is hidden, and with a true reason" (sketch: Sketch) {
+test "a card is refused just when a code or a detail is hidden, and with a true reason" (
+  sketch: Sketch,
+) {
   check_against_model(sketch)
 }
 
@@ -338,7 +340,7 @@ test "a margin has to leave some of the card, both ways" {
 
 type Margin = Int where 0 <= it <= 27
 
-test "the margin refuses just the cards that would lose part of a detail" (
+test "the margin refuses just the cards that would lose part of a code or a detail" (
   front: Sketch,
   back: Sketch,
   margin: Margin,

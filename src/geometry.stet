@@ -1,11 +1,11 @@
 // Positions on a card, in printer dots. x runs along the card's length, which is the way that the
 // ribbon travels, and y runs down from its top edge.
 
-// The longest side that the simulated printer takes, which is about 35 cm.
-pub const max_side = 4096
+// The greatest width or height that the simulated printer takes, which is about 35 cm.
+pub const max_length = 4096
 
-pub type Offset = Int where 0 <= it <= max_side
-pub type Length = Int where 1 <= it <= max_side
+pub type Offset = Int where 0 <= it <= max_length
+pub type Length = Int where 1 <= it <= max_length
 
 pub type Side = front | back
 
@@ -71,9 +71,9 @@ pub spec fn is_near_edge(margin: Int, width: Int, height: Int, x: Int, y: Int) -
 }
 
 // A position along the card, in a type that's narrow enough for vector loops.
-type Edge = u16 where it <= max_side
+type Edge = u16 where it <= max_length
 
 // The columns start..end. It's empty unless start is less than end.
 pub data Span { start: Edge, end: Edge }
 
-pub const no_columns = Span { start: max_side, end: 0 }
+pub const no_columns = Span { start: max_length, end: 0 }

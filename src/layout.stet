@@ -1,5 +1,5 @@
 // Reads a layout, which has one statement on each line. README.md describes them.
-import ./geometry { Area, Length, Offset, Side, Turn, max_side }
+import ./geometry { Area, Length, Offset, Side, Turn, max_length }
 import ./lettering { Align }
 import ./problem { Problem }
 import ./template { Template }
@@ -323,8 +323,8 @@ fn Operands.number(edit self, least: Int) -> Offset {
   }
 
   word = @word()
-  if word.parse_digits(10) is some(number) and least <= number <= max_side { return number }
-  fail Problem { message: "expected a number from {least} to {max_side}, but found '{word}'" }
+  if word.parse_digits(10) is some(number) and least <= number <= max_length { return number }
+  fail Problem { message: "expected a number from {least} to {max_length}, but found '{word}'" }
 }
 
 fn Operands.area(edit self, card_width: Int, card_height: Int) -> Area {

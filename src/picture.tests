@@ -62,7 +62,11 @@ test "in black, a soft edge isn't turned into a pattern" {
 const black_pixel: Pixel = [0, 0, 0, 255]
 const white_pixel: Pixel = [255; 4]
 
-fn grid(width: decode.Side, height: decode.Side, is_black: fn(Int, Int) -> Bool) -> Image {
+fn grid(
+  width: decode.Dimension,
+  height: decode.Dimension,
+  is_black: fn(Int, Int) -> Bool,
+) -> Image {
   pixels = List.filled_by(width * height, at => {
     if is_black(at % width, at / width) { black_pixel } else { white_pixel }
   })
@@ -70,10 +74,10 @@ fn grid(width: decode.Side, height: decode.Side, is_black: fn(Int, Int) -> Bool)
   Image { width, height, pixels }
 }
 
-fn wrong_dots(image: Image, side: Int, is_black: fn(Int, Int) -> Bool) -> Int {
-  cover = in_black(image, area_of(side, side)).1.cover
+fn wrong_dots(image: Image, size: Int, is_black: fn(Int, Int) -> Bool) -> Int {
+  cover = in_black(image, area_of(size, size)).1.cover
   List
-    .filled_by(cover.size, at => (cover[at] >= half) != is_black(at % side, at / side))
+    .filled_by(cover.size, at => (cover[at] >= half) != is_black(at % size, at / size))
     .count(is_wrong => is_wrong)
 }
 

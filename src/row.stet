@@ -1,6 +1,6 @@
 // One row of a card's dots. Each ink has a list of its own, so that the loops here work on many
 // dots at once, and a plane's row can be written out without a copy.
-import ./geometry { Length, Span, max_side }
+import ./geometry { Length, Span, max_length }
 
 // An amount of ink, or how much of a dot a shape covers, runs from 0 to `full`.
 pub const full: u8 = 255
@@ -161,7 +161,7 @@ pub fn Row.erase(edit self, start: Int, end: Int) {
 
 // Widens the span just enough to take in every dot of this row that has dye.
 pub simd fn Row.widen_to_color(self, edit span: Span) {
-  require @width() <= max_side
+  require @width() <= max_length
   claim span.start <= old span.start and span.end >= old span.end
   claim every x in 0..@width() {
     if @dot(x).dye != no_dye { span.start <= x < span.end }
@@ -173,7 +173,7 @@ pub simd fn Row.widen_to_color(self, edit span: Span) {
   var start: u16 = span.start, end: u16 = span.end
   for x in 0..@width() {
     has_dye = (@yellow[x] | @magenta[x] | @cyan[x]) != 0
-    start = min(start, if has_dye { u16(x) } else { max_side })
+    start = min(start, if has_dye { u16(x) } else { max_length })
     end = max(end, if has_dye { u16(x + 1) } else { 0 })
   }
 

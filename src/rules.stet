@@ -189,7 +189,7 @@ pub spec fn stays_out_of_margin(face: Face, element: Element, marks: [Mark]) -> 
 
 // Whether no protected dot is kept clear, lost in the margin, or covered by a later element,
 // shadows aside.
-pub spec fn hides_no_detail(face: Face, layers: [List<Mark>]) -> Bool {
+pub spec fn hides_nothing_protected(face: Face, layers: [List<Mark>]) -> Bool {
   layers.size <= face.elements.size and every at, marks in layers {
     stays_out_of_margin(face, face.elements[at], marks) and every x: Int, y: Int {
       if is_protected(face.elements[at], marks, x, y) {
@@ -232,12 +232,12 @@ pub spec fn shows_every_detail(passes: Passes, face: Face, layers: [List<Mark>])
     and every at, marks in layers { not is_unseen(passes, face.elements[at], marks) }
 }
 
-// Whether the passes print what the face draws, with each code and the rider's details whole, and
-// with none that can't be seen.
+// Whether the passes print what the face draws, with each code and detail whole, and with no
+// detail that can't be seen.
 pub spec fn prints_as_drawn(passes: Passes, face: Face, rider: [Text]) -> Bool {
   any layers: List<List<Mark>> {
     prints_layers(passes, face, rider, layers)
-      and hides_no_detail(face, layers)
+      and hides_nothing_protected(face, layers)
       and shows_every_detail(passes, face, layers)
   }
 }
@@ -274,7 +274,7 @@ pub proof fn fixed_marks_suit_anyone(marks: [Mark], element: Element, rider: [Te
   }
 }
 
-// Leaving out blank color panels changes no dot, and so loses no detail.
+// Leaving out blank color panels changes no dot, and so loses no code or detail.
 pub proof fn the_same_dots_are_as_drawn(drawn: Passes, face: Face, rider: [Text]) {
   require prints_as_drawn(drawn, face, rider)
   claim every passes: Passes {
@@ -375,7 +375,7 @@ pub proof fn a_code_keeps_every_bar(
   x: Int,
   y: Int,
 ) {
-  require prints_layers(passes, face, rider, layers), hides_no_detail(face, layers)
+  require prints_layers(passes, face, rider, layers), hides_nothing_protected(face, layers)
   require 0 <= x < passes.width(), 0 <= y < passes.height(), 0 <= at < layers.size
   require face.elements[at].content is :code(_), face.elements[at].area.has(x, y)
   claim layers[at] is [_, bars]
@@ -397,7 +397,7 @@ pub proof fn a_black_name_keeps_every_dot(
   x: Int,
   y: Int,
 ) {
-  require prints_layers(passes, face, rider, layers), hides_no_detail(face, layers)
+  require prints_layers(passes, face, rider, layers), hides_nothing_protected(face, layers)
   require 0 <= x < passes.width(), 0 <= y < passes.height(), 0 <= at < layers.size
   require face.elements[at].content is :text(color, _, words)
     and is_black(color.filled(rider))

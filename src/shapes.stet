@@ -35,13 +35,13 @@ expect rounded_box(3, 2, 0) == [255, 255, 255, 255, 255, 255]
 
 // Cover is estimated from the distance to the edge, which can be out by 5% where that's diagonal.
 test "a square with a large radius is a disk" {
-  side = each(20, 21)
-  radius = F64(side) / 2.0
-  for at, amount in rounded_box(side, side, 99) {
+  width = each(20, 21)
+  radius = F64(width) / 2.0
+  for at, amount in rounded_box(width, width, 99) {
     var samples_inside = 0
     for sample in 0..32 * 32 {
-      x = F64(at % side) + (F64(sample % 32) + 0.5) / 32.0 - radius
-      y = F64(at / side) + (F64(sample / 32) + 0.5) / 32.0 - radius
+      x = F64(at % width) + (F64(sample % 32) + 0.5) / 32.0 - radius
+      y = F64(at / width) + (F64(sample / 32) + 0.5) / 32.0 - radius
       samples_inside += Int(x * x + y * y < radius * radius)
     }
 

@@ -4,13 +4,13 @@ import ./encode { signature }
 import ./inflate
 
 // A file can unpack to thousands of times its size, so this keeps its pixels within a gigabyte.
-const max_side = 16_384
-pub type Side = Int where 1 <= it <= max_side
+const max_dimension = 16_384
+pub type Dimension = Int where 1 <= it <= max_dimension
 
 // Red, green, blue and opacity.
 pub type Pixel = [u8; 4]
 
-pub data Image { width: Side, height: Side, pixels: List<Pixel> }
+pub data Image { width: Dimension, height: Dimension, pixels: List<Pixel> }
   where pixels.size == width * height
 
 pub table Unreadable | message: Str {
@@ -27,7 +27,13 @@ table ColorType | code: u8 | channels: Int | least_depth: Int | most_depth: Int 
   rgba          | 6        | 4             | 8                | 16
 }
 
-data Header { width: Side, height: Side, depth: u8, color: ColorType, is_interlaced: Bool }
+data Header {
+  width: Dimension,
+  height: Dimension,
+  depth: u8,
+  color: ColorType,
+  is_interlaced: Bool,
+}
 
 data Chunks {
   header: List<u8> = [],
@@ -66,7 +72,7 @@ fn read_header(bytes: [u8]) -> Header {
   (width, height) = (Int(bytes.load_be32(0)), Int(bytes.load_be32(4)))
   is_depth_allowed = Int(depth).is_power_of_two() and color.least_depth <= depth <= color.most_depth
   if not is_depth_allowed or interlace > 1 or width == 0 or height == 0 { fail Unreadable.damaged }
-  if width > max_side or height > max_side { fail Unreadable.too_large }
+  if width > max_dimension or height > max_dimension { fail Unreadable.too_large }
   Header { width, height, depth, color, is_interlaced: interlace == 1 }
 }
 
