@@ -1,4 +1,4 @@
-fn refusal(text: Str) -> Text {
+fn mistake_in(text: Str) -> Text {
   _ = parse(text, ["name"]) catch problem { return problem.message }
   "it was accepted"
 }
@@ -23,21 +23,21 @@ test "an empty layout is a blank bank card" {
 }
 
 test "a mistake is reported with its line" {
-  expect refusal("\noval 1 1 1 1") == "layout line 2: there's no statement named 'oval'"
-  expect refusal("card 10") == "layout line 1: expected card WIDTH HEIGHT"
-  expect refusal("card 10 10 10") == "layout line 1: expected card WIDTH HEIGHT"
-  expect refusal("card 0 10") == "layout line 1: expected a number from 1 to 4096, but found '0'"
-  expect refusal("keep-clear -1 0 1 1")
+  expect mistake_in("\noval 1 1 1 1") == "layout line 2: there's no statement named 'oval'"
+  expect mistake_in("card 10") == "layout line 1: expected card WIDTH HEIGHT"
+  expect mistake_in("card 10 10 10") == "layout line 1: expected card WIDTH HEIGHT"
+  expect mistake_in("card 0 10") == "layout line 1: expected a number from 1 to 4096, but found '0'"
+  expect mistake_in("keep-clear -1 0 1 1")
     == "layout line 1: expected a number from 0 to 4096, but found '-1'"
-  expect refusal("keep-clear 0 0 1 1\ncard 9 9")
+  expect mistake_in("keep-clear 0 0 1 1\ncard 9 9")
     == "layout line 2: card has to be the first statement"
-  expect refusal("card 9 8\nkeep-clear 0 1 9 8")
+  expect mistake_in("card 9 8\nkeep-clear 0 1 9 8")
     == "layout line 2: this runs off the card, which is 9 by 8 dots"
-  expect refusal(each("text 0 0 1 1 black left", "text 0 0 1 1 black middle Hello"))
+  expect mistake_in(each("text 0 0 1 1 black left", "text 0 0 1 1 black middle Hello"))
     == "layout line 1: expected text X Y WIDTH HEIGHT COLOR left|center|right WORDS"
-  expect refusal("box 0 0 1 1") == "layout line 1: expected box X Y WIDTH HEIGHT COLOR [RADIUS]"
-  expect refusal(`box 0 0 1 1 {name 4`) == `layout line 1: a { isn't closed`
-  expect refusal(`box 0 0 1 1 {tint}`) == "layout line 1: the riders have no column named 'tint'"
+  expect mistake_in("box 0 0 1 1") == "layout line 1: expected box X Y WIDTH HEIGHT COLOR [RADIUS]"
+  expect mistake_in(`box 0 0 1 1 {name 4`) == `layout line 1: a { isn't closed`
+  expect mistake_in(`box 0 0 1 1 {tint}`) == "layout line 1: the riders have no column named 'tint'"
 }
 
 test "lettering or a code that may be spoiled gets a warning" {
@@ -86,7 +86,7 @@ test "a box over the end of a name gets a warning" {
 }
 
 test "a comment that ends in a lone CR doesn't swallow the lines after it" {
-  expect refusal("card 40 30\n# The chip\rkeep-clear 1 2 3 4\r")
+  expect mistake_in("card 40 30\n# The chip\rkeep-clear 1 2 3 4\r")
     == "layout line 2: a CR isn't followed by an LF"
 }
 
@@ -102,7 +102,7 @@ table Line | text: Str {
   area     | "keep-clear 1 2 3 4"
 }
 
-test "however its lines end, a layout keeps every area clear or is refused" (
+test "however its lines end, a layout keeps every area clear or stops the run" (
   lines: List<(Line, Ending)>,
 ) {
   text = lines.map(((line, ending)) => line.text + ending.text).join("")
@@ -161,7 +161,7 @@ table Part   | written: Str | outside: Str {
   open_ended | `{#b }`      | "f"
 }
 
-test "a code is refused just if it has a space and a # outside its fields" (parts: List<Part>) {
+test "a code stops the run just if it has a space and a # outside its fields" (parts: List<Part>) {
   written = parts.map(each => each.written).join("").trim() + "Z"
   has_comment = parts.map(each => each.outside).join("").trim().contains(" #")
   start = each("code 0 0 9 9", "back\ncode 0 0 9 9", "text 0 0 9 9 black left", "picture 0 0 9 9")
@@ -175,7 +175,7 @@ test "a code is refused just if it has a space and a # outside its fields" (part
 }
 
 test "a comment after a code is called one, whatever braces it has" {
-  expect refusal(`code 0 0 9 9 {name} # ` + each(`was {number}`, `a { opens a field`))
+  expect mistake_in(`code 0 0 9 9 {name} # ` + each(`was {number}`, `a { opens a field`))
     == "layout line 1: a comment needs a line of its own, or it would go into the code"
 }
 
@@ -192,8 +192,8 @@ test "require needs a column, without braces, and comes after card" {
     message: "layout line 2: expected require COLUMN",
   }
 
-  expect refusal(`require {name}`) == `layout line 1: the riders have no column named '{name}'`
-  expect refusal("require name\ncard 9 9") == "layout line 2: card has to be the first statement"
+  expect mistake_in(`require {name}`) == `layout line 1: the riders have no column named '{name}'`
+  expect mistake_in("require name\ncard 9 9") == "layout line 2: card has to be the first statement"
 }
 
 test "what comes after back is the back's, but a require is the whole card's" {
@@ -219,11 +219,11 @@ test "what comes after back is the back's, but a require is the whole card's" {
 }
 
 test "there's one back, which takes no word but tumble" {
-  expect refusal("{each("back", "back tumble")}\n\n{each("back", "back tumble")}")
+  expect mistake_in("{each("back", "back tumble")}\n\n{each("back", "back tumble")}")
     == "layout line 3: the card already has a back"
-  expect refusal("back {each("page", "Tumble", "tumble tumble", "# the stripe")}")
+  expect mistake_in("back {each("page", "Tumble", "tumble tumble", "# the stripe")}")
     == "layout line 1: expected back [tumble]"
-  expect refusal("back\ncard 9 9") == "layout line 2: card has to be the first statement"
+  expect mistake_in("back\ncard 9 9") == "layout line 2: card has to be the first statement"
 }
 
 test "each side gets its own warnings, and none about the other" {
@@ -256,8 +256,8 @@ test "a hole on either side comes out on the other, as the card is turned" {
 }
 
 test "a hole has to be on the card" {
-  expect refusal("hole 1 2 3") == "layout line 1: expected hole X Y WIDTH HEIGHT"
-  expect refusal("card 9 8\nback\nhole 1 0 9 8")
+  expect mistake_in("hole 1 2 3") == "layout line 1: expected hole X Y WIDTH HEIGHT"
+  expect mistake_in("card 9 8\nback\nhole 1 0 9 8")
     == "layout line 3: this runs off the card, which is 9 by 8 dots"
 }
 

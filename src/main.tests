@@ -10,7 +10,9 @@ import ./png/encode
 
 const two_boxes = "card 30 2\nkeep-clear 10 0 2 2\nbox 0 0 4 2 #ff0000\nbox 26 0 4 2 \{tint}\n"
 const header = "card,panels,color_start,color_length,ribbon_dots,ribbon_mm\n"
+const sides_header = "card,side,panels,color_start,color_length,ribbon_dots,ribbon_mm\n"
 
+// The machine starts with the files `layout`, `riders` and `one`, which has a single rider.
 fn with_tool(scene: fn()) {
   scenarios.run(
     main,
@@ -20,20 +22,77 @@ fn with_tool(scene: fn()) {
   )
 }
 
+// Writes the layout and the riders, and runs the command on them into the folder `out`.
+fn run_layout(layout_text: Str, riders: Str, options: Str = "") -> CommandResult {
+  write_file("layout", layout_text)
+  write_file("riders", riders)
+  run_command("layout riders -o out {options}")
+}
+
+fn totals(counts: Str, used: Str, saved: Str) -> Text {
+  "{counts}\nRibbon used: {used} mm, which is {saved} mm less than all full\n"
+}
+
+// What a run that can't start gives.
+fn stopped(message: Str) -> CommandResult {
+  CommandResult { exit_code: 2, stderr: "farecards: {message}\n" }
+}
+
+// Returns each file below a folder, by its path from there.
+fn files_in(folder: Str) -> Map<Text, List<u8>> {
+  var files = Map<Text, List<u8>>()
+  main_host().edit_disk((edit disk) => {
+    for path, contents in disk.files {
+      if path.strip_prefix("{folder}/") is some(name) { files[name] = contents }
+    }
+  })
+
+  files
+}
+
 fn has_card(name: Str) -> Bool {
   ["yellow", "magenta", "cyan", "black", "coat", "preview"].all(file => {
     read_file_bytes("out/{name}/{file}.png") is some(bytes) and bytes.size > 0
   })
 }
 
-fn refused(message: Str) -> CommandResult {
-  CommandResult { exit_code: 2, stderr: "farecards: {message}\n" }
+// Returns the cells of each row of out/ribbon.csv, after its header.
+fn report_rows() -> List<List<Text>> {
+  text = read_file("out/ribbon.csv") else panic("it's saved")
+  text.lines()[1..].map(line => line.split(',').map(cell => "{cell}"))
 }
+
+// Returns each line of standard error, without the program's name.
+fn messages(result: CommandResult) -> List<Text> {
+  result.stderr.lines().map(line => "{line.trim_prefix("farecards: ")}")
+}
+
+// Runs a layout on some riders. Returns the names of the cards that were made, and the messages
+// about those that weren't, once it has checked that the exit code and the folder agree with them.
+fn made_and_refused(layout_text: Str, riders: Str) -> (List<Text>, List<Text>) {
+  result = run_layout(layout_text, riders)
+  made: List<Text> = report_rows().map(row => row[0])
+  refusals = messages(result).filter(message => not message.starts_with("warning: "))
+  expect result.exit_code == if refusals.is_empty() { 0 } else { 1 }
+  expect made.all(name => has_card(name)) and files_in("out").size == 6 * made.size + 1
+  (made, refusals)
+}
+
+// The message about a refused rider, if the riders' file has one line for each.
+fn refusal(number: Int, reason: Str) -> Text {
+  "card 000{number} (riders line {number + 1}) wasn't made: {reason}"
+}
+
+fn black_dots(name: Str) -> List<Bool> {
+  file = read_file_bytes("out/{name}/black.png") else panic("the card was made")
+  decode.decode(file).pixels.map(pixel => pixel[0] == 0)
+}
+
+fn unseen(number: Int, line: Int) -> Text { refusal(number, "layout line {line} can't be seen") }
 
 test "each rider gets planes and a preview, and the ribbon is reported" with scenarios {
   with_tool(() => {
-    summary = "2 cards: 1 on short color panels, 1 on full ones\n"
-      + "Ribbon used: 21.6 mm, which is 3.8 mm less than all full\n"
+    summary = totals("2 cards: 1 on short color panels, 1 on full ones", "21.6", "3.8")
     expect run_command("layout riders --out out") == CommandResult { stdout: summary }
     expect read_file("out/ribbon.csv")
       == header + "0001,short,0,15,105,8.9\n0002,full,0,30,150,12.7\n"
@@ -50,8 +109,7 @@ test "the operator can say how long a short panel is" with scenarios {
 
 test "a refused rider takes no ribbon, and doesn't hold up the others" with scenarios {
   with_tool(() => {
-    write_file("riders", "tint\n\nteal\nblack\n")
-    result = run_command("layout riders -o out")
+    result = run_layout(two_boxes, "tint\n\nteal\nblack\n")
     expect result.exit_code == 1
     expect result.stderr
       == "farecards: card 0001 (riders line 3) wasn't made: "
@@ -64,13 +122,13 @@ test "a refused rider takes no ribbon, and doesn't hold up the others" with scen
 test "bad input stops the run before anything is written" with scenarios {
   with_tool(() => {
     write_file("ragged", "tint\nblack,white\n")
-    expect run_command("nope riders -o out") == refused("nope: no such file or folder")
+    expect run_command("nope riders -o out") == stopped("nope: no such file or folder")
     expect run_command("one one -o out")
-      == refused("layout line 1: there's no statement named 'tint'")
+      == stopped("layout line 1: there's no statement named 'tint'")
     expect run_command("layout ragged -o out")
-      == refused("riders line 2: a row has a different number of cells than the header")
+      == stopped("riders line 2: a row has a different number of cells than the header")
     expect run_command("layout one -o out --short-panel 31")
-      == refused("a short panel can't be longer than the card's 30 dots")
+      == stopped("a short panel can't be longer than the card's 30 dots")
     expect read_file("out/ribbon.csv") is none
   })
 }
@@ -78,7 +136,7 @@ test "bad input stops the run before anything is written" with scenarios {
 test "a folder that's in use is left alone" with scenarios {
   with_tool(() => {
     expect run_command("layout one -o out").exit_code == 0
-    expect run_command("layout riders -o out") == refused("out: the folder isn't empty")
+    expect run_command("layout riders -o out") == stopped("out: the folder isn't empty")
     expect read_file("out/ribbon.csv") == header + "0001,short,0,15,105,8.9\n"
   })
 }
@@ -99,18 +157,6 @@ test "whatever fails, a folder that has a report has its cards" with scenarios {
   })
 }
 
-// Returns each file below a folder, by its path from there.
-fn files_in(folder: Str) -> Map<Text, List<u8>> {
-  var files = Map<Text, List<u8>>()
-  main_host().edit_disk((edit disk) => {
-    for path, contents in disk.files {
-      if path.strip_prefix("{folder}/") is some(name) { files[name] = contents }
-    }
-  })
-
-  files
-}
-
 test "whatever fails, a folder that has a report is the same as after a quiet run" with scenarios {
   with_tool(() => {
     write_file("riders", "tint\nblack\nteal\n#00ff00\n")
@@ -125,7 +171,7 @@ test "a file that's already in the folder is kept, and gets no cards beside it" 
   with_tool(() => {
     name = each("ribbon.csv", "0001/black.png", "0007/cyan.png", ".hidden", "notes.txt")
     write_file("out/{name}", "mine")
-    expect run_command("layout one -o out") == refused("out: the folder isn't empty")
+    expect run_command("layout one -o out") == stopped("out: the folder isn't empty")
     expect files_in("out").keys() == [name] and read_file("out/{name}") == "mine"
   })
 }
@@ -217,20 +263,19 @@ test "a rider's photo comes from the pictures folder, and nowhere else" with sce
     photo = encode.encode(1, 1, :rgb, (_, edit pixels) => pixels.fill(99))
     write_file("art/ann.png", photo)
     write_file("secret.png", photo)
-    write_file("layout", "card 30 2\npicture 28 0 2 2 \{photo}")
-    write_file("riders", "photo,id\nann.png,1\n../secret.png,2\nbob.png,3\n\"\",4\n")
-    result = run_command("layout riders -o out --pictures art")
+    riders = "photo,id\nann.png,1\n../secret.png,2\nbob.png,3\n\"\",4\n"
+    result = run_layout("card 30 2\npicture 28 0 2 2 \{photo}", riders, "--pictures art")
     expect result.exit_code == 1
-    expect result.stderr.lines().map(line => line.cut_text("layout line 2: ").1 else line) == [
-      "the picture '../secret.png' isn't inside the pictures folder",
-      "art/bob.png: no such file or folder",
-      "the picture's name is empty",
+    expect messages(result) == [
+      refusal(2, "layout line 2: the picture '../secret.png' isn't inside the pictures folder"),
+      refusal(3, "layout line 2: art/bob.png: no such file or folder"),
+      refusal(4, "layout line 2: the picture's name is empty"),
     ]
     expect read_file("out/ribbon.csv") == header + "0001,short,15,15,105,8.9\n"
 
     write_file("layout", "picture 0 0 2 2 ann.png")
     expect run_command("layout riders -o other")
-      == refused("layout line 1: a picture needs --pictures FOLDER")
+      == stopped("layout line 1: a picture needs --pictures FOLDER")
   })
 }
 
@@ -292,33 +337,23 @@ test "each rider gets the files, or the reason, that writing their pictures out 
       write_file("layout", art_layout(one.name, other.name))
       alone = run_command("layout riders -p art -o alone{at}")
       expect files_in("out/000{at + 1}") == files_in("alone{at}/0001")
-      start = "farecards: card 000{at + 1} (riders line {at + 2}) wasn't made: "
-      reasons.add(alone.stderr.replace("farecards: ", start))
+      reasons.add(alone.stderr.replace("farecards: ", "farecards: {refusal(at + 1, "")}"))
     }
 
     expect result.stderr == reasons
   })
 }
 
-fn black_dots(card: Str) -> List<Bool> {
-  file = read_file_bytes("out/{card}/black.png") else panic("the card was made")
-  decode.decode(file).pixels.map(pixel => pixel[0] == 0)
-}
-
 test "a name and a code get from the riders' file to the black plane unchanged" with scenarios {
   with_tool(() => {
     (name, number) = (`Zoë "Z"  Åström-{name}, Jr.`, ` 00123456789, {{a}  "b" `)
-    write_file(
-      "layout",
-      `card 900 22`
-        + "\n"
-        + `text 0 0 900 20 black right No  {name}`
-        + "\n"
-        + `code 0 20 900 2 A  {number}Z`,
-    )
+    text = """
+      card 900 22
+      text 0 0 900 20 black right No  \{name}
+      code 0 20 900 2 A  \{number}Z
+      """
     cells = ["other", name, number].map(cell => `"` + cell.replace(`"`, `""`) + `"`)
-    write_file("riders", "name2,name,number\n{cells.join(",")}\n")
-    expect run_command("layout riders -o out").exit_code == 0
+    expect run_layout(text, "name2,name,number\n{cells.join(",")}\n").exit_code == 0
 
     wanted = lettering.cover("No  {name}", 900, 20, :right) + barcode.cover("A  {number}Z", 900, 2)
     expect black_dots("0001") == wanted.map(amount => amount >= 128)
@@ -327,16 +362,16 @@ test "a name and a code get from the riders' file to the black plane unchanged" 
 
 test "a name or a code that won't fit costs the rider's card, and not its end" with scenarios {
   with_tool(() => {
-    write_file("layout", "card 132 21\ntext 0 0 132 20 black left \{name}\ncode 0 20 132 1 \{id}")
-    write_file("riders", "name,id\nWolfeschlegelsteinhausen,A\nAl,AB\nAl,é\nAl,A\n")
-    result = run_command("layout riders -o out")
+    text = "card 132 21\ntext 0 0 132 20 black left \{name}\ncode 0 20 132 1 \{id}"
+    long = "Wolfeschlegelsteinhausen"
+    result = run_layout(text, "name,id\n{long},A\nAl,AB\nAl,é\nAl,A\n")
     expect result.exit_code == 1
     expect result.stdout
       == totals("1 card: 1 on short color panels, 0 on full ones", "39.1", "16.8")
-    expect result.stderr.lines().map(line => line.cut_text("wasn't made: ").1 else line) == [
-      "layout line 2: 'Wolfeschlegelsteinhausen' would be too small to read in 132 by 20 dots",
-      "layout line 3: the code 'AB' needs a box 154 dots wide",
-      "layout line 3: a code has to be printable ASCII, but found 'é'",
+    expect messages(result) == [
+      refusal(1, "layout line 2: '{long}' would be too small to read in 132 by 20 dots"),
+      refusal(2, "layout line 3: the code 'AB' needs a box 154 dots wide"),
+      refusal(3, "layout line 3: a code has to be printable ASCII, but found 'é'"),
     ]
     expect has_card("0004") and files_in("out").size == 7
   })
@@ -345,7 +380,7 @@ test "a name or a code that won't fit costs the rider's card, and not its end" w
 test "a comment after a code stops the run" with scenarios {
   with_tool(() => {
     expect run_layout("code 24 478 572 84 \{number} # pass number\n", "number\n402718550193\n")
-      == refused("layout line 1: a comment needs a line of its own, or it would go into the code")
+      == stopped("layout line 1: a comment needs a line of its own, or it would go into the code")
     expect files_in("out").is_empty()
   })
 }
@@ -364,25 +399,12 @@ test "a # may start a code, and be in a cell, a column's name or lettering" with
 
 test "a warning doesn't stop a card" with scenarios {
   with_tool(() => {
-    write_file("layout", "card 20 20\nkeep-clear 0 0 5 5\ntext 0 0 20 20 black left A")
-    result = run_command("layout one -o out")
+    text = "card 20 20\nkeep-clear 0 0 5 5\ntext 0 0 20 20 black left A"
+    result = run_layout(text, "tint\nwhite\n")
     expect result.exit_code == 0 and has_card("0001")
     expect result.stderr
       == "farecards: warning: layout line 3 runs into a keep-clear area, which stays empty\n"
   })
-}
-
-// Runs a layout on some riders. Returns the names of the cards that were made, and the messages
-// about those that weren't, once it has checked that the exit code and the folder agree with them.
-fn made_and_refused(layout_text: Str, riders: Str) -> (List<Text>, List<Text>) {
-  result = run_layout(layout_text, riders)
-  report_text = read_file("out/ribbon.csv") else panic("it's saved")
-  made: List<Text> = report_text.lines()[1..].map(line => "{line.cut(',').0}")
-  messages: List<Text> = result.stderr.lines().map(line => "{line.trim_prefix("farecards: ")}")
-  refusals = messages.filter(message => not message.starts_with("warning: "))
-  expect result.exit_code == if refusals.is_empty() { 0 } else { 1 }
-  expect made.all(name => has_card(name)) and files_in("out").size == 6 * made.size + 1
-  (made, refusals)
 }
 
 test "a code that a keep-clear area cuts is refused, even if that's every card" with scenarios {
@@ -390,8 +412,7 @@ test "a code that a keep-clear area cuts is refused, even if that's every card" 
     text = "code 0 100 600 60 {each(`{number}`, "402718550193")}\nkeep-clear 300 100 20 60\n"
     (made, refusals) = made_and_refused(text, "name,number\nAl,402718550193\n")
     expect made.is_empty()
-    expect refusals
-      == ["card 0001 (riders line 2) wasn't made: layout line 2 hides part of layout line 1"]
+    expect refusals == [refusal(1, "layout line 2 hides part of layout line 1")]
   })
 }
 
@@ -400,8 +421,7 @@ test "only the rider whose name runs under a box is refused" with scenarios {
     text = "text 0 0 600 60 black left \{name}\nbox 300 0 100 60 #ff0000\n"
     (made, refusals) = made_and_refused(text, "name\nAl\nMaximiliana Featherstonehaugh\nBo\n")
     expect made == ["0001", "0003"]
-    expect refusals
-      == ["card 0002 (riders line 3) wasn't made: layout line 2 hides part of layout line 1"]
+    expect refusals == [refusal(2, "layout line 2 hides part of layout line 1")]
   })
 }
 
@@ -410,8 +430,7 @@ test "a name in color that runs into a keep-clear area is refused" with scenario
     text = "keep-clear 300 0 100 60\ntext 0 0 600 60 #0b5d8c left \{name}\n"
     (made, refusals) = made_and_refused(text, "name\nMaximiliana Featherstonehaugh\nAl\n")
     expect made == ["0002"]
-    expect refusals
-      == ["card 0001 (riders line 2) wasn't made: layout line 1 hides part of layout line 2"]
+    expect refusals == [refusal(1, "layout line 1 hides part of layout line 2")]
   })
 }
 
@@ -421,8 +440,7 @@ test "a name is refused only if later lettering really runs over it" with scenar
     long = "Maximiliana Featherstonehaugh"
     (made, refusals) = made_and_refused(text, "name,fare\nAl,ADULT\n{long},\n{long},ADULT\n")
     expect made == ["0001", "0002"]
-    expect refusals
-      == ["card 0003 (riders line 4) wasn't made: layout line 2 hides part of layout line 1"]
+    expect refusals == [refusal(3, "layout line 2 hides part of layout line 1")]
   })
 }
 
@@ -439,10 +457,6 @@ test "hidden fixed lettering, a shadow and boxes that only overlap refuse nobody
     (made, refusals) = made_and_refused(text, "name,number\nAl,402718550193\n")
     expect made == ["0001"] and refusals.is_empty()
   })
-}
-
-fn unseen(card: Int, line: Int) -> Text {
-  "card 000{card} (riders line {card + 1}) wasn't made: layout line {line} can't be seen"
 }
 
 test "a white name on a white ground is refused, but a faint one or none isn't" with scenarios {
@@ -501,7 +515,7 @@ test "a name that a white box covers is said to be hidden" with scenarios {
   with_tool(() => {
     text = "text 20 20 600 60 black left \{name}\nbox 0 0 700 100 white\n"
     expect made_and_refused(text, "name\nAl\n").1
-      == ["card 0001 (riders line 2) wasn't made: layout line 2 hides part of layout line 1"]
+      == [refusal(1, "layout line 2 hides part of layout line 1")]
   })
 }
 
@@ -510,7 +524,7 @@ test "a row of blank cells gets no card" with scenarios {
     (made, refusals) =
       made_and_refused("text 0 0 600 60 black left \{name}\n", "name,number\nAl,1\n,2\n, \n")
     expect made == ["0001", "0002"]
-    expect refusals == ["card 0003 (riders line 4) wasn't made: the row is blank"]
+    expect refusals == [refusal(3, "the row is blank")]
   })
 }
 
@@ -539,21 +553,21 @@ test "a row gets a card just if it has something, and all that's required" (
   required: Headings,
 ) with scenarios {
   with_tool(() => {
-    var cards = List<Text>(), messages = List<Text>()
+    var cards = List<Text>(), refusals = List<Text>()
     for at, cells in sheet {
-      start = "card 000{at + 1} (riders line {at + 2}) wasn't made"
       if required.find_where(column => cells[column].is_blank) is some(first) {
         name = headings[required[first]]
-        messages.push("{start}: layout line {first + 2}: '{name}' is required, but is blank")
+        reason = "layout line {first + 2}: '{name}' is required, but is blank"
+        refusals.push(refusal(at + 1, reason))
       } else if cells.all(cell => cell.is_blank) {
-        messages.push("{start}: the row is blank")
+        refusals.push(refusal(at + 1, "the row is blank"))
       } else {
         cards.push("000{at + 1}")
       }
     }
 
     text = "card 2 1\n" + required.map(column => "require {headings[column]}\n").join("")
-    expect made_and_refused(text, sheet_text(sheet)) == (cards, messages)
+    expect made_and_refused(text, sheet_text(sheet)) == (cards, refusals)
   })
 }
 
@@ -562,34 +576,17 @@ test "a required column needn't be printed, and other cells may be blank" with s
     text = "card 1012 638\nrequire Pass holder\ntext 0 0 600 60 black left \{badge}\n"
     (made, refusals) = made_and_refused(text, "Pass holder,badge\nAl,\n  ,NIGHT\n")
     expect made == ["0001"]
-    expect refusals == [
-      "card 0002 (riders line 3) wasn't made: "
-        + "layout line 2: 'Pass holder' is required, but is blank",
-    ]
+    expect refusals == [refusal(2, "layout line 2: 'Pass holder' is required, but is blank")]
   })
 }
 
 test "requiring a column that isn't there stops the run" with scenarios {
   with_tool(() => {
-    write_file("layout", "text 0 0 600 60 black left \{name}\nrequire surname\n")
-    write_file("riders", "name\nAl\n")
-    expect run_command("layout riders -o out")
-      == refused("layout line 2: the riders have no column named 'surname'")
+    expect run_layout("text 0 0 600 60 black left \{name}\nrequire surname\n", "name\nAl\n")
+      == stopped("layout line 2: the riders have no column named 'surname'")
     expect files_in("out").is_empty()
   })
 }
-
-fn run_layout(layout_text: Str, riders: Str, options: Str = "") -> CommandResult {
-  write_file("layout", layout_text)
-  write_file("riders", riders)
-  run_command("layout riders -o out {options}")
-}
-
-fn totals(counts: Str, used: Str, saved: Str) -> Text {
-  "{counts}\nRibbon used: {used} mm, which is {saved} mm less than all full\n"
-}
-
-const sides_header = "card,side,panels,color_start,color_length,ribbon_dots,ribbon_mm\n"
 
 test "a black back takes no color panels, and has its own folder" with scenarios {
   with_tool(() => {
@@ -722,9 +719,9 @@ test "without a back, a hole is just a keep-clear area" with scenarios {
 test "a second back, or a back that can't be drawn for anyone, stops the run" with scenarios {
   with_tool(() => {
     expect run_layout("text 0 0 600 60 black left \{name}\nback\nback tumble\n", "name\nAl\n")
-      == refused("layout line 3: the card already has a back")
+      == stopped("layout line 3: the card already has a back")
     expect run_layout("back\nbox 0 0 9 9 teal\n", "name\nAl\n")
-      == refused("layout line 2: expected black, white or #rrggbb, but found 'teal'")
+      == stopped("layout line 2: expected black, white or #rrggbb, but found 'teal'")
     expect files_in("out").is_empty()
   })
 }
@@ -824,7 +821,7 @@ test "a margin that's too wide, or isn't a whole number, stops the run" with sce
   with_tool(() => {
     text = "card 100 40\nbox 0 0 100 40 #ff0000\n"
     expect run_layout(text, "name\nAl\n", "--margin 20")
-      == refused("a margin of 20 leaves nothing of the card, which is 100 by 40 dots")
+      == stopped("a margin of 20 leaves nothing of the card, which is 100 by 40 dots")
     for value in ["2.5", "-1", "six", "319", "4097", "99999999999999999999", ""] {
       result = run_layout("box 0 0 1012 40 #ff0000\n", "name\nAl\n", "--margin {value}")
       expect result.exit_code == 2 and result.stdout.is_empty()
@@ -878,7 +875,7 @@ test "files may have CR LF, a byte-order mark, empty lines and quoted cells" wit
 test "a bad row stops the run, even after a good one" with scenarios {
   with_tool(() => {
     expect run_layout("text 20 20 600 60 black left \{name}\n", "name,number\nAl,1\nBo,2,3\n")
-      == refused("riders line 3: a row has a different number of cells than the header")
+      == stopped("riders line 3: a row has a different number of cells than the header")
     expect files_in("out").is_empty()
   })
 }
@@ -886,7 +883,7 @@ test "a bad row stops the run, even after a good one" with scenarios {
 test "a short panel that's longer than the default card stops the run" with scenarios {
   with_tool(() => {
     expect run_layout("text 20 20 600 60 black left \{name}\n", "name\nAl\n", "--short-panel 1013")
-      == refused("a short panel can't be longer than the card's 1012 dots")
+      == stopped("a short panel can't be longer than the card's 1012 dots")
     expect files_in("out").is_empty()
   })
 }
@@ -898,10 +895,10 @@ test "each rider who shares a picture that can't be drawn gets the reason" with 
     result = run_layout("picture 0 0 100 100 \{photo}\n", riders, "--pictures art")
     expect result.exit_code == 1
     expect result.stdout == totals("0 cards: 0 on short color panels, 0 on full ones", "0.0", "0.0")
-    expect result.stderr.lines().map(line => line.trim_prefix("farecards: ")) == [
-      "card 0001 (riders line 2) wasn't made: layout line 1: the picture 'notes.png' isn't a PNG file",
-      "card 0002 (riders line 3) wasn't made: layout line 1: the picture '../riders' isn't inside the pictures folder",
-      "card 0003 (riders line 4) wasn't made: layout line 1: the picture 'notes.png' isn't a PNG file",
+    expect messages(result) == [
+      refusal(1, "layout line 1: the picture 'notes.png' isn't a PNG file"),
+      refusal(2, "layout line 1: the picture '../riders' isn't inside the pictures folder"),
+      refusal(3, "layout line 1: the picture 'notes.png' isn't a PNG file"),
     ]
   })
 }
@@ -1027,11 +1024,10 @@ fn check_side(name: Str, wanted: [Inks], short_length: Int?, row: [Str]) -> Int 
 
 // A rider whose tint is none has a color that doesn't exist.
 fn run_model(text: Str, riders: Tints, short_panel: PanelLength?, margin: Margin) -> CommandResult {
-  write_file("layout", "card 12 3\n{text}")
-  write_file("riders", "tint\n" + riders.map(tint => "{tint?.spelling else "teal"}\n").join(""))
+  rows = riders.map(tint => "{tint?.spelling else "teal"}\n").join("")
   option = if short_panel is some(length) { " --short-panel {length}" } else { "" }
   margin_option = if margin > 0 { " --margin {margin}" } else { "" }
-  run_command("layout riders -o out{option}{margin_option}")
+  run_layout("card 12 3\n{text}", "tint\n{rows}", option + margin_option)
 }
 
 fn in_mm(dots: Int) -> Text { ((F64(dots) * 254.0 / 300.0).round() / 10.0).to_fixed(1) }
