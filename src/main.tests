@@ -4,6 +4,7 @@ import sim
 import server/scenarios { CommandResult, check_concurrent, read_file, read_file_bytes, run_command }
 import server/scenarios { main_host, write_file }
 import ./barcode
+import ./geometry { Turn }
 import ./lettering
 import ./png/decode
 import ./png/encode
@@ -145,25 +146,44 @@ test "two runs at once don't mix their cards" with scenarios {
   with_tool(() => check_concurrent("layout one -o out --short-panel 4", "layout riders -o out"))
 }
 
+const tinted_back = "card 4 1\nback\nbox 0 0 4 1 \{tint}\n"
+
+// Runs a batch quietly, and then among faults and before a power cut. If the second run says that
+// it finished, or leaves a report, then its folder has to be the same as the first's.
+fn check_whatever_fails(layout_text: Str, riders: Str, exit_code: Int, ribbon: Str) {
+  expect run_layout(layout_text, riders).exit_code == exit_code
+  expect read_file("out/ribbon.csv") == ribbon
+  quiet = files_in("out")
+
+  var is_finished = false
+  simulate(() => {
+    is_finished = run_command("layout riders -o faulty").exit_code == exit_code
+  })
+
+  scenarios.power_loss()
+  if is_finished or read_file("faulty/ribbon.csv") is not none {
+    expect files_in("faulty") == quiet
+  }
+}
+
 test "whatever fails, a folder that has a report has its cards" with scenarios {
   with_tool(() => {
-    var exit_code = -1
-    simulate(() => { exit_code = run_command("layout one -o out").exit_code })
-    scenarios.power_loss()
-    ribbon = read_file("out/ribbon.csv")
-    if exit_code == 0 or ribbon is not none {
-      expect ribbon == header + "0001,short,0,15,105,8.9\n" and has_card("0001")
-    }
+    check_whatever_fails(two_boxes, "tint\nwhite\n", 0, header + "0001,short,0,15,105,8.9\n")
+    expect has_card("0001")
   })
 }
 
-test "whatever fails, a folder that has a report is the same as after a quiet run" with scenarios {
+test "whatever fails, a folder that has a report has nothing of a refused rider" with scenarios {
   with_tool(() => {
-    write_file("riders", "tint\nblack\nteal\n#00ff00\n")
-    expect run_command("layout riders -o quiet").exit_code == 1
-    simulate(() => { _ = run_command("layout riders -o out") })
-    scenarios.power_loss()
-    if read_file("out/ribbon.csv") is not none { expect files_in("out") == files_in("quiet") }
+    rows = "0001,short,0,15,105,8.9\n0003,full,0,30,150,12.7\n"
+    check_whatever_fails(two_boxes, "tint\nblack\nteal\n#00ff00\n", 1, header + rows)
+  })
+}
+
+test "whatever fails, a folder that has a report has both sides of its cards" with scenarios {
+  with_tool(() => {
+    rows = "0002,front,none,0,0,8,0.7\n0002,back,full,0,4,20,1.7\n"
+    check_whatever_fails(tinted_back, "tint\nteal\n#00ff00\n", 1, sides_header + rows)
   })
 }
 
@@ -206,7 +226,7 @@ fn meddle(meddling: Meddling) {
 test "whenever its folder is taken away, a run finishes there or writes no report" with scenarios {
   set_time_limit(120s)
   with_tool(() => {
-    write_file("layout", "card 4 1\nback\nbox 0 0 4 1 \{tint}\n")
+    write_file("layout", tinted_back)
     write_file("riders", "tint\nblack\n")
     write_file("others", "tint\n#00ff00\nwhite\n")
     expect run_command("layout riders -o quiet").exit_code == 0
@@ -726,17 +746,6 @@ test "a second back, or a back that can't be drawn for anyone, stops the run" wi
   })
 }
 
-test "whatever fails, a folder that has a report has both sides of its cards" with scenarios {
-  with_tool(() => {
-    write_file("layout", "card 4 1\nback\nbox 0 0 4 1 \{tint}\n")
-    write_file("riders", "tint\nteal\n#00ff00\n")
-    expect run_command("layout riders -o quiet").exit_code == 1
-    simulate(() => { _ = run_command("layout riders -o out") })
-    scenarios.power_loss()
-    if read_file("out/ribbon.csv") is not none { expect files_in("out") == files_in("quiet") }
-  })
-}
-
 test "a margin can bring a band of color within a short panel" with scenarios {
   with_tool(() => {
     text = """
@@ -980,7 +989,7 @@ const plane_names: [Str; 5] = ["yellow", "magenta", "cyan", "black", "coat"]
 
 // Checks a side's files against the model and its row of the report. Returns the planes' length.
 // `short_length` is none if the side should take no color panels.
-fn check_side(name: Str, wanted: [Inks], short_length: Int?, row: [Str]) -> Int {
+fn check_side(name: Str, wanted: [Inks], short_length: Int?, row: [Text]) -> Int {
   [kind, start_text, length_text, _, _] = row.last_items(5) else panic("a row has these cells")
   start = start_text.to_int() else panic("it's a number")
   var total = 0, colored = List<Int>()
@@ -1022,46 +1031,7 @@ fn check_side(name: Str, wanted: [Inks], short_length: Int?, row: [Str]) -> Int 
   total
 }
 
-// A rider whose tint is none has a color that doesn't exist.
-fn run_model(text: Str, riders: Tints, short_panel: PanelLength?, margin: Margin) -> CommandResult {
-  rows = riders.map(tint => "{tint?.spelling else "teal"}\n").join("")
-  option = if short_panel is some(length) { " --short-panel {length}" } else { "" }
-  margin_option = if margin > 0 { " --margin {margin}" } else { "" }
-  run_layout("card 12 3\n{text}", "tint\n{rows}", option + margin_option)
-}
-
 fn in_mm(dots: Int) -> Text { ((F64(dots) * 254.0 / 300.0).round() / 10.0).to_fixed(1) }
-
-test "the saved planes and the report agree with a plain model" (
-  script: Script,
-  riders: Tints,
-  short_panel: PanelLength?,
-  margin: Margin,
-) with scenarios {
-  with_tool(() => {
-    result = run_model(statements(script), riders, short_panel, margin)
-    report_text = read_file("out/ribbon.csv") else panic("it's saved")
-    rows = report_text.lines()[1..].map(line => line.split(',').list())
-    var made = 0, total = 0
-    for at, tint in riders {
-      if tint is none and script.any(((_, paint)) => paint is :personal) { continue }
-      wanted = model_side(script, [], false, tint else :white, margin)
-      ribbon = check_side(rows[made][0], wanted, short_panel else 6, rows[made])
-      expect rows[made].size == 6
-        and rows[made][0] == "000{at + 1}"
-        and rows[made][4].to_int() == ribbon
-      made += 1
-      total += ribbon
-    }
-
-    short = rows.count(row => row[1] == "short")
-    expect rows.size == made and files_in("out").size == 6 * made + 1
-    expect result.stdout.starts_with("{made} card")
-    expect result.stdout.contains(": {short} on short color panels, {made - short} on full ones\n")
-    expect result.stdout.contains("used: {in_mm(total)} mm")
-    expect result.exit_code == if made == riders.size { 0 } else { 1 }
-  })
-}
 
 // Returns the sides that the model prints, and whether each takes color panels.
 fn model_card(
@@ -1083,51 +1053,85 @@ fn model_card(
   printed
 }
 
-test "both sides' planes and the report agree with a plain model" (
+// Runs the command, and checks all that it saves and prints. `turn` is none if the layout has no
+// back, and a rider whose tint is none has a color that doesn't exist.
+fn check_against_model(
   front: Script,
+  turn: Turn?,
   back: Script,
-  tumbles: Bool,
+  riders: Tints,
+  short_panel: PanelLength?,
+  margin: Margin,
+) {
+  back_line = match turn {
+    some(:page) => "back\n"
+    some(:tumble) => "back tumble\n"
+    none => ""
+  }
+
+  result = run_layout(
+    "card 12 3\n{statements(front)}{back_line}{statements(back)}",
+    "tint\n" + riders.map(tint => "{tint?.spelling else "teal"}\n").join(""),
+    model_options(short_panel, margin),
+  )
+
+  rows = report_rows()
+  var made = 0, printed = 0, files = 1, total = 0
+  for at, tint in riders {
+    if tint is none and (front + back).any(((_, paint)) => paint is :personal) { continue }
+    made += 1
+    name = "000{at + 1}"
+    printed_sides = model_card(front, back, turn == :tumble, tint else :white, margin)
+    for (side, wanted, takes_color) in printed_sides {
+      row = rows[printed]
+      folder = if side == "back" { "{name}/back" } else { name }
+      short_length: Int? = if takes_color { short_panel else 6 } else { none }
+      ribbon = check_side(folder, wanted, short_length, row)
+      first_cells: List<Text> = if turn is none { [name] } else { [name, side] }
+      expect row.size == first_cells.size + 5 and row[..first_cells.size] == first_cells
+      expect row.last_items(2) == ["{ribbon}", in_mm(ribbon)]
+      printed += 1
+      files += if takes_color { 6 } else { 3 }
+      total += ribbon
+    }
+  }
+
+  counts = model_counts(made, rows, has_back: turn is not none)
+  expect rows.size == printed and files_in("out").size == files
+  expect result.stdout == totals(counts, in_mm(total), in_mm(5 * 12 * printed - total))
+  expect messages(result).size == riders.size - made
+  expect result.exit_code == if made == riders.size { 0 } else { 1 }
+}
+
+fn model_options(short_panel: PanelLength?, margin: Margin) -> Text {
+  panel_option = if short_panel is some(length) { " --short-panel {length}" } else { "" }
+  if margin > 0 { "{panel_option} --margin {margin}" } else { panel_option }
+}
+
+// The first line of the summary.
+fn model_counts(made: Int, rows: [List<Text>], has_back: Bool) -> Text {
+  on = ["short", "full", "none"].map(kind => rows.count(row => row[row.size - 5] == kind))
+  in_color = "{on[0]} on short color panels, {on[1]} on full ones"
+  if not has_back { return "{made.with_noun("card")}: {in_color}" }
+  "{made.with_noun("card")}, {rows.size.with_noun("side")}: {in_color}, {on[2]} on none"
+}
+
+test "the saved planes and the report agree with a plain model" (
+  script: Script,
   riders: Tints,
   short_panel: PanelLength?,
   margin: Margin,
 ) with scenarios {
-  with_tool(() => {
-    turn = if tumbles { "back tumble" } else { "back" }
-    result = run_model("{statements(front)}{turn}\n{statements(back)}", riders, short_panel, margin)
-    report_text = read_file("out/ribbon.csv") else panic("it's saved")
-    rows = report_text.lines()[1..].map(line => line.split(',').list())
-    var made = 0, printed = 0, files = 1, total = 0
-    for at, tint in riders {
-      if tint is none and (front + back).any(((_, paint)) => paint is :personal) { continue }
-      made += 1
-      for (side, wanted, takes_color) in model_card(
-        front,
-        back,
-        tumbles,
-        tint else :white,
-        margin,
-      ) {
-        name = "000{at + 1}"
-        folder = if side == "back" { "{name}/back" } else { name }
-        short_length: Int? = if takes_color { short_panel else 6 } else { none }
-        ribbon = check_side(folder, wanted, short_length, rows[printed])
-        expect rows[printed] is [card, side_name, _, _, _, dots, mm]
-          and card == name
-          and side_name == side
-          and dots == "{ribbon}"
-          and mm == in_mm(ribbon)
-        printed += 1
-        files += if takes_color { 6 } else { 3 }
-        total += ribbon
-      }
-    }
+  with_tool(() => check_against_model(script, none, [], riders, short_panel, margin))
+}
 
-    on = ["short", "full", "none"].map(kind => rows.count(row => row[2] == kind))
-    counts = "{made.with_noun("card")}, {printed.with_noun("side")}: "
-      + "{on[0]} on short color panels, {on[1]} on full ones, {on[2]} on none"
-    expect rows.size == printed and files_in("out").size == files
-    expect result.stdout == totals(counts, in_mm(total), in_mm(5 * 12 * printed - total))
-    expect result.stderr.lines().size == riders.size - made
-    expect result.exit_code == if made == riders.size { 0 } else { 1 }
-  })
+test "both sides' planes and the report agree with a plain model" (
+  front: Script,
+  turn: Turn,
+  back: Script,
+  riders: Tints,
+  short_panel: PanelLength?,
+  margin: Margin,
+) with scenarios {
+  with_tool(() => check_against_model(front, turn, back, riders, short_panel, margin))
 }
