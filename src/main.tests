@@ -1,20 +1,19 @@
-// These tests run the real main on a simulated machine.
-import file_details
-import sim
-import server/scenarios { CommandResult, check_concurrent, read_file, read_file_bytes, run_command }
-import server/scenarios { main_host, write_file }
+// These tests run the real main on a simulated machine. This file has the shared helpers, and tries
+// a run as a whole. Each rule's tests are in a file of their own, in command/.
+import server/scenarios { CommandResult, main_host, read_file, read_file_bytes, run_command }
+import server/scenarios { write_file }
 import ./barcode
 import ./geometry { Turn }
 import ./lettering
 import ./png/decode
 import ./png/encode
 
-const two_boxes = "card 30 2\nkeep-clear 10 0 2 2\nbox 0 0 4 2 #ff0000\nbox 26 0 4 2 \{tint}\n"
-const header = "card,panels,color_start,color_length,ribbon_dots,ribbon_mm\n"
-const sides_header = "card,side,panels,color_start,color_length,ribbon_dots,ribbon_mm\n"
+pub const two_boxes = "card 30 2\nkeep-clear 10 0 2 2\nbox 0 0 4 2 #ff0000\nbox 26 0 4 2 \{tint}\n"
+pub const header = "card,panels,color_start,color_length,ribbon_dots,ribbon_mm\n"
+pub const sides_header = "card,side,panels,color_start,color_length,ribbon_dots,ribbon_mm\n"
 
 // The machine starts with the files `layout`, `riders` and `one`, which has a single rider.
-fn with_tool(scene: fn()) {
+pub fn with_tool(scene: fn()) {
   scenarios.run(
     main,
     autostart: false,
@@ -24,23 +23,23 @@ fn with_tool(scene: fn()) {
 }
 
 // Writes the layout and the riders, and runs the command on them into the folder `out`.
-fn run_layout(layout_text: Str, riders: Str, options: Str = "") -> CommandResult {
+pub fn run_layout(layout_text: Str, riders: Str, options: Str = "") -> CommandResult {
   write_file("layout", layout_text)
   write_file("riders", riders)
   run_command("layout riders -o out {options}")
 }
 
-fn totals(counts: Str, used: Str, saved: Str) -> Text {
+pub fn totals(counts: Str, used: Str, saved: Str) -> Text {
   "{counts}\nRibbon used: {used} mm, which is {saved} mm less than all full\n"
 }
 
 // What a run that can't start gives.
-fn stopped(message: Str) -> CommandResult {
+pub fn stopped(message: Str) -> CommandResult {
   CommandResult { exit_code: 2, stderr: "farecards: {message}\n" }
 }
 
 // Returns each file below a folder, by its path from there.
-fn files_in(folder: Str) -> Map<Text, List<u8>> {
+pub fn files_in(folder: Str) -> Map<Text, List<u8>> {
   var files = Map<Text, List<u8>>()
   main_host().edit_disk((edit disk) => {
     for path, contents in disk.files {
@@ -51,26 +50,26 @@ fn files_in(folder: Str) -> Map<Text, List<u8>> {
   files
 }
 
-fn has_card(name: Str) -> Bool {
+pub fn has_card(name: Str) -> Bool {
   ["yellow", "magenta", "cyan", "black", "coat", "preview"].all(file => {
     read_file_bytes("out/{name}/{file}.png") is some(bytes) and bytes.size > 0
   })
 }
 
 // Returns the cells of each row of out/ribbon.csv, after its header.
-fn report_rows() -> List<List<Text>> {
+pub fn report_rows() -> List<List<Text>> {
   text = read_file("out/ribbon.csv") else panic("it's saved")
   text.lines()[1..].map(line => line.split(',').map(cell => "{cell}"))
 }
 
 // Returns each line of standard error, without the program's name.
-fn messages(result: CommandResult) -> List<Text> {
+pub fn messages(result: CommandResult) -> List<Text> {
   result.stderr.lines().map(line => "{line.trim_prefix("farecards: ")}")
 }
 
 // Runs a layout on some riders. Returns the names of the cards that were made, and the messages
 // about those that weren't, once it has checked that the exit code and the folder agree with them.
-fn made_and_refused(layout_text: Str, riders: Str) -> (List<Text>, List<Text>) {
+pub fn made_and_refused(layout_text: Str, riders: Str) -> (List<Text>, List<Text>) {
   result = run_layout(layout_text, riders)
   made: List<Text> = report_rows().map(row => row[0])
   refusals = messages(result).filter(message => not message.starts_with("warning: "))
@@ -80,7 +79,7 @@ fn made_and_refused(layout_text: Str, riders: Str) -> (List<Text>, List<Text>) {
 }
 
 // The message about a refused rider, if the riders' file has one line for each.
-fn refusal(number: Int, reason: Str) -> Text {
+pub fn refusal(number: Int, reason: Str) -> Text {
   "card 000{number} (riders line {number + 1}) wasn't made: {reason}"
 }
 
@@ -131,150 +130,6 @@ test "bad input stops the run before anything is written" with scenarios {
     expect run_command("layout one -o out --short-panel 31")
       == stopped("a short panel can't be longer than the card's 30 dots")
     expect read_file("out/ribbon.csv") is none
-  })
-}
-
-test "a folder that's in use is left alone" with scenarios {
-  with_tool(() => {
-    expect run_command("layout one -o out").exit_code == 0
-    expect run_command("layout riders -o out") == stopped("out: the folder isn't empty")
-    expect read_file("out/ribbon.csv") == header + "0001,short,0,15,105,8.9\n"
-  })
-}
-
-test "two runs at once don't mix their cards" with scenarios {
-  with_tool(() => check_concurrent("layout one -o out --short-panel 4", "layout riders -o out"))
-}
-
-const tinted_back = "card 4 1\nback\nbox 0 0 4 1 \{tint}\n"
-
-// Runs a batch quietly, and then among faults and before a power cut. If the second run says that
-// it finished, or leaves a report, then its folder has to be the same as the first's.
-fn check_whatever_fails(layout_text: Str, riders: Str, exit_code: Int, ribbon: Str) {
-  expect run_layout(layout_text, riders).exit_code == exit_code
-  expect read_file("out/ribbon.csv") == ribbon
-  quiet = files_in("out")
-
-  var is_finished = false
-  simulate(() => {
-    is_finished = run_command("layout riders -o faulty").exit_code == exit_code
-  })
-
-  scenarios.power_loss()
-  if is_finished or read_file("faulty/ribbon.csv") is not none {
-    expect files_in("faulty") == quiet
-  }
-}
-
-test "whatever fails, a folder that has a report has its cards" with scenarios {
-  with_tool(() => {
-    check_whatever_fails(two_boxes, "tint\nwhite\n", 0, header + "0001,short,0,15,105,8.9\n")
-    expect has_card("0001")
-  })
-}
-
-test "whatever fails, a folder that has a report has nothing of a refused rider" with scenarios {
-  with_tool(() => {
-    rows = "0001,short,0,15,105,8.9\n0003,full,0,30,150,12.7\n"
-    check_whatever_fails(two_boxes, "tint\nblack\nteal\n#00ff00\n", 1, header + rows)
-  })
-}
-
-test "whatever fails, a folder that has a report has both sides of its cards" with scenarios {
-  with_tool(() => {
-    rows = "0002,front,none,0,0,8,0.7\n0002,back,full,0,4,20,1.7\n"
-    check_whatever_fails(tinted_back, "tint\nteal\n#00ff00\n", 1, sides_header + rows)
-  })
-}
-
-test "a file that's already in the folder is kept, and gets no cards beside it" with scenarios {
-  with_tool(() => {
-    name = each("ribbon.csv", "0001/black.png", "0007/cyan.png", ".hidden", "notes.txt")
-    write_file("out/{name}", "mine")
-    expect run_command("layout one -o out") == stopped("out: the folder isn't empty")
-    expect files_in("out").keys() == [name] and read_file("out/{name}") == "mine"
-  })
-}
-
-// What someone may do to the folder `first` while a run is writing to it through the link `out`.
-type Meddling = move | replace | repoint | remove | empty | refill
-
-// Another batch may end up in `first` or in `second`. `first` may be moved to `moved`.
-fn meddle(meddling: Meddling) {
-  main_host()
-    .run_function(
-      () => {
-        match meddling {
-          :move | :replace => io.rename("first", "moved")
-          :repoint => {
-            io.remove("out")
-            file_details.make_symlink("second", "out")
-          }
-          :remove => io.remove_tree("first")
-          :empty | :refill => for name in io.list_names("first") { io.remove_tree("first/{name}") }
-        }
-      } catch e {
-        panic("{e}")
-      }
-    )
-
-  if meddling is :replace | :refill {
-    for name, contents in files_in("second") { write_file("first/{name}", contents) }
-  }
-}
-
-test "whenever its folder is taken away, a run finishes there or writes no report" with scenarios {
-  set_time_limit(120s)
-  with_tool(() => {
-    write_file("layout", tinted_back)
-    write_file("riders", "tint\nblack\n")
-    write_file("others", "tint\n#00ff00\nwhite\n")
-    expect run_command("layout riders -o quiet").exit_code == 0
-    expect run_command("layout others -o second").exit_code == 0
-    (quiet, other) = (files_in("quiet"), files_in("second"))
-    main_host()
-      .run_function(
-        () => {
-          io.make_folders("first")
-          file_details.make_symlink("first", "out")
-        } catch e {
-          panic("{e}")
-        }
-      )
-
-    (meddling, operation) = (each(Meddling.all), each(1..=300))
-    (result, meddled) = sim.pause_at_file_operation(
-      operation,
-      1m,
-      () => run_command("layout riders -o out"),
-      _ => {
-        had = files_in("first")
-        meddle(meddling)
-        had
-      },
-    )
-
-    if operation == 300 { expect meddled is none }  // So no operation was left out.
-    had = meddled else return
-
-    // No batch that was finished is changed.
-    expect files_in("second") == other
-    if meddling is :replace { expect files_in("first") == other }
-    if meddling is :refill {
-      expect other.all((name, file) => files_in("first").get(name) == file)
-    }
-
-    // The run wasn't reported as done unless it was, and any report that it leaves is true.
-    mine = files_in(if meddling is :move | :replace { "moved" } else { "first" })
-    if result.exit_code == 0 {
-      expect mine == quiet or had == quiet
-    } else {
-      expect result.exit_code == 3 or (result.exit_code == 2 and had.is_empty())
-    }
-
-    if mine.get("ribbon.csv") == quiet.get("ribbon.csv") {
-      expect mine == quiet and result.exit_code == 0
-    }
   })
 }
 
