@@ -2,10 +2,7 @@
 // a run as a whole. Each rule's tests are in a file of their own, in command/.
 import server/scenarios { CommandResult, main_host, read_file, read_file_bytes, run_command }
 import server/scenarios { write_file }
-import ./barcode
-import ./lettering
 import ./png/decode
-import ./png/encode
 
 pub const two_boxes = "card 30 2\nkeep-clear 10 0 2 2\nbox 0 0 4 2 #ff0000\nbox 26 0 4 2 \{tint}\n"
 pub const header = "card,panels,color_start,color_length,ribbon_dots,ribbon_mm\n"
@@ -82,11 +79,6 @@ pub fn refusal(number: Int, reason: Str) -> Text {
   "card 000{number} (riders line {number + 1}) wasn't made: {reason}"
 }
 
-fn black_dots(name: Str) -> List<Bool> {
-  file = read_file_bytes("out/{name}/black.png") else panic("the card was made")
-  decode.decode(file).pixels.map(pixel => pixel[0] == 0)
-}
-
 fn unseen(number: Int, line: Int) -> Text { refusal(number, "layout line {line} can't be seen") }
 
 test "each rider gets planes and a preview, and the ribbon is reported" with scenarios {
@@ -96,13 +88,6 @@ test "each rider gets planes and a preview, and the ribbon is reported" with sce
     expect read_file("out/ribbon.csv")
       == header + "0001,short,0,15,105,8.9\n0002,full,0,30,150,12.7\n"
     expect has_card("0001") and has_card("0002")
-  })
-}
-
-test "the operator can say how long a short panel is" with scenarios {
-  with_tool(() => {
-    expect run_command("layout one -o out --short-panel 4").exit_code == 0
-    expect read_file("out/ribbon.csv") == header + "0001,short,0,4,72,6.1\n"
   })
 }
 
@@ -129,145 +114,6 @@ test "bad input stops the run before anything is written" with scenarios {
     expect run_command("layout one -o out --short-panel 31")
       == stopped("a short panel can't be longer than the card's 30 dots")
     expect read_file("out/ribbon.csv") is none
-  })
-}
-
-test "a rider's photo comes from the pictures folder, and nowhere else" with scenarios {
-  with_tool(() => {
-    photo = encode.encode(1, 1, :rgb, (_, edit pixels) => pixels.fill(99))
-    write_file("art/ann.png", photo)
-    write_file("secret.png", photo)
-    riders = "photo,id\nann.png,1\n../secret.png,2\nbob.png,3\n\"\",4\n"
-    result = run_layout("card 30 2\npicture 28 0 2 2 \{photo}", riders, "--pictures art")
-    expect result.exit_code == 1
-    expect messages(result) == [
-      refusal(2, "layout line 2: the picture '../secret.png' isn't inside the pictures folder"),
-      refusal(3, "layout line 2: art/bob.png: no such file or folder"),
-      refusal(4, "layout line 2: the picture's name is empty"),
-    ]
-    expect read_file("out/ribbon.csv") == header + "0001,short,15,15,105,8.9\n"
-
-    write_file("layout", "picture 0 0 2 2 ann.png")
-    expect run_command("layout riders -o other")
-      == stopped("layout line 1: a picture needs --pictures FOLDER")
-  })
-}
-
-// The last two can't be drawn.
-type Art = red | green | blue | damaged | missing
-type Choices = List<(Art, Art)> where it.size <= 6
-
-fn write_art() {
-  for at, art in [Art.red, :green, :blue] {
-    write_file("art/{art.name}.png", encode.encode(3, 1, :rgb, (_, edit pixels) => {
-      pixels.copy_from(List.filled_by(9, i => if i % 3 == at { u8(120 * (i / 3)) } else { 40 }))
-    }))
-  }
-
-  write_file("art/damaged.png", encode.signature)
-}
-
-// The same names go in boxes of different sizes, in color and in black, and on both sides.
-fn art_layout(one: Str, other: Str) -> Text {
-  """
-    card 8 4
-    picture 0 0 6 2 {one}.png
-    picture 2 2 3 1 {other}.png
-    back
-    black-picture 0 0 8 4 {one}.png
-    """
-}
-
-fn run_art(riders: Choices) -> CommandResult {
-  rows = riders.map(((one, other)) => "{one.name},{other.name}\n").join("")
-  run_layout(art_layout(`{one}`, `{other}`), "one,other\n{rows}", "-p art")
-}
-
-test "each element reads a picture just once, however many riders have it, in any order" (
-  drawn: Choices,
-) with scenarios {
-  with_tool(() => {
-    write_art()
-    riders =
-      drawn.filter(((one, other)) => Int(one) <= Int(Art.blue) and Int(other) <= Int(Art.blue))
-    reads_before = Fs.read.calls.size
-    expect run_art(riders).exit_code == 0
-
-    // The layout and the riders are read too.
-    (ones, others) = (Set.of(riders.map(pair => pair.0)), Set.of(riders.map(pair => pair.1)))
-    expect Fs.read.calls.size - reads_before == 2 + 2 * ones.size + others.size
-  })
-}
-
-test "each rider gets the files, or the reason, that writing their pictures out would give" (
-  riders: Choices,
-) with scenarios {
-  with_tool(() => {
-    write_art()
-    result = run_art(riders)
-    write_file("riders", "name\nAl\n")
-    var reasons = ""
-    for at, (one, other) in riders {
-      write_file("layout", art_layout(one.name, other.name))
-      alone = run_command("layout riders -p art -o alone{at}")
-      expect files_in("out/000{at + 1}") == files_in("alone{at}/0001")
-      reasons.add(alone.stderr.replace("farecards: ", "farecards: {refusal(at + 1, "")}"))
-    }
-
-    expect result.stderr == reasons
-  })
-}
-
-test "a name and a code get from the riders' file to the black plane unchanged" with scenarios {
-  with_tool(() => {
-    (name, number) = (`Zoë "Z"  Åström-{name}, Jr.`, ` 00123456789, {{a}  "b" `)
-    text = """
-      card 900 22
-      text 0 0 900 20 black right No  \{name}
-      code 0 20 900 2 A  \{number}Z
-      """
-    cells = ["other", name, number].map(cell => `"` + cell.replace(`"`, `""`) + `"`)
-    expect run_layout(text, "name2,name,number\n{cells.join(",")}\n").exit_code == 0
-
-    wanted = lettering.cover("No  {name}", 900, 20, :right) + barcode.cover("A  {number}Z", 900, 2)
-    expect black_dots("0001") == wanted.map(amount => amount >= 128)
-  })
-}
-
-test "a name or a code that won't fit costs the rider's card, and not its end" with scenarios {
-  with_tool(() => {
-    text = "card 132 21\ntext 0 0 132 20 black left \{name}\ncode 0 20 132 1 \{id}"
-    long = "Wolfeschlegelsteinhausen"
-    result = run_layout(text, "name,id\n{long},A\nAl,AB\nAl,é\nAl,A\n")
-    expect result.exit_code == 1
-    expect result.stdout
-      == totals("1 card: 1 on short color panels, 0 on full ones", "39.1", "16.8")
-    expect messages(result) == [
-      refusal(1, "layout line 2: '{long}' would be too small to read in 132 by 20 dots"),
-      refusal(2, "layout line 3: the code 'AB' needs a box 154 dots wide"),
-      refusal(3, "layout line 3: a code has to be printable ASCII, but found 'é'"),
-    ]
-    expect has_card("0004") and files_in("out").size == 7
-  })
-}
-
-test "a comment after a code stops the run" with scenarios {
-  with_tool(() => {
-    expect run_layout("code 24 478 572 84 \{number} # pass number\n", "number\n402718550193\n")
-      == stopped("layout line 1: a comment needs a line of its own, or it would go into the code")
-    expect files_in("out").is_empty()
-  })
-}
-
-test "a # may start a code, and be in a cell, a column's name or lettering" with scenarios {
-  with_tool(() => {
-    text = "code 0 0 1000 60 #\{Pass #}\ntext 0 100 600 60 black left Bus #5\n"
-    expect run_layout(text, "Pass #\n12 #3\n") == CommandResult {
-      stdout: totals("1 card: 1 on short color panels, 0 on full ones", "299.9", "128.5"),
-    }
-
-    expect black_dots("0001")[..1000]
-      == barcode.cover("#12 #3", 1000, 1).map(amount => amount >= 128)
   })
 }
 
@@ -707,24 +553,6 @@ test "only the rider whose name runs into the margin is refused, on either side"
   })
 }
 
-test "half of an odd length is rounded up, and the faintest dye is color" with scenarios {
-  with_tool(() => {
-    text = "card 101 10\nbox 0 0 51 10 #ff0000\nbox 51 0 1 10 \{edge}\n"
-    expect run_layout(text, "edge\nwhite\n#fffffe\n#000000\n#000001\n") == CommandResult {
-      stdout: totals("4 cards: 2 on short color panels, 2 on full ones", "145.6", "25.4"),
-    }
-  })
-}
-
-test "color that's under solid black or is kept clear costs no ribbon" with scenarios {
-  with_tool(() => {
-    text = "box 0 0 1012 40 #ff0000\nbox 0 0 300 40 \{cover}\nkeep-clear 806 0 206 40\n"
-    expect run_layout(text, "cover\nblack\n#010101\nwhite\n") == CommandResult {
-      stdout: totals("3 cards: 2 on short color panels, 1 on full ones", "1028.2", "257.0"),
-    }
-  })
-}
-
 test "files may have CR LF, a byte-order mark, empty lines and quoted cells" with scenarios {
   with_tool(() => {
     text = "# A season pass\r\n\r\ntext 20 20 600 60 black left \{name}\r\n"
@@ -740,28 +568,5 @@ test "a bad row stops the run, even after a good one" with scenarios {
     expect run_layout("text 20 20 600 60 black left \{name}\n", "name,number\nAl,1\nBo,2,3\n")
       == stopped("riders line 3: a row has a different number of cells than the header")
     expect files_in("out").is_empty()
-  })
-}
-
-test "a short panel that's longer than the default card stops the run" with scenarios {
-  with_tool(() => {
-    expect run_layout("text 20 20 600 60 black left \{name}\n", "name\nAl\n", "--short-panel 1013")
-      == stopped("a short panel can't be longer than the card's 1012 dots")
-    expect files_in("out").is_empty()
-  })
-}
-
-test "each rider who shares a picture that can't be drawn gets the reason" with scenarios {
-  with_tool(() => {
-    write_file("art/notes.png", "not a picture\n")
-    riders = "photo\nnotes.png\n../riders\nnotes.png\n"
-    result = run_layout("picture 0 0 100 100 \{photo}\n", riders, "--pictures art")
-    expect result.exit_code == 1
-    expect result.stdout == totals("0 cards: 0 on short color panels, 0 on full ones", "0.0", "0.0")
-    expect messages(result) == [
-      refusal(1, "layout line 1: the picture 'notes.png' isn't a PNG file"),
-      refusal(2, "layout line 1: the picture '../riders' isn't inside the pictures folder"),
-      refusal(3, "layout line 1: the picture 'notes.png' isn't a PNG file"),
-    ]
   })
 }
