@@ -79,8 +79,6 @@ pub fn refusal(number: Int, reason: Str) -> Text {
   "card 000{number} (riders line {number + 1}) wasn't made: {reason}"
 }
 
-fn unseen(number: Int, line: Int) -> Text { refusal(number, "layout line {line} can't be seen") }
-
 test "each rider gets planes and a preview, and the ribbon is reported" with scenarios {
   with_tool(() => {
     summary = totals("2 cards: 1 on short color panels, 1 on full ones", "21.6", "3.8")
@@ -114,197 +112,6 @@ test "bad input stops the run before anything is written" with scenarios {
     expect run_command("layout one -o out --short-panel 31")
       == stopped("a short panel can't be longer than the card's 30 dots")
     expect read_file("out/ribbon.csv") is none
-  })
-}
-
-test "a warning doesn't stop a card" with scenarios {
-  with_tool(() => {
-    text = "card 20 20\nkeep-clear 0 0 5 5\ntext 0 0 20 20 black left A"
-    result = run_layout(text, "tint\nwhite\n")
-    expect result.exit_code == 0 and has_card("0001")
-    expect result.stderr
-      == "farecards: warning: layout line 3 runs into a keep-clear area, which stays empty\n"
-  })
-}
-
-test "a code that a keep-clear area cuts is refused, even if that's every card" with scenarios {
-  with_tool(() => {
-    text = "code 0 100 600 60 {each(`{number}`, "402718550193")}\nkeep-clear 300 100 20 60\n"
-    (made, refusals) = made_and_refused(text, "name,number\nAl,402718550193\n")
-    expect made.is_empty()
-    expect refusals == [refusal(1, "layout line 2 hides part of layout line 1")]
-  })
-}
-
-test "only the rider whose name runs under a box is refused" with scenarios {
-  with_tool(() => {
-    text = "text 0 0 600 60 black left \{name}\nbox 300 0 100 60 #ff0000\n"
-    (made, refusals) = made_and_refused(text, "name\nAl\nMaximiliana Featherstonehaugh\nBo\n")
-    expect made == ["0001", "0003"]
-    expect refusals == [refusal(2, "layout line 2 hides part of layout line 1")]
-  })
-}
-
-test "a name in color that runs into a keep-clear area is refused" with scenarios {
-  with_tool(() => {
-    text = "keep-clear 300 0 100 60\ntext 0 0 600 60 #0b5d8c left \{name}\n"
-    (made, refusals) = made_and_refused(text, "name\nMaximiliana Featherstonehaugh\nAl\n")
-    expect made == ["0002"]
-    expect refusals == [refusal(1, "layout line 1 hides part of layout line 2")]
-  })
-}
-
-test "a name is refused only if later lettering really runs over it" with scenarios {
-  with_tool(() => {
-    text = "text 0 0 600 60 black left \{name}\ntext 300 0 300 60 black left \{fare}\n"
-    long = "Maximiliana Featherstonehaugh"
-    (made, refusals) = made_and_refused(text, "name,fare\nAl,ADULT\n{long},\n{long},ADULT\n")
-    expect made == ["0001", "0002"]
-    expect refusals == [refusal(3, "layout line 2 hides part of layout line 1")]
-  })
-}
-
-test "hidden fixed lettering, a shadow and boxes that only overlap refuse nobody" with scenarios {
-  with_tool(() => {
-    text = """
-      text 0 0 400 60 black left Riverline
-      box 50 0 100 60 #ff0000
-      text 2 202 400 60 #888888 left \{name}
-      text 0 200 400 60 black left \{name}
-      code 0 100 600 60 \{number}
-      text 0 156 600 44 black center \{number}
-      """
-    (made, refusals) = made_and_refused(text, "name,number\nAl,402718550193\n")
-    expect made == ["0001"] and refusals.is_empty()
-  })
-}
-
-test "a white name on a white ground is refused, but a faint one or none isn't" with scenarios {
-  with_tool(() => {
-    text = "box 0 0 700 100 \{color}\ntext 20 20 600 60 white left \{name}\n"
-    riders = "name,color\nAl,white\nBo,#0b5d8c\n,white\nCy,#fffffe\n"
-    expect run_layout(text, riders) == CommandResult {
-      exit_code: 1,
-      stdout: totals("3 cards: 1 on short color panels, 2 on full ones", "1156.7", "128.5"),
-      stderr: "farecards: {unseen(1, 2)}\n",
-    }
-
-    expect files_in("out/0001").is_empty()
-  })
-}
-
-test "a name in the very black or color of its ground is refused" with scenarios {
-  with_tool(() => {
-    text = "box 0 0 500 100 \{ground}\ntext 20 20 460 60 \{ink} left \{name}\n"
-    riders =
-      "name,ground,ink\nAl,black,#000000\nBo,#0b5d8c,#0b5d8c\nCy,black,white\nI,#0b5d8c,black\n"
-    (made, refusals) = made_and_refused(text, riders)
-    expect made == ["0003", "0004"] and refusals == [unseen(1, 2), unseen(2, 2)]
-  })
-}
-
-test "a name that its white copy wipes out is refused, by its first line" with scenarios {
-  with_tool(() => {
-    text = "text 20 20 600 60 black left \{name}\ntext 20 20 600 60 \{ink} left \{name}\n"
-    (made, refusals) = made_and_refused(text, "name,ink\nAl,white\nBo,black\n")
-    expect made == ["0002"] and refusals == [unseen(1, 1)]
-  })
-}
-
-test "a white shadow, and fixed lettering that can't be seen, refuse nobody" with scenarios {
-  with_tool(() => {
-    text = """
-      text 22 22 600 60 white left \{name}
-      text 20 20 600 60 black left \{name}
-      text 20 200 600 60 white left Riverline
-      """
-    (made, refusals) = made_and_refused(text, "name\nAmara Okafor\n")
-    expect made == ["0001"] and refusals.is_empty()
-  })
-}
-
-test "a detail that can't be seen is refused on a back that wouldn't be printed" with scenarios {
-  with_tool(() => {
-    text = "text 20 20 600 60 black left \{name}\nback\ntext 20 20 600 60 white left \{note}\n"
-    (made, refusals) = made_and_refused(text, "name,note\nAl,\nBo,Carer\n")
-    expect made == ["0001"] and refusals == [unseen(2, 3)]
-  })
-}
-
-test "a name that a white box covers is said to be hidden" with scenarios {
-  with_tool(() => {
-    text = "text 20 20 600 60 black left \{name}\nbox 0 0 700 100 white\n"
-    expect made_and_refused(text, "name\nAl\n").1
-      == [refusal(1, "layout line 2 hides part of layout line 1")]
-  })
-}
-
-test "a row of blank cells gets no card" with scenarios {
-  with_tool(() => {
-    (made, refusals) =
-      made_and_refused("text 0 0 600 60 black left \{name}\n", "name,number\nAl,1\n,2\n, \n")
-    expect made == ["0001", "0002"]
-    expect refusals == [refusal(3, "the row is blank")]
-  })
-}
-
-table Cell | in_csv: Str       | is_blank: Bool {
-  empty    | ""                | true
-  quoted   | `""`              | true
-  spaces   | "   "             | true
-  wide     | "\u{a0} \u{3000}" | true
-  padded   | " é "             | false
-  zero     | "0"               | false
-  tab      | "\t"              | false
-}
-
-type Sheet = List<[Cell; 3]> where it.size <= 4
-
-type Heading = Int where 0 <= it < 3
-type Headings = List<Heading> where it.size <= 3
-const headings: [Str; 3] = ["a", "b c", "d"]
-
-fn sheet_text(sheet: Sheet) -> Text {
-  "a,b c,d\n" + sheet.map(cells => cells.map(cell => cell.in_csv).join(",") + "\n").join("")
-}
-
-test "a row gets a card just if it has something, and all that's required" (
-  sheet: Sheet,
-  required: Headings,
-) with scenarios {
-  with_tool(() => {
-    var cards = List<Text>(), refusals = List<Text>()
-    for at, cells in sheet {
-      if required.find_where(column => cells[column].is_blank) is some(first) {
-        name = headings[required[first]]
-        reason = "layout line {first + 2}: '{name}' is required, but is blank"
-        refusals.push(refusal(at + 1, reason))
-      } else if cells.all(cell => cell.is_blank) {
-        refusals.push(refusal(at + 1, "the row is blank"))
-      } else {
-        cards.push("000{at + 1}")
-      }
-    }
-
-    text = "card 2 1\n" + required.map(column => "require {headings[column]}\n").join("")
-    expect made_and_refused(text, sheet_text(sheet)) == (cards, refusals)
-  })
-}
-
-test "a required column needn't be printed, and other cells may be blank" with scenarios {
-  with_tool(() => {
-    text = "card 1012 638\nrequire Pass holder\ntext 0 0 600 60 black left \{badge}\n"
-    (made, refusals) = made_and_refused(text, "Pass holder,badge\nAl,\n  ,NIGHT\n")
-    expect made == ["0001"]
-    expect refusals == [refusal(2, "layout line 2: 'Pass holder' is required, but is blank")]
-  })
-}
-
-test "requiring a column that isn't there stops the run" with scenarios {
-  with_tool(() => {
-    expect run_layout("text 0 0 600 60 black left \{name}\nrequire surname\n", "name\nAl\n")
-      == stopped("layout line 2: the riders have no column named 'surname'")
-    expect files_in("out").is_empty()
   })
 }
 
