@@ -3,10 +3,10 @@
 import csv
 import os
 import random
-import struct
 import subprocess
-import zlib
 from pathlib import Path
+
+from png_files import read_rows, save_rgb
 
 DEMO = Path(__file__).resolve().parent.parent / "demo"
 DYES = ["yellow", "magenta", "cyan"]
@@ -16,25 +16,6 @@ def run(*arguments):
     done = subprocess.run([os.environ["PROGRAM"], *arguments], capture_output=True, text=True)
     assert (done.returncode, done.stderr) == (0, ""), done
     return done.stdout
-
-
-def read_rows(path):
-    """Returns the rows of one of the program's PNG files, all of which use the Up filter."""
-    file, at, chunks = Path(path).read_bytes(), 8, {}
-    while at < len(file):
-        end = at + 8 + struct.unpack_from(">I", file, at)[0]
-        assert struct.unpack_from(">I", file, end)[0] == zlib.crc32(file[at + 4:end])
-        chunks[file[at + 4:at + 8]] = file[at + 8:end]
-        at = end + 4
-    width, height, _, color_type = struct.unpack_from(">IIBB", chunks[b"IHDR"])
-    size = width * (3 if color_type == 2 else 1)
-    raw = zlib.decompress(chunks[b"IDAT"])
-    assert len(raw) == height * (size + 1)
-    rows = [bytes(size)]
-    for start in range(0, len(raw), size + 1):
-        assert raw[start] == 2
-        rows.append(bytes((a + b) & 255 for a, b in zip(rows[-1], raw[start + 1:start + 1 + size])))
-    return rows[1:]
 
 
 def check_demo_card(report):
@@ -125,14 +106,7 @@ def check_picture_survives():
     rng = random.Random(1)
     pieces = [rng.randbytes(3 * rng.randrange(1, 100)) for _ in range(300)]
     rows = [b"".join(rng.choices(pieces, k=40))[:900].ljust(900) for _ in range(400)]
-    file = b"\x89PNG\r\n\x1a\n"
-    for chunk in [
-        b"IHDR" + struct.pack(">IIBBBBB", 300, 400, 8, 2, 0, 0, 0),
-        b"IDAT" + zlib.compress(b"".join(b"\0" + row for row in rows), 9),
-        b"IEND",
-    ]:
-        file += struct.pack(">I", len(chunk) - 4) + chunk + struct.pack(">I", zlib.crc32(chunk))
-    Path("noise.png").write_bytes(file)
+    save_rgb("noise.png", rows, level=9)
     Path("layout").write_text("card 300 400\npicture 0 0 300 400 {photo}\n")
     Path("riders").write_text("photo\nnoise.png\n")
     run("layout", "riders", "--pictures", ".", "--out", "noise")

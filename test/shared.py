@@ -2,19 +2,15 @@
 """Times the built program on a large background, chosen by a field and then written out."""
 import os
 import random
-import struct
 import subprocess
-import zlib
 from pathlib import Path
+
+from png_files import save_rgb
 
 
 def save_background(name, width=4048, height=2552):
     noise = random.Random(name).randbytes(3 * width + height)
-    rows = b"".join(b"\0" + noise[y:y + 3 * width] for y in range(height))
-    file = b"\x89PNG\r\n\x1a\n"
-    for chunk in [b"IHDR" + struct.pack(">IIBBBBB", width, height, 8, 2, 0, 0, 0), b"IDAT" + zlib.compress(rows, 1), b"IEND"]:
-        file += struct.pack(">I", len(chunk) - 4) + chunk + struct.pack(">I", zlib.crc32(chunk))
-    Path(name).write_bytes(file)
+    save_rgb(name, [noise[y:y + 3 * width] for y in range(height)], level=1)
 
 
 def cpu_seconds(picture, out):
