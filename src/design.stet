@@ -56,8 +56,8 @@ pub type Design {
 pub fn Design.new(
   layout: Layout,
   short_panel: Length?,
+  margin: Offset,
   load: concurrent fn(Str) -> List<u8> fails Problem,
-  margin: Offset = 0,
   riders: [[Text]] = [],
 ) -> Design {
   claim if succeeds {

@@ -10,7 +10,7 @@ fn load(name: Str) -> List<u8> {
 
 // The riders have one column, named `cell`.
 fn front_of(layout_text: Str, cell: Str = "", margin: Offset = 0) -> Passes {
-  Design.new(layout.parse(layout_text, ["cell"]), none, load, margin).card_for([cell], load).front
+  Design.new(layout.parse(layout_text, ["cell"]), none, margin, load).card_for([cell], load).front
 }
 
 fn refusal(layout_text: Str, cell: Str = "", margin: Offset = 0) -> Text {
@@ -40,7 +40,7 @@ test "later elements cover earlier ones, but never a keep-clear area" {
 }
 
 test "a short panel can't be longer than the card" {
-  expect Design.new(layout.parse("card 4 1", []), 5, load) fails Problem { .. }
+  expect Design.new(layout.parse("card 4 1", []), 5, 0, load) fails Problem { .. }
 }
 
 fn ink_count(passes: Passes, plane: Plane) -> Int {
@@ -102,7 +102,7 @@ test "a picture is asked for by just the name that the rider has" {
 test "an element with no fields is refused before any rider's card is made" {
   line =
     each("box 0 0 9 9 teal", "text 0 0 9 9 black left A", "code 0 0 9 9 A", "picture 0 0 9 9 a")
-  expect Design.new(layout.parse(line, []), none, load) fails Problem { .. }
+  expect Design.new(layout.parse(line, []), none, 0, load) fails Problem { .. }
 }
 
 test "a picture in black shows on a black box, and color that it hides costs no ribbon" {
@@ -124,7 +124,7 @@ fn swatch(color: [u8; 3], opacity: u8) -> List<u8> {
 // Every dot of a card that's as small as a code allows, and whose pictures are all `file`.
 fn dots_of(elements: Str, file: [u8]) -> List<row.Dot> {
   parsed = layout.parse("card 132 2\n{elements}", [])
-  passes = Design.new(parsed, none, _ => copy file).card_for([], _ => copy file).front
+  passes = Design.new(parsed, none, 0, _ => copy file).card_for([], _ => copy file).front
   List.filled_by(132 * 2, at => passes.printed(at % 132, at / 132))
 }
 
@@ -249,7 +249,7 @@ fn model_refusals(sketch: [Placed], first_line: Int = 2, margin: Offset = 0) -> 
 // Fixed lettering may be invisible, so writing the cell out shows what the side would have been.
 fn first_unseen(sketch: [Placed], margin: Offset) -> Int? {
   parsed = layout.parse("card 180 56\n{statements(sketch).replace(`{cell}`, "Al")}", [])
-  passes = Design.new(parsed, none, load_white, margin).card_for([], load_white).front
+  passes = Design.new(parsed, none, margin, load_white).card_for([], load_white).front
   sketch.find_where(placed => {
     placed.kind is :name | :gray_name | :longer_name
       and placed.dots().all(((x, y)) => is_like_its_neighbors(passes, x, y))
@@ -278,7 +278,7 @@ fn check_against_model(sketch: [Placed]) {
 }
 
 fn check_refusal(text: Str, reasons: [Text], margin: Offset = 0) {
-  plan = Design.new(layout.parse("card 180 56\n{text}", ["cell"]), none, load_white, margin)
+  plan = Design.new(layout.parse("card 180 56\n{text}", ["cell"]), none, margin, load_white)
   _ = plan.card_for(["Al"], load_white) catch problem {
     expect reasons.has(problem.message)
     return
@@ -328,7 +328,7 @@ test "only a field in its words protects lettering, and only the same words make
 
   // The two lines read the same on this card, but aren't written the same.
   twins = layout.parse("text 0 0 60 20 black left \{a}\ntext 0 0 60 20 black left \{b}", ["a", "b"])
-  expect Design.new(twins, none, load).card_for(["Al", "Al"], load) fails Problem { .. }
+  expect Design.new(twins, none, 0, load).card_for(["Al", "Al"], load) fails Problem { .. }
 }
 
 test "a margin has to leave some of the card, both ways" {
@@ -356,8 +356,8 @@ test "any kind of statement is refused as the model says, or else is only trimme
     reasons = model_refusals([placed], 2, margin)
     check_refusal(placed.statement(), reasons, margin)
     if not reasons.is_empty() { continue }
-    whole = Design.new(parsed, none, load_white).card_for(["Al"], load_white).front
-    trimmed = Design.new(parsed, none, load_white, margin).card_for(["Al"], load_white).front
+    whole = Design.new(parsed, none, 0, load_white).card_for(["Al"], load_white).front
+    trimmed = Design.new(parsed, none, margin, load_white).card_for(["Al"], load_white).front
     for y in 0..56 {
       for x in 0..180 {
         dot = whole.printed(x, y)

@@ -64,7 +64,7 @@ pub spec fn Layout.keeps_clear(self, side: Side, x: Int, y: Int) -> Bool {
   }
 }
 
-pub fn Layout.face(self, side: Side, margin: Offset = 0) -> Face {
+pub fn Layout.face(self, side: Side, margin: Offset) -> Face {
   claim result.width == @width and result.height == @height and result.margin == margin
 
   // A side has all of its own elements, in order. Holes are all that comes through from the other.
@@ -385,9 +385,10 @@ spec fn Face.may_hide(self, at: Int, x: Int, y: Int) -> Bool {
 
 pub fn Layout.warnings(self) -> List<Text> {
   // Neither side's warnings are left out.
-  claim every side: Side { result.size >= @face(side).warnings().size }
+  claim every side: Side { result.size >= @face(side, margin: 0).warnings().size }
 
-  @face(:front).warnings() + @face(:back).warnings()
+  // Running into the margin gets no warning, so any margin would give the same ones.
+  @face(:front, margin: 0).warnings() + @face(:back, margin: 0).warnings()
 }
 
 // Finds lettering and codes that may come out unreadable. It goes by their boxes, so it refuses

@@ -201,7 +201,7 @@ test "what comes after back is the back's, but a require is the whole card's" {
   both = "box 0 0 1 1 black\nkeep-clear 1 2 3 4\n"
   layout = parse("card 40 30\n{both}{statement}\n{both}require name", ["name"])
   expect layout.turn == turn and layout.required is [Required { line: 7, .. }]
-  expect layout.face(:front) is Face {
+  expect layout.face(:front, margin: 0) is Face {
     width: 40,
     height: 30,
     margin: 0,
@@ -209,7 +209,7 @@ test "what comes after back is the back's, but a require is the whole card's" {
     keep_clear: [KeepClear { line: 3, .. }],
   }
 
-  expect layout.face(:back) is Face {
+  expect layout.face(:back, margin: 0) is Face {
     width: 40,
     height: 30,
     margin: 0,
@@ -239,7 +239,7 @@ test "each side gets its own warnings, and none about the other" {
 }
 
 fn clear_on(side: Side, text: Str) -> List<(Int, Offset, Offset)> {
-  parse("card 40 30\n{text}", []).face(side).keep_clear.map(clear => {
+  parse("card 40 30\n{text}", []).face(side, margin: 0).keep_clear.map(clear => {
     expect (clear.area.width, clear.area.height) == (3, 4)
     (clear.line, clear.area.left, clear.area.top)
   })

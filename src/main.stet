@@ -130,8 +130,8 @@ fn read_batch(options: Options) -> Batch {
   plan = Design.new(
     parsed,
     options.short_panel,
-    file => load_picture(pictures, file),
     options.margin,
+    file => load_picture(pictures, file),
     riders.map(rider => rider.cells[..]),
   )
   Batch { design: plan, riders, pictures }

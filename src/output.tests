@@ -3,7 +3,7 @@ import ./layout
 
 fn sample() -> Passes {
   text = "card 6 1\nkeep-clear 5 0 1 1\nbox 0 0 1 1 black\nbox 2 0 3 1 #102030"
-  Design.new(layout.parse(text, []), none, _ => []).card_for([], _ => []).front
+  Design.new(layout.parse(text, []), none, 0, _ => []).card_for([], _ => []).front
 }
 
 test "the preview shows black, bare card, color and a keep-clear area" {
@@ -20,7 +20,7 @@ test "the gauge shows where the panels lie" {
 
 test "the gauge has no stripes if there are no color panels" {
   text = "card 6 1\nbox 0 0 1 1 black"
-  passes = Design.new(layout.parse(text, []), none, _ => []).card_for([], _ => []).front
+  passes = Design.new(layout.parse(text, []), none, 0, _ => []).card_for([], _ => []).front
   var pixels = List.filled(18, u8(1))
   draw_gauge_row(passes.without_color_panels(), each(0..5) * stripe_height, edit pixels)
   expect pixels.all(level => level == gauge_gray)

@@ -190,7 +190,7 @@ pub fn separate(
   take drawn: Canvas,
   keep_clear: [Area],
   short_length: Length,
-  margin: Offset = 0,
+  margin: Offset,
 ) -> Passes {
   require short_length <= drawn.width, margin <= drawn.width, margin <= drawn.height()
   require keep_clear.all(area => area.fits_on(drawn.width, drawn.height()))

@@ -14,18 +14,18 @@ fn drawing(marks: [(Area, Ink)]) -> Canvas {
 }
 
 test "a side with no color takes short panels" {
-  expect separate(drawing([(columns(0, 10), :black)]), [], 5).panels.kind is :short
+  expect separate(drawing([(columns(0, 10), :black)]), [], 5, margin: 0).panels.kind is :short
 }
 
 test "the faintest dye counts as color" {
   canvas = drawing([(columns(0, 1), :dye(faint)), (columns(5, 1), :dye(faint))])
-  expect separate(canvas, [], 5).panels.kind is :full
-  expect separate(canvas, [], 6).panels == Panels { kind: :short, start: 0, length: 6 }
+  expect separate(canvas, [], 5, margin: 0).panels.kind is :full
+  expect separate(canvas, [], 6, margin: 0).panels == Panels { kind: :short, start: 0, length: 6 }
 }
 
 test "color that's kept clear or hidden by black costs no ribbon" {
   canvas = drawing([(columns(0, 10), :dye(faint)), (columns(0, 3), :black)])
-  passes = separate(canvas, [columns(8, 2)], 5)
+  passes = separate(canvas, [columns(8, 2)], 5, margin: 0)
   expect passes.panels == Panels { kind: :short, start: 3, length: 5 }
   expect passes.ribbon_length() == 35
   expect passes.line(:cyan, 0) == [1, 1, 1, 1, 1]
@@ -86,7 +86,7 @@ test "the choice agrees with trying a short panel in every position" (
   short_length: ShortLength,
 ) {
   canvas = drawing(marks.map(((patch, dye)) => (patch.area(), dye_or_black(dye))))
-  passes = separate(canvas, holes.map(hole => hole.area()), short_length)
+  passes = separate(canvas, holes.map(hole => hole.area()), short_length, margin: 0)
   var colored = List<Int>()
   for y in 0..2 {
     for x in 0..10 {

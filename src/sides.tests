@@ -9,7 +9,7 @@ const last_dot = Area { left: 9, top: 1, width: 1, height: 1 }
 fn passes_with(ink: Ink, keep_clear: [Area] = []) -> Passes {
   var canvas = Canvas.new(10, 2)
   canvas.draw(Mark { area: last_dot, cover: [255], ink })
-  separate(canvas, keep_clear, 4)
+  separate(canvas, keep_clear, 4, margin: 0)
 }
 
 fn white() -> Passes { passes_with(:dye(row.no_dye)) }
