@@ -1,18 +1,13 @@
 // Turns a layout and a rider's record into that rider's card.
 import cores
-import ./barcode
-import ./canvas { Canvas, Ink, Mark }
-import ./geometry { Area, Length, Offset }
+import ./canvas { Canvas, Mark }
+import ./drawing
+import ./geometry { Length, Offset }
 import ./hiding
-import ./layout { Content, Element, Face, Layout }
-import ./lettering
+import ./layout { Element, Face, Layout }
 import ./passes { Passes, separate }
-import ./picture
-import ./png/decode
 import ./problem { Problem }
-import ./row { Dye, full, no_dye }
 import ./rules
-import ./shapes
 import ./sides { Card }
 import ./template { Template }
 
@@ -50,9 +45,8 @@ pub type Design {
   claim if @back is some(back) { back.face == @layout.face(:back, @margin) }
   claim (@back is not none) == @layout.has_back()
 
-// A short panel is half as long as the card, unless `short_panel` gives its length. Here and
-// below, `load` returns the contents of the picture file with a given name. `riders` only says
-// which pictures are worth keeping, and a card can be made for anyone.
+// A short panel is half as long as the card, unless `short_panel` gives its length. `riders` only
+// says which pictures are worth keeping, and a card can be made for anyone.
 pub fn Design.new(
   layout: Layout,
   short_panel: Length?,
@@ -109,7 +103,7 @@ fn Artwork.new(
 ) -> Artwork {
   layers: List<Layer> = face.elements.map(element => {
     if element.content.is_fixed() {
-      Layer.fixed(marks(element, [], load))
+      Layer.fixed(drawing.marks(element, [], load))
     } else {
       :personal(shared_pictures(element, riders, load))
     }
@@ -141,7 +135,7 @@ fn marks_to_keep(
   claim if result is some(marks) { rules.are_marks_for(marks, element, []) }
 
   :picture(_, is_black) = element.content else return none
-  picture_marks(name, is_black, element.area, load) catch _ { return none }
+  drawing.picture_marks(name, is_black, element.area, load) catch _ { return none }
 }
 
 fn shared_pictures(
@@ -211,7 +205,7 @@ fn Artwork.passes_for(
       draw_marks(edit drawn, kept)
       spec done = done + [kept]
     } else {
-      personal = marks(element, rider, load)
+      personal = drawing.marks(element, rider, load)
 
       // The same goes for a rider's own marks.
       proof hiding.one_more_layer(protected, @face, rider, done, personal)
@@ -239,75 +233,4 @@ fn draw_marks(edit drawn: Canvas, layer: [Mark]) {
 
     drawn.draw(mark)
   }
-}
-
-fn marks(element: Element, rider: [Text], load: fn(Str) -> List<u8> fails Problem) -> List<Mark> {
-  claim if succeeds { rules.are_marks_for(result, element, rider) }
-
-  content_marks(element.content, element.area, rider, load) catch problem {
-    fail problem.on_line(element.line)
-  }
-}
-
-fn content_marks(
-  content: Content,
-  area: Area,
-  rider: [Text],
-  load: fn(Str) -> List<u8> fails Problem,
-) -> List<Mark> {
-  match content {
-    :box(color, radius) => {
-      cover = shapes.rounded_box(area.width, area.height, radius)
-      [Mark { area, cover, ink: parse_ink(color.fill(rider)) }]
-    }
-    :text(color, align, words) => {
-      cover = lettering.cover(words.fill(rider), area.width, area.height, align)
-      [Mark { area, cover, ink: parse_ink(color.fill(rider)) }]
-    }
-
-    // A scanner needs white between the bars, so the code first wipes whatever is behind it.
-    :code(value) => [
-      Mark { area, cover: shapes.rounded_box(area.width, area.height, 0), ink: :dye(no_dye) },
-      Mark { area, cover: barcode.cover(value.fill(rider), area.width, area.height), ink: :black },
-    ]
-    :picture(file, is_black) => picture_marks(file.fill(rider), is_black, area, load)
-  }
-}
-
-fn picture_marks(
-  name: Str,
-  is_black: Bool,
-  area: Area,
-  load: fn(Str) -> List<u8> fails Problem,
-) -> List<Mark> {
-  contents = load(name)
-  image = decode.decode(contents) catch reason {
-    fail Problem { message: "the picture '{name}' {reason.message}" }
-  }
-
-  if not is_black { return [picture.in_color(image, area)] }
-  (ground, dots) = picture.in_black(image, area)
-  [ground, dots]
-}
-
-// Black goes to the black plane however it's spelled, and is never mixed from dyes.
-fn parse_ink(color: Str) -> Ink {
-  claim if succeeds { rules.is_ink_named(result, color) }
-  claim if rules.is_black(color) or color == "white" { succeeds }
-
-  rgb = parse_rgb(color)
-    else fail Problem { message: "expected black, white or #rrggbb, but found '{color}'" }
-  if rgb == 0 { return :black }
-  :dye(Dye {
-    yellow: full - u8(rgb & 255),
-    magenta: full - u8((rgb >> 8) & 255),
-    cyan: full - u8(rgb >> 16),
-  })
-}
-
-fn parse_rgb(color: Str) -> Int? {
-  if color == "black" { return 0 }
-  if color == "white" { return 0xff_ff_ff }
-  digits = try color.strip_prefix("#")
-  if digits.size == 6 { digits.parse_digits(16) } else { none }
 }

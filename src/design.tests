@@ -1,6 +1,11 @@
+import ./barcode
+import ./geometry { Area }
+import ./lettering
 import ./passes { Plane }
 import ./png/encode
 import ./ribbon
+import ./row { full }
+import ./shapes
 
 // The one picture is a black pixel and then a white one.
 fn load(name: Str) -> List<u8> {
@@ -16,13 +21,6 @@ fn front_of(layout_text: Str, cell: Str = "", margin: Offset = 0) -> Passes {
 fn refusal(layout_text: Str, cell: Str = "", margin: Offset = 0) -> Text {
   _ = front_of(layout_text, cell, margin) catch problem { return problem.message }
   "it was accepted"
-}
-
-test "each dye takes away its own part of the light" {
-  expect parse_ink("#10A0ff") == :dye(Dye { yellow: 0, magenta: 0x5f, cyan: 0xef })
-  expect parse_ink("white") == :dye(row.no_dye)
-  expect parse_ink("black") == :black and parse_ink("#000000") == :black
-  expect parse_ink(each("", "red", "#fff", "#-00001", "#00000g", "ff0000")) fails Problem { .. }
 }
 
 test "the ribbon depends on the rider" {
