@@ -1,22 +1,13 @@
 // Turns a layout and a rider's record into that rider's card.
-import cores
 import ./canvas { Canvas, Mark }
-import ./drawing
 import ./geometry { Length, Offset }
 import ./hiding
-import ./layout { Element, Face, Layout }
+import ./layers { Layer }
+import ./layout { Face, Layout }
 import ./passes { Passes, separate }
 import ./problem { Problem }
 import ./rules
 import ./sides { Card }
-import ./template { Template }
-
-// An element that's the same for everyone is worked out once for the whole batch. So is a picture
-// that several riders have, which is kept by its name.
-type Layer = fixed(List<Mark>) | personal(shared: Map<Text, List<Mark>>)
-
-// The most pictures that are kept for one element, so that memory doesn't grow with the batch.
-const most_shared = 32
 
 // One side of the card, with a layer for each of its elements.
 type Artwork { face: Face, layers: List<Layer> }
@@ -26,13 +17,6 @@ type Artwork { face: Face, layers: List<Layer> }
   claim every at, layer in @layers {
     @face.elements.get(at) is some(element) and layer.suits(element)
   }
-
-spec fn Layer.suits(self, element: Element) -> Bool {
-  match self {
-    :fixed(marks) => element.content.is_fixed() and rules.are_marks_for(marks, element, [])
-    :personal(shared) => every _, marks in shared { rules.are_marks_for(marks, element, []) }
-  }
-}
 
 pub type Design {
   pub readonly layout: Layout,
@@ -101,78 +85,8 @@ fn Artwork.new(
   riders: [[Text]],
   load: concurrent fn(Str) -> List<u8> fails Problem,
 ) -> Artwork {
-  layers: List<Layer> = face.elements.map(element => {
-    if element.content.is_fixed() {
-      Layer.fixed(drawing.marks(element, [], load))
-    } else {
-      :personal(shared_pictures(element, riders, load))
-    }
-  })
-
+  layers: List<Layer> = face.elements.map(element => Layer.new(element, riders, load))
   Artwork { face, layers }
-}
-
-// Returns the names that more than one rider has, or as many of the commonest as are kept.
-fn shared_names(file: Template, riders: [[Text]]) -> List<Text> {
-  claim result.size <= most_shared
-
-  var counts = Map<Text, Int>()
-  for rider in riders { counts.increment(file.fill(rider)) }
-
-  counts.retain((_, count) => count > 1)
-  counts.entry_list()
-    .sorted_by(entry => -entry.value)
-    .first_items(most_shared)
-    .map(entry => entry.key)
-}
-
-// A picture that can't be drawn isn't kept. It's tried again for each rider, who gets the reason.
-fn marks_to_keep(
-  element: Element,
-  name: Str,
-  load: fn(Str) -> List<u8> fails Problem,
-) -> List<Mark>? {
-  claim if result is some(marks) { rules.are_marks_for(marks, element, []) }
-
-  :picture(_, is_black) = element.content else return none
-  drawing.picture_marks(name, is_black, element.area, load) catch _ { return none }
-}
-
-fn shared_pictures(
-  element: Element,
-  riders: [[Text]],
-  load: concurrent fn(Str) -> List<u8> fails Problem,
-) -> Map<Text, List<Mark>> {
-  claim every _, marks in result { rules.are_marks_for(marks, element, []) }
-
-  var shared = Map<Text, List<Mark>>()
-  :picture(file, _) = element.content else return shared
-  names = shared_names(file, riders)
-  drawn = cores.map(names, name => marks_to_keep(element, name, load))
-  for at, each in take drawn {
-    invariant every _, marks in shared { rules.are_marks_for(marks, element, []) }
-
-    if take each is some(marks) { shared[names[at]] = marks }
-  }
-
-  shared
-}
-
-// Returns the marks that were kept for this rider, if there are any.
-fn Layer.kept_for(self, element: Element, rider: [Text]) -> read List<Mark>? {
-  proved require @suits(element)
-  claim if result is some(marks) { rules.are_marks_for(marks, element, rider) }
-
-  match self {
-    :fixed(marks) => {
-      proof rules.fixed_marks_suit_anyone(marks, element, rider)
-      marks
-    }
-    :personal(shared) => {
-      :picture(file, _) = element.content else return none
-      shared.get(file.fill(rider))
-    }
-  }
 }
 
 fn Artwork.passes_for(
@@ -198,21 +112,13 @@ fn Artwork.passes_for(
       every x in 0..drawn.width { drawn.dot(x, y) == rules.painted(done, x, y) }
     }
 
-    if @layers[at].kept_for(element, rider) is some(kept) {
-      // If these marks pass the check, the side so far still hides no protected dot.
-      proof hiding.one_more_layer(protected, @face, rider, done, kept)
-      hiding.check_next(edit protected, @face, kept)
-      draw_marks(edit drawn, kept)
-      spec done = done + [kept]
-    } else {
-      personal = drawing.marks(element, rider, load)
+    marks = @layers[at].marks_for(element, rider, load)
 
-      // The same goes for a rider's own marks.
-      proof hiding.one_more_layer(protected, @face, rider, done, personal)
-      hiding.check_next(edit protected, @face, personal)
-      draw_marks(edit drawn, personal)
-      spec done = done + [personal]
-    }
+    // If these marks pass the check, the side so far still hides no protected dot.
+    proof hiding.one_more_layer(protected, @face, rider, done, marks.value)
+    hiding.check_next(edit protected, @face, marks.value)
+    draw_marks(edit drawn, marks.value)
+    spec done = done + [marks.value]
   }
 
   passes = separate(drawn, @face.clear_areas(), short_length, @face.margin)
@@ -220,15 +126,15 @@ fn Artwork.passes_for(
   passes
 }
 
-fn draw_marks(edit drawn: Canvas, layer: [Mark]) {
+fn draw_marks(edit drawn: Canvas, marks: [Mark]) {
   claim drawn.width == (old drawn).width and drawn.height() == (old drawn).height()
   claim every y in 0..drawn.height() {
     every x in 0..drawn.width {
-      drawn.dot(x, y) == rules.under_marks((old drawn).dot(x, y), layer, x, y)
+      drawn.dot(x, y) == rules.under_marks((old drawn).dot(x, y), marks, x, y)
     }
   }
 
-  for mark in layer {
+  for mark in marks {
     invariant drawn.width == (old drawn).width and drawn.height() == (old drawn).height()
 
     drawn.draw(mark)

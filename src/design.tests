@@ -424,15 +424,3 @@ test "a side's other reasons come before a detail that can't be seen, but the ba
   expect refusal(unseen + other, "Al").contains(reason)
   expect refusal("{unseen}back\n{other}", "Al") == "layout line 1 can't be seen"
 }
-
-test "only the commonest pictures are kept, and never a rider's own" {
-  file = template.parse(`{cell}`, ["cell"])
-  own: List<List<Text>> = List.filled_by(100, at => ["own {at}"])
-  expect shared_names(file, own.map(rider => rider[..])).is_empty()
-
-  pairs: List<List<Text>> = List.filled_by(200, at => ["pair {at / 2}"])
-  riders = own + pairs + List.filled(3, List<Text>.filled(1, "last"))
-  names = shared_names(file, riders.map(rider => rider[..]))
-  expect names.size == most_shared and names.has("last")
-  expect not names.any(name => name.starts_with("own"))
-}

@@ -103,10 +103,17 @@ pub spec fn are_marks_for(marks: [Mark], element: Element, rider: [Text]) -> Boo
       and is_solid(ground)
       and bars.ink is :black
       and barcode.shows(bars.cover, value.filled(rider), area.width, area.height)
-    :picture(_, false) => marks is [mark] and mark.ink is :picture(_)
-    :picture(_, true) =>
-      marks is [ground, dots] and ground.ink == :dye(no_dye) and dots.ink is :black
+    :picture(_, in_black) => are_picture_marks(marks, area, in_black)
   }
+}
+
+pub spec fn are_picture_marks(marks: [Mark], area: Area, in_black: Bool) -> Bool {
+  (every mark in marks { mark.area == area })
+    and if in_black {
+      marks is [ground, dots] and ground.ink == :dye(no_dye) and dots.ink is :black
+    } else {
+      marks is [mark] and mark.ink is :picture(_)
+    }
 }
 
 spec fn is_solid(mark: Mark) -> Bool {
