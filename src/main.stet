@@ -14,6 +14,7 @@ import ./output
 import ./passes { Passes, Plane }
 import ./problem { Problem }
 import ./report { Usage }
+import ./ribbon { Panels }
 import ./rules
 import ./sides { Card }
 
@@ -161,37 +162,56 @@ fn side_folder(number: Int, side: Side) -> Text {
   if side is :front { report.card_name(number) } else { "{report.card_name(number)}/back" }
 }
 
-fn preview_file(folder: Str) -> Text { "{folder}/preview.png" }
-fn plane_file(folder: Str, plane: Plane) -> Text { "{folder}/{plane.name}.png" }
 const report_file = "ribbon.csv"
 const draft_file = "ribbon.draft"
+
+type SideFile = plane(Plane) | preview
+
+// Returns the files that a side with these panels has, which are saved and later looked for.
+fn side_files(panels: Panels) -> List<SideFile> {
+  claim result.size <= 6 and result.has(:preview)
+  claim every plane: Plane { result.has(:plane(plane)) == plane.is_taken(panels) }
+
+  Plane.all.filter(plane => plane.is_taken(panels)).map(plane => SideFile.plane(plane)) + [:preview]
+}
+
+fn SideFile.path(self, folder: Str) -> Text {
+  match self {
+    :plane(plane) => "{folder}/{plane.name}.png"
+    :preview => "{folder}/preview.png"
+  }
+}
+
+fn SideFile.contents(self, passes: Passes) -> List<u8> {
+  match self {
+    :plane(plane) => output.plane_png(passes, plane)
+    :preview => output.preview_png(passes)
+  }
+}
 
 fn save_side(passes: Passes, out: io.Folder, folder: Str) {
   claim if succeeds {
     every plane: Plane {
       not passes.takes(plane) or any io.Folder.save_new(_, path, contents, _, _) returned _ {
-        path == plane_file(folder, plane) and contents == output.plane_png(passes, plane)
+        path == SideFile.plane(plane).path(folder) and contents == output.plane_png(passes, plane)
       }
     }
   }
 
   // No plane is saved that the side takes no panel for.
   claim before io.Folder.save_new(_, path, _, _, _) {
-    path == preview_file(folder)
-      or any plane: Plane { passes.takes(plane) and path == plane_file(folder, plane) }
+    path == SideFile.preview.path(folder) or any plane: Plane {
+      passes.takes(plane) and path == SideFile.plane(plane).path(folder)
+    }
   }
 
   claim io.Folder.save_new.calls.size <= 6
   claim never uses files except [io.Folder.make_folders, io.Folder.save_new]
 
   out.make_folders(folder, durable: false)
-  for plane in Plane.all {
-    if passes.takes(plane) {
-      out.save_new(plane_file(folder, plane), output.plane_png(passes, plane), durable: false)
-    }
+  for file in side_files(passes.panels) {
+    out.save_new(file.path(folder), file.contents(passes), durable: false)
   }
-
-  out.save_new(preview_file(folder), output.preview_png(passes), durable: false)
 }
 
 fn save_card(card: Card, out: io.Folder, number: Int) {
@@ -268,17 +288,14 @@ fn find_file(out: io.Folder, path: Str) {
 fn find_side(usage: Usage, out: io.Folder) {
   spec folder_of_side = side_folder(usage.number, usage.side)
   claim if succeeds {
-    find_file(_, preview_file(folder_of_side)) returned _ and every plane: Plane {
-      not plane.is_taken(usage.panels) or find_file(_, plane_file(folder_of_side, plane)) returned _
+    find_file(_, SideFile.preview.path(folder_of_side)) returned _ and every plane: Plane {
+      not plane.is_taken(usage.panels)
+        or find_file(_, SideFile.plane(plane).path(folder_of_side)) returned _
     }
   }
 
   folder = side_folder(usage.number, usage.side)
-  for plane in Plane.all {
-    if plane.is_taken(usage.panels) { find_file(out, plane_file(folder, plane)) }
-  }
-
-  find_file(out, preview_file(folder))
+  for file in side_files(usage.panels) { find_file(out, file.path(folder)) }
 }
 
 // The report comes last, so a folder that has one is complete, even after a power cut. It waits as
