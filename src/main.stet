@@ -8,41 +8,22 @@ import io
 import system
 import ./blanks
 import ./design { Design }
-import ./geometry { Length, Offset, Side }
+import ./geometry { Side }
 import ./layout
+import ./options { Options }
 import ./output
 import ./passes { Passes, Plane }
 import ./problem { Problem }
 import ./report { Usage }
 import ./ribbon { Panels }
+import ./riders { Rider, parse_riders }
 import ./rules
 import ./sides { Card }
-
-// Splits fare cards into color, black and clear-coat passes, on the least ribbon that will do.
-data Options {
-  layout: cli.File,      // what to draw on each card
-  riders: cli.File,      // a CSV file with a header, and a row for each card
-  out: cli.File,         // a new or empty folder for the planes, previews and ribbon.csv
-  pictures: cli.File?,   // the folder that has the PNG files that the layout names
-  short_panel: Length?,  // the length of a short color panel (default: half the card)
-  margin: Offset = 0,    // the width of a white margin along each edge of the card
-}
-
-Options is cli.Cli {
-  layout as "LAYOUT",
-  riders as "RIDERS",
-  out as "-o --out FOLDER",
-  pictures as "-p --pictures FOLDER",
-  short_panel as "--short-panel DOTS",
-  margin as "--margin DOTS"
-}
 
 const some_riders_refused: u8 = 1
 const bad_input: u8 = 2
 const output_incomplete: u8 = 3
 
-// `number` is that of the rider's card, and `line` is in the riders' file.
-data Rider { number: Int, line: Int, cells: List<Text> }
 data Batch { design: Design, riders: List<Rider>, pictures: Path? }
 type Outcome = made(List<Usage>) | refused(Text)
 
@@ -87,28 +68,6 @@ claim before make_cards(_, out) {
 claim never uses files except [files.read, reserve_folder, save_card, save_report]
 claim never uses save_card except [make_cards]
 claim never uses save_report except [make_cards]
-
-// Returns the names of the columns, and the riders.
-fn parse_riders(text: Str) -> (List<Text>, List<Rider>) {
-  claim if succeeds {
-    every at, rider in result.1 { rider.number == at + 1 }
-  }
-
-  // Each rider has the cells of the next row, whole and unchanged.
-  claim if succeeds {
-    rows = csv.table_of(csv.without_bom(text, true), ',')
-    result.0.map(name => name.bytes) == (rows.first() else [])
-      and result.1.size == max(rows.size - 1, 0)
-      and every at, rider in result.1 { rider.cells.map(cell => cell.bytes) == rows[at + 1] }
-  }
-
-  var reader = csv.named_reader(text, ','), riders = List<Rider>()
-  while reader.next() {
-    riders.push(Rider { number: riders.size + 1, line: reader.line, cells: reader.row })
-  }
-
-  (reader.names, riders)
-}
 
 // A name can come from a rider's record, so it mustn't lead out of the folder.
 fn load_picture(pictures: Path?, name: Str) -> List<u8> {
