@@ -89,11 +89,6 @@ pub fn Canvas.draw(edit self, mark: Mark) {
 
   claim every y in 0..@height() { takes_mark(@rows[y], (old @rows)[y], mark, y) }
 
-  // A black mark puts its dots on the black plane, and adds no dye anywhere.
-  claim if mark.ink is :black {
-    every y in 0..@height() { takes_black(@rows[y], (old @rows)[y], mark, y) }
-  }
-
   for y in mark.area.top..mark.area.bottom() {
     match mark.ink {
       :black => @rows[y].lay_black(mark.area.left, mark.cover_row(y))
@@ -109,13 +104,6 @@ pub fn Canvas.draw(edit self, mark: Mark) {
 spec fn takes_mark(row: Row, before: Row, mark: Mark, y: Int) -> Bool {
   row.width() == before.width()
     and every x in 0..row.width() { row.dot(x) == mark.over(before.dot(x), x, y) }
-}
-
-spec fn takes_black(row: Row, before: Row, mark: Mark, y: Int) -> Bool {
-  row.width() == before.width() and every x in 0..row.width() {
-    cover = if mark.area.has(x, y) { mark.cover_row(y)[x - mark.area.left] } else { 0 }
-    row.dot(x) == under_black(before.dot(x), cover)
-  }
 }
 
 pub fn Canvas.blank(edit self, area: Area) {

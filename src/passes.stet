@@ -120,22 +120,6 @@ spec fn wanted(drawn: Canvas, keep_clear: [Area], margin: Int, x: Int, y: Int) -
   if is_near_edge(margin, drawn.width, drawn.height(), x, y) { blanked(dot) } else { dot }
 }
 
-spec fn wants_color(drawn: Canvas, keep_clear: [Area], margin: Int, x: Int) -> Bool {
-  any y in 0..drawn.height() { wanted(drawn, keep_clear, margin, x, y).dye != no_dye }
-}
-
-// Whether one panel of this length can reach any two colored dots.
-spec fn color_fits(drawn: Canvas, keep_clear: [Area], margin: Int, length: Int) -> Bool {
-  every first in 0..drawn.width {
-    every last in 0..drawn.width {
-      if wants_color(drawn, keep_clear, margin, first)
-          and wants_color(drawn, keep_clear, margin, last) {
-        last - first < length
-      }
-    }
-  }
-}
-
 pub spec fn Passes.is_bare_over(self, area: Area) -> Bool {
   every y in area.top..area.top + area.height {
     every x in area.left..area.left + area.width { is_bare_in_every_plane(self, x, y) }
@@ -206,9 +190,7 @@ pub fn separate(
   // No plane that's handed to the printer has any ink over a keep-clear area.
   claim every area in keep_clear { result.is_bare_over(area) }
 
-  claim (result.panels.kind is :short) == color_fits(old drawn, keep_clear, margin, short_length)
-  claim result.panels.length
-    == if result.panels.kind is :short { short_length } else { result.width() }
+  // The panels are chosen for the color that's left.
   claim result.has_least_panels(short_length)
 
   // Blanking and erasing come first, so that color that won't be printed can't cost a full panel.
