@@ -1,5 +1,6 @@
-// Says what a layout should put on a rider's card. Only claims use this module.
-part proofs/rules
+// Says what a card must be. Every card that's saved meets `is_card_for` and `shows_the_rider`, and
+// its rider meets `is_somebody`. The rest defines their terms. Only claims use this module.
+part consequences, proofs/rules
 
 import ./barcode
 import ./canvas { Ink, Mark }
@@ -12,10 +13,67 @@ import ./row { Dot, bare, no_dye }
 import ./sides { Card }
 import ./template
 
+pub spec fn is_card_for(card: Card, layout: Layout, short_length: Int, margin: Offset) -> Bool {
+  is_side_for(card.front, layout.face(:front, margin))
+    and (if card.back is some(back) {
+      layout.has_back() and is_side_for(back, layout.face(:back, margin))
+    })
+    and has_white_margin(card.front, margin)
+    and (if card.back is some(back) { has_white_margin(back, margin) })
+    and keeps_both_sides_clear(card, layout)
+    and has_right_panels(card, short_length)
+}
+
+// Whether both sides are drawn for this rider, and the back is only left out if it has no ink.
+pub spec fn shows_the_rider(card: Card, layout: Layout, margin: Offset, rider: [Text]) -> Bool {
+  prints_as_drawn(card.front, layout.face(:front, margin), rider)
+    and if card.back is some(back) {
+      prints_as_drawn(back, layout.face(:back, margin), rider)
+    } else {
+      not layout.has_back() or any blank: Passes {
+        is_side_for(blank, layout.face(:back, margin))
+          and prints_as_drawn(blank, layout.face(:back, margin), rider)
+          and not blank.prints_ink()
+      }
+    }
+}
+
+// Whether the passes print what the face draws, with each code and detail whole, and with no
+// detail that can't be seen.
+pub spec fn prints_as_drawn(passes: Passes, face: Face, rider: [Text]) -> Bool {
+  any layers: List<List<Mark>> {
+    prints_layers(passes, face, rider, layers)
+      and hides_nothing_protected(face, layers)
+      and shows_every_detail(passes, face, layers)
+  }
+}
+
+pub spec fn is_somebody(layout: Layout, rider: [Text]) -> Bool {
+  (any cell in rider { is_filled_in(cell) }) and every required in layout.required {
+    rider.get(required.column) is some(cell) and is_filled_in(cell)
+  }
+}
+
+spec fn is_filled_in(cell: Str) -> Bool {
+  any c in cell.char_list() { c != ' ' }
+}
+
+// ---- Keep-clear areas, the margin and panels
+
 pub spec fn is_side_for(passes: Passes, face: Face) -> Bool {
   passes.width() == face.width
     and passes.height() == face.height
     and (every clear in face.keep_clear { passes.is_bare_over(clear.area) })
+}
+
+// A punch meets no ink and no coat on either side of the card.
+pub spec fn keeps_both_sides_clear(card: Card, layout: Layout) -> Bool {
+  every x: Int, y: Int {
+    (if layout.keeps_clear(:front, x, y) { is_bare_in_every_plane(card.front, x, y) })
+      and if card.back is some(back) and layout.keeps_clear(:back, x, y) {
+        is_bare_in_every_plane(back, x, y)
+      }
+  }
 }
 
 // As the printer sees it, no plane gives it any color or black to smear near an edge.
@@ -44,48 +102,44 @@ pub spec fn has_right_panels(card: Card, short_length: Int) -> Bool {
     }
 }
 
-// A punch meets no ink and no coat on either side of the card.
-pub spec fn keeps_both_sides_clear(card: Card, layout: Layout) -> Bool {
-  every x: Int, y: Int {
-    (if layout.keeps_clear(:front, x, y) { is_bare_in_every_plane(card.front, x, y) })
-      and if card.back is some(back) and layout.keeps_clear(:back, x, y) {
-        is_bare_in_every_plane(back, x, y)
-      }
+pub spec fn is_kept_clear(face: Face, x: Int, y: Int) -> Bool {
+  any clear in face.keep_clear { clear.area.has(x, y) }
+}
+
+pub spec fn is_in_margin(face: Face, x: Int, y: Int) -> Bool {
+  is_near_edge(face.margin, face.width, face.height, x, y)
+}
+
+// ---- What's drawn
+
+// Whether there's a layer of marks for each element, and the passes print just what they draw.
+pub spec fn prints_layers(passes: Passes, face: Face, rider: [Text], layers: [List<Mark>]) -> Bool {
+  layers.size == face.elements.size
+    and (every at, element in face.elements { are_marks_for(layers[at], element, rider) })
+    and every y in 0..passes.height() {
+      every x in 0..passes.width() { passes.printed(x, y) == wanted(face, layers, x, y) }
+    }
+}
+
+spec fn wanted(face: Face, layers: [List<Mark>], x: Int, y: Int) -> Dot {
+  if is_kept_clear(face, x, y) { return bare }
+  if is_in_margin(face, x, y) {
+    Dot { dye: no_dye, black: 0, coat: 255 }
+  } else {
+    painted(layers, x, y)
   }
 }
 
-pub spec fn is_card_for(card: Card, layout: Layout, short_length: Int, margin: Offset) -> Bool {
-  is_side_for(card.front, layout.face(:front, margin))
-    and (if card.back is some(back) {
-      layout.has_back() and is_side_for(back, layout.face(:back, margin))
-    })
-    and has_white_margin(card.front, margin)
-    and (if card.back is some(back) { has_white_margin(back, margin) })
-    and keeps_both_sides_clear(card, layout)
-    and has_right_panels(card, short_length)
+// A dot of a blank, coated side, once each layer of marks has been drawn.
+pub spec fn painted(layers: [List<Mark>], x: Int, y: Int) -> Dot {
+  marks = layers.last() else return Dot { dye: no_dye, black: 0, coat: 255 }
+  under_marks(painted(layers[..layers.size - 1], x, y), marks, x, y)
 }
 
-spec fn is_filled_in(cell: Str) -> Bool {
-  any c in cell.char_list() { c != ' ' }
-}
-
-pub spec fn is_somebody(layout: Layout, rider: [Text]) -> Bool {
-  (any cell in rider { is_filled_in(cell) }) and every required in layout.required {
-    rider.get(required.column) is some(cell) and is_filled_in(cell)
-  }
-}
-
-pub spec fn is_black(color: [u8]) -> Bool { color == "black".bytes or color == "#000000".bytes }
-
-pub spec fn is_ink_named(ink: Ink, color: [u8]) -> Bool {
-  if is_black(color) { return ink is :black }
-  if color == "white".bytes { return ink == :dye(no_dye) }
-  color.size == 7
-    and color[0] == '#'
-    and ink is :dye(dye)
-    and dye.cyan == 255 - value_of_digits(color[1..3], 16)
-    and dye.magenta == 255 - value_of_digits(color[3..5], 16)
-    and dye.yellow == 255 - value_of_digits(color[5..7], 16)
+// What a dot becomes when marks are drawn over it in turn.
+pub spec fn under_marks(dot: Dot, marks: [Mark], x: Int, y: Int) -> Dot {
+  mark = marks.last() else return dot
+  mark.over(under_marks(dot, marks[..marks.size - 1], x, y), x, y)
 }
 
 // It leaves out the shape of a rounded corner, and a picture's dots.
@@ -126,48 +180,42 @@ spec fn shows_words(cover: [u8], words: [u8], area: Area) -> Bool {
   }
 }
 
-// What a dot becomes when marks are drawn over it in turn.
-pub spec fn under_marks(dot: Dot, marks: [Mark], x: Int, y: Int) -> Dot {
-  mark = marks.last() else return dot
-  mark.over(under_marks(dot, marks[..marks.size - 1], x, y), x, y)
+pub spec fn is_ink_named(ink: Ink, color: [u8]) -> Bool {
+  if is_black(color) { return ink is :black }
+  if color == "white".bytes { return ink == :dye(no_dye) }
+  color.size == 7
+    and color[0] == '#'
+    and ink is :dye(dye)
+    and dye.cyan == 255 - value_of_digits(color[1..3], 16)
+    and dye.magenta == 255 - value_of_digits(color[3..5], 16)
+    and dye.yellow == 255 - value_of_digits(color[5..7], 16)
 }
 
-// A dot of a blank, coated side, once each layer of marks has been drawn.
-pub spec fn painted(layers: [List<Mark>], x: Int, y: Int) -> Dot {
-  marks = layers.last() else return Dot { dye: no_dye, black: 0, coat: 255 }
-  under_marks(painted(layers[..layers.size - 1], x, y), marks, x, y)
-}
+pub spec fn is_black(color: [u8]) -> Bool { color == "black".bytes or color == "#000000".bytes }
 
-pub spec fn is_kept_clear(face: Face, x: Int, y: Int) -> Bool {
-  any clear in face.keep_clear { clear.area.has(x, y) }
-}
+// ---- Codes and details are whole
 
-pub spec fn is_in_margin(face: Face, x: Int, y: Int) -> Bool {
-  is_near_edge(face.margin, face.width, face.height, x, y)
-}
-
-spec fn wanted(face: Face, layers: [List<Mark>], x: Int, y: Int) -> Dot {
-  if is_kept_clear(face, x, y) { return bare }
-  if is_in_margin(face, x, y) {
-    Dot { dye: no_dye, black: 0, coat: 255 }
-  } else {
-    painted(layers, x, y)
+// Whether no protected dot is kept clear, lost in the margin, or covered by a later element,
+// shadows aside.
+pub spec fn hides_nothing_protected(face: Face, layers: [List<Mark>]) -> Bool {
+  layers.size <= face.elements.size and every at, marks in layers {
+    stays_out_of_margin(face, face.elements[at], marks) and every x: Int, y: Int {
+      if is_protected(face.elements[at], marks, x, y) {
+        not is_kept_clear(face, x, y) and every later in at + 1..layers.size {
+          is_shadow_of(face.elements[at], face.elements[later]) or not covers(layers[later], x, y)
+        }
+      }
+    }
   }
 }
 
-// Whether there's a layer of marks for each element, and the passes print just what they draw.
-pub spec fn prints_layers(passes: Passes, face: Face, rider: [Text], layers: [List<Mark>]) -> Bool {
-  layers.size == face.elements.size
-    and (every at, element in face.elements { are_marks_for(layers[at], element, rider) })
-    and every y in 0..passes.height() {
-      every x in 0..passes.width() { passes.printed(x, y) == wanted(face, layers, x, y) }
+// Whether the margin has none of a code's bars, and no protected dot of lettering. A code's white
+// ground may lie there, since it comes out the same.
+pub spec fn stays_out_of_margin(face: Face, element: Element, marks: [Mark]) -> Bool {
+  every x: Int, y: Int {
+    if is_in_margin(face, x, y) and is_protected(element, marks, x, y) {
+      element.content is :code(_) and marks is [_, bars] and not covers([bars], x, y)
     }
-}
-
-// Whether any of the marks covers at least half of a dot.
-pub spec fn covers(marks: [Mark], x: Int, y: Int) -> Bool {
-  any mark in marks {
-    mark.area.has(x, y) and mark.cover[mark.area.position(x, y)] >= 128
   }
 }
 
@@ -184,46 +232,18 @@ pub spec fn is_shadow_of(earlier: Element, later: Element) -> Bool {
   earlier.content is :text(_, _, below) and later.content is :text(_, _, above) and below == above
 }
 
-// Whether the margin has none of a code's bars, and no protected dot of lettering. A code's white
-// ground may lie there, since it comes out the same.
-pub spec fn stays_out_of_margin(face: Face, element: Element, marks: [Mark]) -> Bool {
-  every x: Int, y: Int {
-    if is_in_margin(face, x, y) and is_protected(element, marks, x, y) {
-      element.content is :code(_) and marks is [_, bars] and not covers([bars], x, y)
-    }
+// Whether any of the marks covers at least half of a dot.
+pub spec fn covers(marks: [Mark], x: Int, y: Int) -> Bool {
+  any mark in marks {
+    mark.area.has(x, y) and mark.cover[mark.area.position(x, y)] >= 128
   }
 }
 
-// Whether no protected dot is kept clear, lost in the margin, or covered by a later element,
-// shadows aside.
-pub spec fn hides_nothing_protected(face: Face, layers: [List<Mark>]) -> Bool {
-  layers.size <= face.elements.size and every at, marks in layers {
-    stays_out_of_margin(face, face.elements[at], marks) and every x: Int, y: Int {
-      if is_protected(face.elements[at], marks, x, y) {
-        not is_kept_clear(face, x, y) and every later in at + 1..layers.size {
-          is_shadow_of(face.elements[at], face.elements[later]) or not covers(layers[later], x, y)
-        }
-      }
-    }
-  }
-}
+// ---- Details can be seen
 
-spec fn is_on(passes: Passes, x: Int, y: Int) -> Bool {
-  0 <= x < passes.width() and 0 <= y < passes.height()
-}
-
-// Whether the side has both dots, and they differ in dye or black. Clear coat isn't ink.
-pub spec fn differ_in_ink(passes: Passes, x: Int, y: Int, other_x: Int, other_y: Int) -> Bool {
-  if not is_on(passes, x, y) or not is_on(passes, other_x, other_y) { return false }
-  (dot, other) = (passes.printed(x, y), passes.printed(other_x, other_y))
-  dot.dye != other.dye or dot.black != other.black
-}
-
-pub spec fn stands_out(passes: Passes, x: Int, y: Int) -> Bool {
-  differ_in_ink(passes, x, y, x, y - 1)
-    or differ_in_ink(passes, x, y, x, y + 1)
-    or differ_in_ink(passes, x, y, x - 1, y)
-    or differ_in_ink(passes, x, y, x + 1, y)
+pub spec fn shows_every_detail(passes: Passes, face: Face, layers: [List<Mark>]) -> Bool {
+  layers.size <= face.elements.size
+    and every at, marks in layers { not is_unseen(passes, face.elements[at], marks) }
 }
 
 // Whether it's lettering whose words have a field, and it has dots, of which none stands out.
@@ -234,205 +254,20 @@ pub spec fn is_unseen(passes: Passes, element: Element, marks: [Mark]) -> Bool {
     and every x: Int, y: Int { not (covers(marks, x, y) and stands_out(passes, x, y)) }
 }
 
-pub spec fn shows_every_detail(passes: Passes, face: Face, layers: [List<Mark>]) -> Bool {
-  layers.size <= face.elements.size
-    and every at, marks in layers { not is_unseen(passes, face.elements[at], marks) }
+pub spec fn stands_out(passes: Passes, x: Int, y: Int) -> Bool {
+  differ_in_ink(passes, x, y, x, y - 1)
+    or differ_in_ink(passes, x, y, x, y + 1)
+    or differ_in_ink(passes, x, y, x - 1, y)
+    or differ_in_ink(passes, x, y, x + 1, y)
 }
 
-// Whether the passes print what the face draws, with each code and detail whole, and with no
-// detail that can't be seen.
-pub spec fn prints_as_drawn(passes: Passes, face: Face, rider: [Text]) -> Bool {
-  any layers: List<List<Mark>> {
-    prints_layers(passes, face, rider, layers)
-      and hides_nothing_protected(face, layers)
-      and shows_every_detail(passes, face, layers)
-  }
+// Whether the side has both dots, and they differ in dye or black. Clear coat isn't ink.
+pub spec fn differ_in_ink(passes: Passes, x: Int, y: Int, other_x: Int, other_y: Int) -> Bool {
+  if not is_on(passes, x, y) or not is_on(passes, other_x, other_y) { return false }
+  (dot, other) = (passes.printed(x, y), passes.printed(other_x, other_y))
+  dot.dye != other.dye or dot.black != other.black
 }
 
-// Whether both sides are drawn for this rider, and the back is only left out if it has no ink.
-pub spec fn shows_the_rider(card: Card, layout: Layout, margin: Offset, rider: [Text]) -> Bool {
-  prints_as_drawn(card.front, layout.face(:front, margin), rider)
-    and if card.back is some(back) {
-      prints_as_drawn(back, layout.face(:back, margin), rider)
-    } else {
-      not layout.has_back() or any blank: Passes {
-        is_side_for(blank, layout.face(:back, margin))
-          and prints_as_drawn(blank, layout.face(:back, margin), rider)
-          and not blank.prints_ink()
-      }
-    }
-}
-
-pub proof fn fixed_marks_suit_anyone(marks: [Mark], element: Element, rider: [Text]) {
-  require element.content.is_fixed(), are_marks_for(marks, element, [])
-  claim are_marks_for(marks, element, rider)
-
-  match element.content {
-    :box(color, _) => template.fixed_ignores_the_rider(color, rider)
-    :text(color, _, words) => {
-      // Lettering has two places for a field, and neither may have one.
-      template.fixed_ignores_the_rider(color, rider)
-
-      // The words are the second.
-      template.fixed_ignores_the_rider(words, rider)
-    }
-    :code(value) => template.fixed_ignores_the_rider(value, rider)
-    :picture(_, _) => {}
-  }
-}
-
-// Leaving out blank color panels changes no dot, and so loses no code or detail.
-pub proof fn the_same_dots_are_as_drawn(drawn: Passes, face: Face, rider: [Text]) {
-  require prints_as_drawn(drawn, face, rider)
-  claim every passes: Passes {
-    if passes.prints_the_same_as(drawn) { prints_as_drawn(passes, face, rider) }
-  }
-}
-
-// The rest says what can't happen to a side that prints its layers.
-
-spec fn may_take_dye(element: Element, rider: [Text]) -> Bool {
-  match element.content {
-    :box(color, _) | :text(color, _, _) =>
-      not is_black(color.filled(rider)) and color.filled(rider) != "white".bytes
-    :code(_) => false
-    :picture(_, in_black) => not in_black
-  }
-}
-
-// Black lettering and codes never put dye on a card, and so never cost a color panel.
-pub proof fn dye_is_only_in_colored_elements(
-  passes: Passes,
-  face: Face,
-  rider: [Text],
-  layers: [List<Mark>],
-  x: Int,
-  y: Int,
-) {
-  require prints_layers(passes, face, rider, layers),
-    0 <= x < passes.width(),
-    0 <= y < passes.height()
-  require every element in face.elements {
-    not (element.area.has(x, y) and may_take_dye(element, rider))
-  }
-
-  claim passes.printed(x, y).dye == no_dye
-
-  stays_without_dye(layers, x, y)
-}
-
-// Whether no keep-clear area, margin or later element lies over a dot of the element at `at`.
-spec fn is_on_top(passes: Passes, face: Face, at: Int, x: Int, y: Int) -> Bool {
-  0 <= x < passes.width()
-    and 0 <= y < passes.height()
-    and 0 <= at < face.elements.size
-    and face.elements[at].area.has(x, y)
-    and not is_kept_clear(face, x, y)
-    and not is_in_margin(face, x, y)
-    and every later in at + 1..face.elements.size { not face.elements[later].area.has(x, y) }
-}
-
-// Whatever is behind it, black lettering is solid black, with no dye, where it half covers a dot.
-pub proof fn black_lettering_is_solid(
-  passes: Passes,
-  face: Face,
-  rider: [Text],
-  layers: [List<Mark>],
-  at: Int,
-  x: Int,
-  y: Int,
-) {
-  require prints_layers(passes, face, rider, layers), is_on_top(passes, face, at, x, y)
-  require face.elements[at].content is :text(color, _, _) and is_black(color.filled(rider))
-  claim layers[at] is [letters]
-    and if letters.cover[letters.area.position(x, y)] >= 128 {
-      passes.printed(x, y).black == 255 and passes.printed(x, y).dye == no_dye
-    }
-
-  top_layer_decides(passes, face, rider, layers, at, x, y)
-}
-
-// Whatever is behind it, a code's box has no dye, and has black just where the bars are.
-pub proof fn a_code_is_black_on_white(
-  passes: Passes,
-  face: Face,
-  rider: [Text],
-  layers: [List<Mark>],
-  at: Int,
-  x: Int,
-  y: Int,
-) {
-  require prints_layers(passes, face, rider, layers), is_on_top(passes, face, at, x, y)
-  require face.elements[at].content is :code(_)
-  claim passes.printed(x, y).dye == no_dye
-  claim layers[at] is [_, bars]
-    and passes.printed(x, y).black
-      == if bars.cover[bars.area.position(x, y)] >= 128 { 255 } else { 0 }
-
-  top_layer_decides(passes, face, rider, layers, at, x, y)
-}
-
-// Whatever comes later, a scanner finds a code's bars, and no other black, all over its box.
-pub proof fn a_code_keeps_every_bar(
-  passes: Passes,
-  face: Face,
-  rider: [Text],
-  layers: [List<Mark>],
-  at: Int,
-  x: Int,
-  y: Int,
-) {
-  require prints_layers(passes, face, rider, layers), hides_nothing_protected(face, layers)
-  require 0 <= x < passes.width(), 0 <= y < passes.height(), 0 <= at < layers.size
-  require face.elements[at].content is :code(_), face.elements[at].area.has(x, y)
-  claim layers[at] is [_, bars]
-    and passes.printed(x, y).black
-      == if bars.cover[bars.area.position(x, y)] >= 128 { 255 } else { 0 }
-
-  prove is_protected(face.elements[at], layers[at], x, y)
-
-  later_layers_keep_black(layers, at + 1, x, y)
-}
-
-// A name in black loses none of its dots, unless the same words are written over it.
-pub proof fn a_black_name_keeps_every_dot(
-  passes: Passes,
-  face: Face,
-  rider: [Text],
-  layers: [List<Mark>],
-  at: Int,
-  x: Int,
-  y: Int,
-) {
-  require prints_layers(passes, face, rider, layers), hides_nothing_protected(face, layers)
-  require 0 <= x < passes.width(), 0 <= y < passes.height(), 0 <= at < layers.size
-  require face.elements[at].content is :text(color, _, words)
-    and is_black(color.filled(rider))
-    and not words.is_fixed()
-  require every later in at + 1..layers.size {
-    not is_shadow_of(face.elements[at], face.elements[later])
-  }
-
-  claim if covers(layers[at], x, y) { passes.printed(x, y).black == 255 }
-
-  if covers(layers[at], x, y) {
-    prove is_protected(face.elements[at], layers[at], x, y)
-    later_layers_keep_black(layers, at + 1, x, y)
-  }
-}
-
-// A side that had a detail to print is never blank, so no detail is lost with a back that's left
-// out.
-pub proof fn a_side_with_a_detail_has_ink(
-  passes: Passes,
-  face: Face,
-  layers: [List<Mark>],
-  at: Int,
-  x: Int,
-  y: Int,
-) {
-  require shows_every_detail(passes, face, layers), 0 <= at < layers.size
-  require face.elements[at].content is :text(_, _, words) and not words.is_fixed()
-  require covers(layers[at], x, y)
-  claim passes.prints_ink()
+spec fn is_on(passes: Passes, x: Int, y: Int) -> Bool {
+  0 <= x < passes.width() and 0 <= y < passes.height()
 }

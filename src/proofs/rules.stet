@@ -1,5 +1,33 @@
-// Follows one dot through the layers of a side.
+// Lemmas that other proofs use.
 part of rules
+
+pub proof fn fixed_marks_suit_anyone(marks: [Mark], element: Element, rider: [Text]) {
+  require element.content.is_fixed(), are_marks_for(marks, element, [])
+  claim are_marks_for(marks, element, rider)
+
+  match element.content {
+    :box(color, _) => template.fixed_ignores_the_rider(color, rider)
+    :text(color, _, words) => {
+      // Lettering has two places for a field, and neither may have one.
+      template.fixed_ignores_the_rider(color, rider)
+
+      // The words are the second.
+      template.fixed_ignores_the_rider(words, rider)
+    }
+    :code(value) => template.fixed_ignores_the_rider(value, rider)
+    :picture(_, _) => {}
+  }
+}
+
+// Leaving out blank color panels changes no dot, and so loses no code or detail.
+pub proof fn the_same_dots_are_as_drawn(drawn: Passes, face: Face, rider: [Text]) {
+  require prints_as_drawn(drawn, face, rider)
+  claim every passes: Passes {
+    if passes.prints_the_same_as(drawn) { prints_as_drawn(passes, face, rider) }
+  }
+}
+
+// The rest follows one dot through the layers of a side, for consequences.stet.
 
 spec fn keeps_dye_off(marks: [Mark], x: Int, y: Int) -> Bool {
   every mark in marks {
