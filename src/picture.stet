@@ -8,11 +8,35 @@ import ./geometry { Area }
 import ./png/decode { Image, Pixel }
 import ./row { Dye, full, half, no_dye }
 
+// A picture is scaled so that a run of `pixels` spans this many `dots`, both across and down.
+data Zoom { pixels: Int, dots: Int }
+
+// How a picture lies over its area, across or down. Their centers meet, and any pixels that reach
+// past the area are cropped off. Both filters work from this alone, since they have to crop alike:
+// otherwise a picture would shift when one gray pixel changed its filter.
+data Axis { picture_pixels: Int, area_dots: Int, zoom: Zoom }
+
+// Returns the axis across and the one down, at the smallest size at which the picture fills the
+// area.
+fn crop(image: Image, area: Area) -> (Axis, Axis) {
+  is_tall = image.width * area.height <= image.height * area.width
+  zoom = if is_tall {
+    Zoom { pixels: image.width, dots: area.width }
+  } else {
+    Zoom { pixels: image.height, dots: area.height }
+  }
+
+  across = Axis { picture_pixels: image.width, area_dots: area.width, zoom }
+  (across, Axis { picture_pixels: image.height, area_dots: area.height, zoom })
+}
+
 // The pixels from `first` on that make up one dot, along one axis. The weights add up to 1.
 data Taps { first: Size, weights: List<F32> }
 
 // A tent filter, which averages when it shrinks and interpolates when it enlarges.
-fn taps_for(dots: Int, pixels: Int, pixels_per_dot: F64) -> List<Taps> {
+fn smooth_taps(axis: Axis) -> List<Taps> {
+  (dots, pixels) = (axis.area_dots, axis.picture_pixels)
+  pixels_per_dot = F64(axis.zoom.pixels) / F64(axis.zoom.dots)
   reach = max(pixels_per_dot, 1.0)
   List.filled_by(dots, dot => {
     center = (F64(dot) + 0.5 - F64(dots) / 2.0) * pixels_per_dot + F64(pixels) / 2.0 - 0.5
@@ -24,26 +48,16 @@ fn taps_for(dots: Int, pixels: Int, pixels_per_dot: F64) -> List<Taps> {
   })
 }
 
-// Returns the taps across the area, and those down it.
-fn smooth_taps(image: Image, area: Area) -> (List<Taps>, List<Taps>) {
-  pixels_per_dot = min(F64(image.width) / F64(area.width), F64(image.height) / F64(area.height))
-  across = taps_for(area.width, image.width, pixels_per_dot)
-  (across, taps_for(area.height, image.height, pixels_per_dot))
-}
-
-// Each dot takes the pixel under its center. There are `over` / `under` pixels to a dot, in whole
-// numbers, so that a center that's on a boundary always gets the later pixel.
-fn nearest_taps(dots: Int, pixels: Int, over: Int, under: Int) -> List<Taps> {
-  List.filled_by(dots, dot => {
-    Taps { first: ((2 * dot + 1 - dots) * over + pixels * under) / (2 * under), weights: [1.0] }
+// A filter that gives each dot the pixel under its center. It works in whole numbers, so that a
+// center that's on a boundary always gets the later pixel.
+fn sharp_taps(axis: Axis) -> List<Taps> {
+  zoom = axis.zoom
+  List.filled_by(axis.area_dots, dot => {
+    half_dots_from_middle = 2 * dot + 1 - axis.area_dots
+    pixel =
+      (half_dots_from_middle * zoom.pixels + axis.picture_pixels * zoom.dots) / (2 * zoom.dots)
+    Taps { first: pixel, weights: [1.0] }
   })
-}
-
-fn sharp_taps(image: Image, area: Area) -> (List<Taps>, List<Taps>) {
-  is_tall = image.width * area.height <= image.height * area.width
-  (over, under) = if is_tall { (image.width, area.width) } else { (image.height, area.height) }
-  across = nearest_taps(area.width, image.width, over, under)
-  (across, nearest_taps(area.height, image.height, over, under))
 }
 
 // Cyan, magenta and yellow, each times the opacity, and then the opacity.
@@ -84,8 +98,9 @@ simd fn finish_row(sums: [Sum], across: [Taps], edit cover: [u8], edit dyes: [Dy
 }
 
 // Returns each dot's cover and dye.
-fn scale(image: Image, area: Area, is_sharp: Bool = false) -> (List<u8>, List<Dye>) {
-  (across, down) = if is_sharp { sharp_taps(image, area) } else { smooth_taps(image, area) }
+fn scale(image: Image, area: Area, filter: fn(Axis) -> List<Taps>) -> (List<u8>, List<Dye>) {
+  (horizontal, vertical) = crop(image, area)
+  (across, down) = (filter(horizontal), filter(vertical))
   var cover = List.filled(area.width * area.height, u8(0)), dyes = List.filled(cover.size, no_dye)
   var sums = List.filled(image.width, [F32(0); 4])
   for y, taps in down {
@@ -104,15 +119,14 @@ fn scale(image: Image, area: Area, is_sharp: Bool = false) -> (List<u8>, List<Dy
 
 // Even its blacks are mixed from dyes, since the black plane has no shades.
 pub fn in_color(image: Image, area: Area) -> Mark {
-  (cover, dyes) = scale(image, area)
+  (cover, dyes) = scale(image, area, smooth_taps)
   Mark { area, cover, ink: :picture(dyes) }
 }
 
 // The order in which the dots of a 4 by 4 cell turn black as a shade gets darker.
 const bayer: [u8; 16] = [0, 8, 2, 10, 12, 4, 14, 6, 3, 11, 1, 9, 15, 7, 13, 5]
 
-// Whether it's opaque black, opaque white or wholly clear.
-fn is_plain(pixel: Pixel) -> Bool {
+fn is_black_white_or_clear(pixel: Pixel) -> Bool {
   pixel is [0, 0, 0, 255] | [255, 255, 255, 255] | [_, _, _, 0]
 }
 
@@ -121,7 +135,12 @@ fn is_plain(pixel: Pixel) -> Bool {
 pub fn in_black(image: Image, area: Area) -> (Mark, Mark) {
   // Smoothing would give a picture of a code shades, and so smudge it.
   is_shrunk = image.width > area.width and image.height > area.height
-  (opacities, dyes) = scale(image, area, is_sharp: not is_shrunk and image.pixels.all(is_plain))
+  (opacities, dyes) = if not is_shrunk and image.pixels.all(is_black_white_or_clear) {
+    scale(image, area, sharp_taps)
+  } else {
+    scale(image, area, smooth_taps)
+  }
+
   var cover = List<u8>()
   for y in 0..area.height {
     for x in 0..area.width {
