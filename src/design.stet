@@ -115,10 +115,10 @@ fn Artwork.passes_for(
     marks = @layers[at].marks_for(element, rider, load)
 
     // If these marks pass the check, the side so far still hides no protected dot.
-    proof hiding.one_more_layer(protected, @face, rider, done, marks.value)
-    hiding.check_next(edit protected, @face, marks.value)
-    draw_marks(edit drawn, marks.value)
-    spec done = done + [marks.value]
+    proof hiding.one_more_layer(protected, @face, rider, done, marks.list())
+    hiding.check_next(edit protected, @face, marks.list())
+    draw_marks(edit drawn, marks.list())
+    spec done = done + [marks.list()]
   }
 
   passes = separate(drawn, @face.clear_areas(), short_length, @face.margin)

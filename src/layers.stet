@@ -8,14 +8,12 @@ import ./problem { Problem }
 import ./rules
 import ./template { Template }
 
-// Kept marks are as large as their box, so riders share them and never copy them.
-pub type Marks = Frozen<List<Mark>>
-
-// What's kept of an element for the whole batch.
+// What's kept of an element for the whole batch: all of one that's the same for everyone, the
+// pictures that several riders choose, by name, and nothing of any other.
 pub type Layer =
-  | fixed(Marks)                                              // It's the same for everyone.
-  | chosen_picture(file: Template, shared: Map<Text, Marks>)  // Some riders may name the same file.
-  | personal                                                  // It's drawn anew for each rider.
+  | fixed(List<Mark>)
+  | chosen_picture(file: Template, shared: Map<Text, List<Mark>>)
+  | personal
 
 // The most pictures that are kept for one element, so that memory doesn't grow with the batch.
 const most_shared = 32
@@ -23,10 +21,10 @@ const most_shared = 32
 // Whether whatever is kept is right for the element.
 pub spec fn Layer.suits(self, element: Element) -> Bool {
   match self {
-    :fixed(marks) => element.content.is_fixed() and rules.are_marks_for(marks.value, element, [])
+    :fixed(marks) => element.content.is_fixed() and rules.are_marks_for(marks, element, [])
     :chosen_picture(file, shared) => element.content is :picture(written, is_black)
       and file == written
-      and every _, marks in shared { rules.are_picture_marks(marks.value, element.area, is_black) }
+      and every _, marks in shared { rules.are_picture_marks(marks, element.area, is_black) }
     :personal => true
   }
 }
@@ -39,9 +37,19 @@ pub fn Layer.new(
 ) -> Layer {
   claim if succeeds { result.suits(element) }
 
-  if element.content.is_fixed() { return :fixed(Frozen.of(drawing.marks(element, [], load))) }
+  if element.content.is_fixed() { return :fixed(drawing.marks(element, [], load)) }
   :picture(file, is_black) = element.content else return :personal
   :chosen_picture(file, draw_pictures(shared_names(file, riders), is_black, element.area, load))
+}
+
+// Kept marks are as large as their box, so a rider borrows them and never copies them.
+pub type Marks = kept([Mark]) | own(List<Mark>)
+
+pub fn Marks.list(self) -> [Mark] {
+  match self {
+    :kept(marks) => marks
+    :own(marks) => marks
+  }
 }
 
 pub fn Layer.marks_for(
@@ -51,18 +59,20 @@ pub fn Layer.marks_for(
   load: fn(Str) -> List<u8> fails Problem,
 ) -> Marks {
   proved require @suits(element)
-  claim if succeeds { rules.are_marks_for(result.value, element, rider) }
+  claim if succeeds { rules.are_marks_for(result.list(), element, rider) }
 
   match self {
     :fixed(marks) => {
-      proof rules.fixed_marks_suit_anyone(marks.value, element, rider)
-      return marks
+      proof rules.fixed_marks_suit_anyone(marks, element, rider)
+      return :kept(marks)
     }
-    :chosen_picture(file, shared) => if shared.get(file.fill(rider)) is some(marks) { return marks }
+    :chosen_picture(file, shared) => if shared.get(file.fill(rider)) is some(marks) {
+      return :kept(marks)
+    }
     :personal => {}
   }
 
-  Frozen.of(drawing.marks(element, rider, load))
+  :own(drawing.marks(element, rider, load))
 }
 
 // Returns the names that more than one rider has, or as many of the commonest as are kept.
@@ -84,15 +94,15 @@ fn draw_pictures(
   is_black: Bool,
   area: Area,
   load: concurrent fn(Str) -> List<u8> fails Problem,
-) -> Map<Text, Marks> {
-  claim every _, marks in result { rules.are_picture_marks(marks.value, area, is_black) }
+) -> Map<Text, List<Mark>> {
+  claim every _, marks in result { rules.are_picture_marks(marks, area, is_black) }
 
   drawn = cores.map(names, name => try_picture(name, is_black, area, load))
-  var pictures = Map<Text, Marks>()
-  for at, each in drawn {
-    invariant every _, marks in pictures { rules.are_picture_marks(marks.value, area, is_black) }
+  var pictures = Map<Text, List<Mark>>()
+  for at, each in take drawn {
+    invariant every _, marks in pictures { rules.are_picture_marks(marks, area, is_black) }
 
-    if each is some(marks) { pictures[names[at]] = marks }
+    if take each is some(marks) { pictures[names[at]] = marks }
   }
 
   pictures
@@ -104,11 +114,10 @@ fn try_picture(
   is_black: Bool,
   area: Area,
   load: fn(Str) -> List<u8> fails Problem,
-) -> Marks? {
-  claim if result is some(marks) { rules.are_picture_marks(marks.value, area, is_black) }
+) -> List<Mark>? {
+  claim if result is some(marks) { rules.are_picture_marks(marks, area, is_black) }
 
-  marks = drawing.picture_marks(name, is_black, area, load) catch _ { return none }
-  Frozen.of(marks)
+  drawing.picture_marks(name, is_black, area, load) catch _ { return none }
 }
 
 test "only the commonest pictures are kept, and never a rider's own" {
