@@ -137,16 +137,31 @@ share, such as `{fare}.png`, is read and scaled just once for its line of the la
 to 32 of them, the commonest first. Any others, and a rider's own photo, are read for each card.
 
 ## Limits
-- **Scan a first card before you print a batch.** No code has been tried on a real scanner.
+**Scan a first card before you print a batch.** No code has been tried on a real scanner.
+
+**Don't print a folder that has no ribbon.csv.** An interrupted run leaves partial cards, and no report.
+Before it writes the report, a run looks for each card's files by name, so it doesn't notice one that
+was altered, or one that's removed by itself after it has been found.
+
+Look at the previews too, since nothing warns of these:
+- The margin can cut fixed lettering, so "18+ only" may print as "8+ only".
+- A name can be printed over earlier fixed lettering.
+- Lettering that's faint, or only partly lost in what's around it, is printed. So is white on `#fffffe`,
+  and a white name with just one letter over color. Fixed lettering may be invisible.
+- A picture, even of a QR code, isn't protected from holes or later elements. A picture that's at
+  least half opaque removes the solid black under it.
+- Faint dye is left around a rounded box or lettering under black of the same shape. That dye, or
+  color that's cropped off a picture, can cost full panels.
+- A cell of one space becomes a code, unless its column is required.
+- A repeated header or row in the riders' file passes unseen, and so does a pair of stray quotes.
+
+When you write a layout, keep these in mind:
+- The picture `./logo.png` is refused, so write `logo.png`.
+- A picture's EXIF rotation and color profile are ignored. Save it upright, and in sRGB.
 - A code's bars aren't always the shortest that Code 128 allows, so it may need a wider box than
   another program's would. For example, `12345A` needs 242 dots where 220 could do.
 - A code can't have a space and then `#` written in the layout, so put that text in a cell. Only that
   form of comment is caught: `{number}# note` goes into the bars, and a comment after WORDS is printed.
-- Lettering that's faint, or only partly lost in what's around it, isn't caught. White on `#fffffe` is
-  made, and so is a white name with just one letter over color. Fixed lettering may be invisible.
-- Before it writes the report, a run looks for each card's files by name. It doesn't notice one that
-  was altered, or one that's removed by itself after it has been found.
-- A picture's EXIF rotation and color profile are ignored. Save it upright, and in sRGB.
 
 ## What's proved
 These hold for each side of every card that the command saves, whatever the layout and the riders.
