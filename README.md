@@ -1,7 +1,18 @@
 # farecards
 
-Splits fare cards into yellow, magenta, cyan, solid black and clear-coat passes for a simulated card
-printer. When all of a card's color fits under short color panels it uses those, and saves ribbon.
+farecards is a command for a fare office that prints its own cards. It takes a layout and a list of
+riders, draws a card for each rider, and splits it into the yellow, magenta, cyan, solid black and
+clear-coat planes that a simulated card printer lays down from successive panels of its ribbon. It
+saves the planes, a preview of each card, and a report of the ribbon used. It follows three rules:
+
+1. Black lettering and codes go only on the solid black plane.
+2. Every plane is empty over a keep-clear area, such as a chip's contacts.
+3. Short color panels, which save ribbon, are chosen exactly when all of a side's colored dots fit
+   within their length.
+
+## Making a batch
+From the top of this project, build the program and run it on the demo. The folder `cards` has to be
+new or empty.
 
     stet build -o farecards
     ./farecards demo/pass.layout demo/riders.csv --pictures demo/pictures --out cards
@@ -17,6 +28,8 @@ its photo for a short panel. A short panel is half the card's length, or `--shor
 The second demo has a lanyard slot, and a stripe and a code on its back:
 
     ./farecards demo/two-sided.layout demo/riders.csv --pictures demo/pictures --out two-sided
+
+That prints:
 
     4 cards, 8 sides: 4 on short color panels, 0 on full ones, 4 on none
     Ribbon used: 1885.0 mm, which is 1542.3 mm less than all full
@@ -60,8 +73,8 @@ Y − HEIGHT instead. Nothing else on one side affects what's drawn on the other
 short panel's length and every `require` apply to the whole card.
 
 The front is always printed, and the back is if it has any black or color for this rider. Each
-printed side takes a black panel, and a coat panel that coats every dot that isn't kept clear. Each side
-with color takes its own color panels. If neither side has color, the front takes blank short ones.
+printed side takes a black panel, and a panel of clear coat for every dot that isn't kept clear. Each
+side with color takes its own color panels. If neither side has color, the front takes blank short ones.
 
 ## A white margin
 For a printer that smears ink at a card's edge, `--margin DOTS` leaves the outermost DOTS rows and
@@ -93,15 +106,15 @@ opaque. Lettering's dots, whatever its color, are those that it would print in b
 merely overlap refuse nobody. To allow for shadows, lettering may cover earlier lettering whose WORDS
 are written the same.
 
-A card is also refused if a detail, or any of a code's bars, reaches into the margin. The
-white at each end of a code may lie there, since it comes out the same.
+A card is also refused if a detail, or any of a code's bars, reaches into the margin. The white at
+each end of a code may lie there, since it comes out the same.
 
     farecards: card 0002 (riders line 3) wasn't made: the margin hides part of layout line 1
 
-A detail also has to be seen. It can't be if it has dots, and on the finished
-side each of them has exactly the ink of the dots above, below, left and right of it, where the card
-has those. That catches white on white, black on black, and a name that its shadow wipes out, even on
-a back that wouldn't be printed. A side's other reasons come first, and the first such line is named:
+A detail also has to be seen. It can't be if it has dots, and on the finished side each of them has
+exactly the ink of the dots above, below, left and right of it, where the card has those. That catches
+white on white, black on black, and a name that its shadow wipes out, even on a back that wouldn't be
+printed. A side's other reasons come first, and the first such line is named:
 
     farecards: card 0002 (riders line 3) wasn't made: layout line 2 can't be seen
 
@@ -165,97 +178,57 @@ When you write a layout, keep these in mind:
 
 ## What's proved
 These hold for each side of every card that the command saves, whatever the layout and the riders.
-They're about the planes before they're written as PNG files. Which dots a picture or a rounded box
-covers is only tested, wherever a rule depends on it. src/rules.stet has the main definitions.
+They're about the planes before they're encoded as PNG files. src/rules.stet has the main definitions.
 
-**Black**
-- Lettering is drawn in solid black exactly when its color is `black` or `#000000`. No dot has both
-  black and dye.
-- A code's box has black just where its bars are, whatever is behind it. It has no dye either, except
-  where a later element overlaps it. A picture that's less than half opaque can tint it there.
-- Dye appears only inside the box of a color picture, or of a box or lettering that's neither black
-  nor white. So black lettering and codes never count as color.
+1. **Black.** Lettering in `black` or `#000000`, and a code's bars, are drawn in solid black and add no
+   dye. No dot has both black and dye. A code's box has black just where its bars are, and no dye
+   unless a later element overlaps it, as a picture that's less than half opaque may.
+2. **Keep-clear areas.** Every plane, the clear coat too, is empty over the side's own `keep-clear` and
+   `hole` lines, and over the other side's holes.
+3. **Panels.** A side with color takes short panels exactly when all its colored dots fit within their
+   length, and otherwise full ones. A side without color takes none, except that the front takes
+   short ones if neither side has color.
 
-**Keep-clear areas, the margin and panels**
-- A side's keep-clear areas are just those on its own `keep-clear` and `hole` lines, and the other
-  side's holes, turned as the `back` line says. Every plane, the clear coat too, is empty over them.
-- The margin that the operator asked for has no color or black. It's coated wherever it isn't kept
-  clear.
-- A side with color takes short panels exactly when all its colored dots fit within the operator's
-  length, or half the card's if none is given, and otherwise full ones. The panels stay on the card.
-- A side without color takes no color panels, except that the front takes short ones if neither side
-  has color. So a card takes a second set only if both sides have color.
-- Every dot outside the keep-clear areas and the margin is printed as the elements draw it, in their
-  order and in the colors that they name. Drawing changes nothing outside an element's box, and
-  leaves the clear coat alone.
+The rest of the proofs protect the rider and the report:
+- The margin has no color or black. Outside it and the keep-clear areas, every dot is printed as that
+  side's elements draw it, in their order and their colors, from one rider's unchanged cells. A back
+  is saved exactly when it has black or color.
+- Lettering is drawn with every stroke, inside its box to within a twentieth of a dot. A code has
+  every bar of a Code 128 that reads as its whole text, with its check symbol and quiet zones.
+- No protected dot is kept clear or half covered by a later element, shadows aside, and no detail or
+  bar reaches into the margin. Each detail that has dots can be seen, in the sense given above. The
+  checks that see to this refuse no other card.
+- A layout gets a warning if a keep-clear area or a later element overlaps the box of any lettering
+  or code, unless it's lettering over lettering.
+- A card's row has more than plain spaces in each required cell, and in at least one cell.
+- ribbon.csv has a row for each saved side, with its panels and the length of its planes. The summary
+  gives the total of those lengths, rounded just once. A refused rider leaves nothing in the folder.
+- Files are only saved in the folder that was found empty, and never over another. The report only gets
+  its name once the cards have been saved, synced and found again.
 
-**Two sides**
-- No element from before the `back` line is drawn on the back, and none from after it on the front.
-- Both sides are drawn from the same rider's cells. The back is saved exactly when it has black or
-  color. The rules for names and codes, below, also hold for a back that's left out.
-
-**Names and codes**
-- A rider's cells are read from the CSV, and put in the fields that name their columns, unchanged.
-- Lettering has every stroke of every character, at no less than the smallest size, or the card is
-  refused. No stroke passes the edge of its box by more than a twentieth of a dot.
-- A code has every bar of a Code 128 that reads as its whole text, with its check symbol and quiet
-  zones, or the card is refused.
-- No dot of a code's box or of a rider's details lies in a keep-clear area, or is half covered by a
-  later element. Neither the bars nor the details reach into the margin. The check that sees to all
-  this refuses no other card.
-- So details that are written in black have every dot on the black plane.
-- Those two rules make an exception for shadows. Later lettering with the same WORDS may cover a
-  rider's details.
-- Shadows or not, each line of a rider's details that has dots has one whose ink differs from the dot
-  above, below or beside it. So a back with such a line is never left out. The check that sees to
-  this refuses no other card.
-- If a keep-clear area or a later element overlaps the box of any lettering or code on its side, the
-  layout gets a warning. The exception is lettering that's drawn over other lettering.
-
-**Blank cells**
-- The required columns are just those on the layout's `require` lines.
-- A card's row has something other than plain spaces in each required cell, and in at least one
-  cell. That other kinds of space count as blank is only tested.
-
-**The report and the folder**
-- ribbon.csv has one row for each side that was saved, front first, with that side's panels and the
-  total length of its planes, in dots and in millimeters. A plane is saved just if it takes a panel,
-  and its file gives its size.
-- The ribbon used, as printed at the end, is the total of those rows' dots, in millimeters. It's
-  rounded just once, so the rows' own millimeters may add up a little differently.
-- No two cards have the same number, and a refused rider leaves nothing in the folder.
-- Files are only saved in the output folder that was opened and found empty, and never over another.
-- The report only gets its name after all of the cards have been saved and synced, and each file of
-  each side that it lists has been found again.
-
-The proofs don't rule out a crash, and they rely on the claims of Stet's own libraries, such as csv
-and unicode.
+The proofs don't rule out a crash, since some indexes and arithmetic are only checked at run time. They
+rely on the claims of Stet's own libraries, such as csv and unicode.
 
 ## What's only tested
-- Reading the rest of the layout: the card's size, each element's kind, box and operands, and that
-  no element is dropped or put out of order. So is refusing a box that runs off the card, a second
-  `back`, a wrong word after one, or a comment after a code.
-- That short panels are centered on the color.
-- That the input files' text is what gets parsed, that warnings are printed, and the exit code.
-- Which values of `--margin` stop the run, and that the dots inside a margin are the very same as in
-  a run without one.
-- That nothing but a hole causes a warning on the other side.
-- That a rider with nothing wrong gets a card. The proofs would allow anyone to be refused. Generated
-  layouts and sheets are compared with plain models of who's refused, and of the lines and the
-  column that the message names.
-- That the message about lettering that can't be seen names the first such line.
-- The font's shapes, the spacing and alignment of letters, and where accents go. The proof shares the
-  pen's formula with the code, so a test checks its shape.
-- The table of Code 128 patterns. It's compared with a second copy, but both were written from
-  memory, and no code has been tried on a real scanner.
-- The shape of a rounded box, which dots a picture becomes, and that an opaque picture hides what's
-  behind it.
-- That a shared picture is read once, and goes to just the riders who name it.
-- Reading and writing PNG files, the names of files and folders, the preview, and the summary's
-  counts of cards and sides. Generated layouts of boxes and holes, with one side and with two, and
-  with and without a margin, are run through the command, and its files compared with a plain model.
-- That the folder's lock keeps two runs from mixing their cards, and that a folder with a ribbon.csv
-  is complete, even after a crash or a power cut. The folder is also moved, replaced, relinked,
-  removed and emptied before each of a run's file operations.
+- **Who gets a card.** The proofs would allow anyone to be refused. Tests compare generated layouts and
+  riders with plain models of who's refused and why, and try other kinds of space as blank cells.
+- **Reading the input.** Tests cover the card's size, each element's kind, box, operands and order,
+  the mistakes that stop a run, and that the files' text is what gets parsed.
+- **Shapes.** Which dots a picture or a rounded box covers is only tested, wherever a rule above depends
+  on it. So are the font's shapes, spacing, alignment and accents, and the pen's formula.
+- **The table of Code 128 patterns.** It's compared with a second copy, but both were written from memory.
+- **Pictures.** Tests cover decoding and scaling them, and that a shared one is read once, and goes to
+  just the riders who name it.
+- **The output.** Tests cover the PNG files and their names, the preview, the centering of short panels,
+  the summary's counts, which warnings are printed, and the exit code. For generated layouts of boxes
+  and holes, the saved planes and the report are compared with a plain model.
+- **The folder.** Tests check that two runs don't mix their cards, and that a folder with a ribbon.csv is
+  complete, even after a crash or a power cut, or if the folder is moved or emptied during the run.
 
-Indexes and arithmetic that aren't proved safe are checked at run time.
+## Working on it
+src/main.stet shows the order of a run, and src/design.stet turns a rider's record into a card. The
+command's tests are in src/command, with a file for each rule, and the scripts in test/ try the built
+program. NOTES.md has the rules that a change has to keep. To check a change, run these:
+
+    stet prove --thorough
+    stet test --thorough --scripts
