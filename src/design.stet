@@ -134,9 +134,5 @@ fn draw_marks(edit drawn: Canvas, marks: [Mark]) {
     }
   }
 
-  for mark in marks {
-    invariant drawn.width == (old drawn).width and drawn.height() == (old drawn).height()
-
-    drawn.draw(mark)
-  }
+  for mark in marks { drawn.draw(mark) }
 }

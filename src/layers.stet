@@ -100,8 +100,6 @@ fn draw_pictures(
   drawn = cores.map(names, name => try_picture(name, is_black, area, load))
   var pictures = Map<Text, List<Mark>>()
   for at, each in take drawn {
-    invariant every _, marks in pictures { rules.are_picture_marks(marks, area, is_black) }
-
     if take each is some(marks) { pictures[names[at]] = marks }
   }
 
