@@ -16,7 +16,8 @@ None.
    is never cut short or altered to fit its box. Each detail can be seen, and no required cell is
    blank. A rider whose card would break this rule is refused, and the rule refuses nobody else.
 6. A card is made whole or not at all. Every side that needs printing comes from the same rider, and
-   a refused rider leaves neither side in the folder, and takes no ribbon.
+   a refused rider leaves neither side in the folder, and takes no ribbon. Only a run that's cut short
+   can leave part of a card, and it leaves no report.
 7. A run writes only in the folder that it found empty, and never overwrites or mixes in another
    file. Its report lists only cards that are there, with exactly the ribbon that their planes take.
 
